@@ -1,0 +1,3 @@
+# Joining Two Workspaces
+
+A team messaging service, on Postgres, that can fold one workspace into another.

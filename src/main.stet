@@ -1,0 +1,51 @@
+// A team messaging service that can fold one workspace into another. Any number of copies can share
+// the database. NOTES.md has the rules that must always hold, and README.md says what checks each.
+import cores
+import settings
+import smtp
+import system
+import server/config
+import server/db { Db }
+import server/http
+import server/mail
+import server/session
+import server/session_sql
+import ./accounts
+import ./database
+
+fn add_routes(edit router: http.Router<Text>) {
+  accounts.add_routes(edit router)
+  router.health("/healthz", () => true)
+}
+
+fn mail_relay() -> mail.Relay {
+  if settings.has("SMTP_LOGIN") { return mail.relay("SMTP").with_login_from_env("SMTP_LOGIN") }
+  mail.relay("SMTP")
+}
+
+fn main() {
+  system.private_file_modes()  // so that this machine's other users can't read what it saves
+  host = settings.host("HOST") else "127.0.0.1"
+  port = settings.port("PORT") else 8080
+  sender = smtp.Address.parse(Env.get("MAIL_FROM") else "")
+    else fail config.invalid("MAIL_FROM", "it has to be the address that mail is sent from")
+
+  // Check the settings first, since a migration can't be undone.
+  http_config = http.Config { max_body: 65_536 }
+  http_config.validate(host)
+  _ = mail_relay()
+
+  var opened = db.open_from_settings(db.all_read_committed())
+  opened.migrate<database.Migrations>()
+  session.bearer_only()
+
+  cores.each(config.core_count(port), _ => {
+    relay = mail_relay()
+    with Db = opened, session.Sessions = session_sql.in_db() {
+      http.serve(host, port, http_config, accounts.identify, http.json_errors, router => {
+        add_routes(edit router)
+        router.background(() => accounts.mail_codes(relay, sender))
+      })
+    }
+  })
+}

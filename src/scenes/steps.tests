@@ -1,0 +1,36 @@
+// The steps that scenes share. A scene runs the real server beside an empty database, on a
+// simulated network and clock.
+import json
+import server/db { Schema }
+import server/scenarios {
+  Reply, TestClient, anonymous, as_user, becomes_true, checkpoint, last_as_reply,
+  mail_relay_address,
+}
+import server/test_db
+import ../database
+import ../main
+
+pub fn with_server(scene: fn()) {
+  settings = ["SMTP={mail_relay_address("smtp")}", "MAIL_FROM=chat@example.com"]
+  test_db.run(main.main, database.Migrations.steps, settings: settings, scene)
+}
+
+pub fn mailed_code(email: Str) -> Text {
+  since = checkpoint()
+  body = json.object().put("email", email).finish()
+  expect anonymous().post("/email-codes", body).status() == 202
+  expect becomes_true(20s, () => not since.outgoing_calls("MAIL").is_empty())
+  last_as_reply(since.outgoing_calls("MAIL")).body.cut('\n').0.trim()
+}
+
+pub const password: Str = "a password for tests"
+
+pub fn try_sign_up(email: Str, code: Str) -> Reply {
+  body = json.object().put("email", email).put("code", code).put("password", password).finish()
+  anonymous().post("/accounts", body)
+}
+
+pub fn sign_up(name: Str) -> TestClient {
+  email = "{name}@example.com"
+  as_user(name).with_login(try_sign_up(email, mailed_code(email)))
+}
