@@ -1,13 +1,25 @@
 // Works out what two workspaces become when one, the incoming, is folded into the other, the host.
 // Nothing here touches the database.
 import ./names { Name, Namer }
-import ./roles { Role, merged_role }
+import ./roles { Role, may_read, merged_role }
 
 // An account's id. Each stands for one verified email address, so members match if this does.
 pub type Person = Text
 
 pub data Member { handle: Name, role: Role }
 pub type Members = Map<Person, Member>
+
+pub type ChannelId = Int
+pub data Channel { name: Name, is_private: Bool, listed: Set<Person>, messages: Int }
+pub type Channels = Map<ChannelId, Channel>
+
+pub data Workspace { members: Members, channels: Channels }
+
+pub data Plan {
+  merged: Workspace,
+  // For each incoming channel that's joined, the host's channel that takes its messages.
+  joined: Map<ChannelId, ChannelId>,
+}
 
 pub fn role_in(members: Members, person: Str) -> Role? { members.get(person)?.role }
 
@@ -17,8 +29,183 @@ spec fn has_distinct_handles(members: Members) -> Bool {
   }
 }
 
-// `suffix` goes after a handle that clashes.
-pub fn merge_members(host: Members, incoming: Members, suffix: Str) -> Members {
+spec fn has_distinct_names(channels: Channels) -> Bool {
+  every a, first in channels {
+    every b, second in channels { a == b or first.name != second.name }
+  }
+}
+
+spec fn reads(members: Members, person: Person, channel: Channel) -> Bool {
+  may_read(role_in(members, person), channel.is_private, channel.listed.has(person))
+}
+
+// What a merge owes to each person, given whether they could read a channel and whether they can.
+spec fn is_fair(role_now: Role?, is_private: Bool, could: Bool, can: Bool) -> Bool {
+  if is_private or role_now is some(:guest) { can == could } else { can or not could }
+}
+
+// A channel of `side` has become `after`. If it's private, the same people read it. A guest reads
+// it only if they did before, and nobody loses it.
+spec fn keeps_access(side: Members, before: Channel, merged: Members, after: Channel) -> Bool {
+  every person: Person {
+    is_fair(
+      role_in(merged, person),
+      before.is_private,
+      reads(side, person, before),
+      reads(merged, person, after),
+    )
+  }
+}
+
+pub fn Workspace.lists_only_members(self) -> Bool {
+  every _, channel in @channels {
+    channel.listed.all(person => role_in(@members, person) is some(role) and role != :former)
+  }
+}
+
+// Returns the id that a channel's messages are under after the merge.
+pub fn Plan.destination(self, id: ChannelId) -> ChannelId { @joined.get(id) else id }
+
+spec fn message_count(channels: Channels) -> Int {
+  channels.values().sum(channel => channel.messages)
+}
+
+// `suffix` goes after a handle or a channel's name that clashes.
+pub fn plan(host: Workspace, incoming: Workspace, suffix: Str) -> Plan {
+  require host.lists_only_members() and incoming.lists_only_members()
+  require every id, _ in incoming.channels { not host.channels.has(id) }
+
+  claim every id, channel in host.channels {
+    result.merged.channels.get(id) is some(after)
+      and keeps_access(host.members, channel, result.merged.members, after)
+  }
+
+  claim every id, channel in incoming.channels {
+    result.merged.channels.get(result.destination(id)) is some(after)
+      and keeps_access(incoming.members, channel, result.merged.members, after)
+  }
+
+  // Every channel comes from one of those, and no private one is joined.
+  claim every id, _ in result.merged.channels {
+    host.channels.has(id) or (incoming.channels.has(id) and not result.joined.has(id))
+  }
+
+  claim every id, into in result.joined {
+    not incoming.channels[id].is_private and not host.channels[into].is_private
+  }
+
+  claim message_count(result.merged.channels)
+    == message_count(host.channels) + message_count(incoming.channels)
+  claim if has_distinct_names(host.channels) { has_distinct_names(result.merged.channels) }
+  claim result.merged.members == merge_members(host.members, incoming.members, suffix)
+
+  members = merge_members(host.members, incoming.members, suffix)
+  joined = find_joins(host.channels, incoming.channels, members)
+  channels = merge_channels(host.channels, incoming.channels, joined, suffix)
+  Plan { merged: Workspace { members, channels }, joined }
+}
+
+// Joining shows each channel's past to the other's readers. So both have to be public, and every
+// guest has to be in both or in neither.
+fn can_join(ours: Channel, theirs: Channel, members: Members) -> Bool {
+  ours.name == theirs.name
+    and not ours.is_private
+    and not theirs.is_private
+    and has_guests_of(ours, theirs, members)
+    and has_guests_of(theirs, ours, members)
+}
+
+fn has_guests_of(channel: Channel, other: Channel, members: Members) -> Bool {
+  other.listed.all(
+    person => channel.listed.has(person) or role_in(members, person) is not some(:guest)
+  )
+}
+
+fn find_joins(host: Channels, incoming: Channels, members: Members) -> Map<ChannelId, ChannelId> {
+  claim every id, into in result {
+    incoming.has(id) and host.has(into) and can_join(host[into], incoming[id], members)
+  }
+
+  var by_name = Map<Text, ChannelId>()
+  for id, channel in host { by_name[channel.name] = id }
+
+  var joined = Map<ChannelId, ChannelId>()
+  for id, channel in incoming {
+    namesake = by_name.get(channel.name) else continue
+    if can_join(host[namesake], channel, members) { joined[id] = namesake }
+  }
+
+  joined
+}
+
+fn merge_channels(
+  host: Channels,
+  incoming: Channels,
+  joined: Map<ChannelId, ChannelId>,
+  suffix: Str,
+) -> Channels {
+  proved require every id, _ in incoming { not host.has(id) }
+  proved require every _, into in joined { host.has(into) }
+
+  claim every id, before in host {
+    result.get(id) is some(after) and has_same_access(before, after) and after.name == before.name
+  }
+
+  claim every id, before in incoming {
+    joined.has(id) or (result.get(id) is some(after) and has_same_access(before, after))
+  }
+
+  claim every id, _ in result { host.has(id) or (incoming.has(id) and not joined.has(id)) }
+  claim message_count(result) == message_count(host) + message_count(incoming)
+  claim if has_distinct_names(host) { has_distinct_names(result) }
+
+  var merged = copy host
+  var namer = Namer(names_of(host), names_of(incoming), suffix)
+  for id, channel in incoming {
+    invariant every _, placed in merged { namer.taken.has(placed.name) }
+    invariant if has_distinct_names(host) { has_distinct_names(merged) }
+    invariant every other, _ in merged {
+      host.has(other) or (incoming.has(other) and not _rest.has(other) and not joined.has(other))
+    }
+
+    invariant every other, before in host {
+      merged.get(other) is some(after)
+        and has_same_access(before, after)
+        and after.name == before.name
+    }
+
+    invariant every other, before in incoming {
+      _rest.has(other)
+        or joined.has(other)
+        or (merged.get(other) is some(after) and has_same_access(before, after))
+    }
+
+    invariant message_count(merged) + _rest.entry_list().sum(left => left.value.messages)
+      == message_count(host) + message_count(incoming)
+
+    if joined.get(id) is some(into) {
+      merged[into].messages += channel.messages
+    } else {
+      merged[id] = Channel { ..channel, name: namer.assign(channel.name) }
+    }
+  }
+
+  merged
+}
+
+spec fn has_same_access(a: Channel, b: Channel) -> Bool {
+  a.is_private == b.is_private and identical(a.listed, b.listed)
+}
+
+fn names_of(channels: Channels) -> Set<Text> {
+  claim every _, channel in channels { result.has(channel.name) }
+
+  var taken = Set<Text>()
+  for _, channel in channels { taken.add(channel.name) }
+  taken
+}
+
+fn merge_members(host: Members, incoming: Members, suffix: Str) -> Members {
   // Everyone is still there, and nobody else is.
   claim every person: Person {
     result.has(person) == (host.has(person) or incoming.has(person))
