@@ -2,9 +2,21 @@
 // functions, so a handler can't forget the rule.
 //
 // The tables are all `Shared`, and not a tenant's, because a merge gives rows a new workspace.
-import sql
+import error
+import json { Json }
+import sql { Everyone, Row, Rows, Writable }
 import server/auth
+import server/db { Tx }
+import server/http { SignedIn }
+import server/row
+import server/row_ids
 import server/tables
+import server/verbs
+import ./limits
+import ./names { Name }
+import ./roles { Role }
+
+// ## Tables
 
 pub type People {}
 
@@ -13,6 +25,108 @@ People is tables.Shared {
   fixed = ["id", "email"]
 }
 
-pub fn own_person(me: auth.Owner) -> sql.Writable<People, sql.Everyone> {
+pub type Workspaces {}
+
+Workspaces is tables.Shared {
+  name = "workspace"
+  fixed = ["name"]
+}
+
+pub Workspaces is row_ids.Table {
+  Key = Int
+  fn column() -> row_ids.Column { Workspaces.whole().ids_in("id") }
+}
+
+pub type Members {}
+
+Members is tables.Shared {
+  name = "member"
+  fixed = ["person_id"]
+}
+
+// ## Callers
+// Anyone who isn't in the path's workspace gets 404, as if it didn't exist.
+
+data InWorkspace { workspace: Text }
+
+// A member who only reads.
+pub check Viewer {
+  pub readonly workspace_id: Int,
+  pub readonly person: Text,
+  pub readonly role: Role,
+}
+
+pub Viewer is verbs.Caller<Text> {
+  checks = ["member"]
+  may_write = false
+  fn admit(take by: SignedIn<Text>, given: InWorkspace, edit tx: Tx) -> Viewer {
+    find_viewer(edit tx, by.id, given.workspace)
+  }
+}
+
+data Seat is Row { workspace_id: Int, role: Role }
+
+fn find_viewer(edit tx: Tx, person: Str, workspace: Str) -> Viewer {
+  seat = error.found(tx.one<Seat>("""
+    select workspace_id, role from {Members.rows()}
+    where person_id = {person} and role <> 'former'
+      and workspace_id = (select id from {Workspaces.rows()} where name = {workspace})
+    """))
+  Viewer { workspace_id: seat.workspace_id, person, role: seat.role }
+}
+
+fn Viewer.require_role(self, least: Role) {
+  if not @role.is_at_least(least) { fail error.forbidden() }
+}
+
+// ## People and workspaces
+
+pub fn own_person(me: auth.Owner) -> Writable<People, Everyone> {
   People.rows().restrict_to("id = {me.id}")
+}
+
+pub data OwnWorkspace is Json, Row {
+  id: row_ids.Id<Workspaces>,
+  name: Text,
+  handle: Text,
+  role: Role,
+}
+
+pub fn own_workspaces(me: auth.Owner) -> Rows<OwnWorkspace> {
+  """
+    select workspace.id, name, handle, role
+    from {Workspaces.rows()} join {Members.rows()} on member.workspace_id = workspace.id
+    where person_id = {me.id} and role <> 'former'
+    """
+}
+
+// Returns none if the name is taken.
+pub fn create_workspace(edit tx: Tx, me: auth.Owner, name: Name, handle: Name) -> Int? {
+  // The lock makes one person's requests take turns at the quota.
+  _ = tx.one<Text>("select id from {own_person(me)} for no key update")
+  created =
+    row.required(tx.one<Int>("select count(*) from {Workspaces.rows()} where created_by = {me.id}"))
+  limits.check_room(created, limits.workspaces_per_creator, "workspaces")
+
+  id = try tx.execute_one<Int>("""
+    insert into {Workspaces.rows()} (name, created_by) values ({name}, {me.id})
+    on conflict (name) do nothing returning id
+    """)
+  tx.execute("""
+    insert into {Members.rows()} (workspace_id, person_id, handle, role)
+    values ({id}, {me.id}, {handle}, 'owner')
+    """)
+  id
+}
+
+pub data DirectoryEntry is Json, Row { person: Text, handle: Text, email: Text, role: Role }
+
+// Guests don't see this, so a merge doesn't show them the other company's staff.
+pub fn directory(viewer: Viewer) -> Rows<DirectoryEntry> {
+  viewer.require_role(:member)
+  """
+    select person_id as person, handle, email, role
+    from {Members.rows()} join {People.rows()} on person.id = member.person_id
+    where workspace_id = {viewer.workspace_id}
+    """
 }

@@ -21,5 +21,24 @@ pub Migrations is db.Schema {
       "create_person",
       "create table person (id text primary key references st_member, email text not null unique)",
     ),
+    db.step(
+      "create_workspace",
+      """
+        create table workspace (
+          id bigserial primary key,
+          name text not null unique,
+          created_by text not null references person);
+        create index workspace_by_creator on workspace (created_by);
+        create table member (
+          workspace_id bigint not null references workspace,
+          person_id text not null references person,
+          handle text not null,
+          role text not null check (role in ('former', 'guest', 'member', 'admin', 'owner')),
+          primary key (workspace_id, person_id),
+          constraint handle_names_one_person unique (workspace_id, handle));
+        create unique index one_owner on member (workspace_id) where role = 'owner';
+        create index member_by_person on member (person_id)
+        """,
+    ),
   ]
 }

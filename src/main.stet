@@ -12,9 +12,11 @@ import server/session
 import server/session_sql
 import ./accounts
 import ./database
+import ./workspaces
 
 fn add_routes(edit router: http.Router<Text>) {
   accounts.add_routes(edit router)
+  workspaces.add_routes(edit router)
   router.health("/healthz", () => true)
 }
 
@@ -35,6 +37,8 @@ fn main() {
   http_config.validate(host)
   _ = mail_relay()
 
+  // A workspace's writes take turns by its lock, which `access.Writer` takes. If transactions were
+  // serializable instead, a long merge could be restarted by every message that's posted.
   var opened = db.open_from_settings(db.all_read_committed())
   opened.migrate<database.Migrations>()
   session.bearer_only()

@@ -34,3 +34,19 @@ pub fn sign_up(name: Str) -> TestClient {
   email = "{name}@example.com"
   as_user(name).with_login(try_sign_up(email, mailed_code(email)))
 }
+
+// Returns one field of each item of a page.
+pub fn column(page: Reply, field: Str) -> List<Text> {
+  List.filled_by(page.int_at("items.size"), i => page.text_at("items.{i}.{field}"))
+}
+
+pub fn try_create_workspace(owner: TestClient, name: Str, handle: Str) -> Reply {
+  owner.post("/workspaces", json.object().put("name", name).put("handle", handle).finish())
+}
+
+// Signs someone up, as the owner of a new workspace.
+pub fn found_workspace(workspace: Str, name: Str) -> TestClient {
+  owner = sign_up(name)
+  expect try_create_workspace(owner, workspace, name).status() == 201
+  owner
+}

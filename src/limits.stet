@@ -1,0 +1,11 @@
+// Quotas. A merge holds both workspaces in memory, apart from their messages, so these bound it.
+import error
+
+pub const workspaces_per_creator = 100
+
+// Fails unless one more fits.
+pub fn check_room(used: Int, limit: Int, what: Literal) {
+  if used >= limit {
+    fail error.conflict("The limit of {limit} {what} has been reached.", code: "full")
+  }
+}

@@ -1,0 +1,33 @@
+// Workspaces, and who is in them.
+import error
+import json { Json }
+import server/db { Page, Tx }
+import server/http { Created, SignedIn }
+import server/owned
+import server/verbs { Verbs }
+import ./access { DirectoryEntry, OwnWorkspace, Viewer }
+import ./names { Name }
+
+pub fn add_routes(edit router: http.Router<Text>) {
+  router.change("POST /workspaces", create)
+  router.query("GET /workspaces", list_own)
+  router.query("GET /workspaces/:workspace/members", list_members)
+}
+
+type Paging = owned.Wanted<200>
+
+data NewWorkspace is Json { name: Name, handle: Name }
+
+fn create(caller: SignedIn<Text>, edit tx: Tx, new: NewWorkspace) -> Created<OwnWorkspace> {
+  id = access.create_workspace(edit tx, caller.owner(), new.name, new.handle)
+    else fail error.conflict(code: "name_taken")
+  Created(error.found(tx.find<OwnWorkspace>(access.own_workspaces(caller.owner()), id)))
+}
+
+fn list_own(caller: SignedIn<Text>, edit tx: Tx, paging: Paging) -> Page<OwnWorkspace> {
+  tx.page<OwnWorkspace>(access.own_workspaces(caller.owner()), "name", paging.page())
+}
+
+fn list_members(viewer: Viewer, edit tx: Tx, paging: Paging) -> Page<DirectoryEntry> {
+  tx.page<DirectoryEntry>(access.directory(viewer), "handle", paging.page())
+}
