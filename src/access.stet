@@ -8,6 +8,7 @@ import sql { Everyone, Row, Rows, Writable }
 import server/auth
 import server/db { Tx }
 import server/http { SignedIn }
+import server/rate
 import server/row
 import server/row_ids
 import server/tables
@@ -44,6 +45,13 @@ Members is tables.Shared {
   fixed = ["person_id"]
 }
 
+pub type Invitations {}
+
+Invitations is tables.Shared {
+  name = "invitation"
+  fixed = ["workspace_id", "email"]
+}
+
 // ## Callers
 // Anyone who isn't in the path's workspace gets 404, as if it didn't exist.
 
@@ -64,6 +72,29 @@ pub Viewer is verbs.Caller<Text> {
   }
 }
 
+// A member who holds the workspace's lock until the commit. Its writes take turns, so whatever one
+// has checked is still true when it's saved.
+pub check Writer { pub readonly viewer: Viewer }
+
+const write_rate = rate.Rate { name: "writes", n: 10, per: 1s, burst: 1_000 }
+
+pub Writer is verbs.Caller<Text> {
+  checks = ["member"]
+
+  fn enter(by: SignedIn<Text>, _request: http.Request) { rate.enforce(write_rate, by.id) }
+
+  // It looks before it locks, so that a stranger can't hold a workspace up, and again afterward,
+  // since the caller may have been removed during the wait.
+  fn admit(take by: SignedIn<Text>, given: InWorkspace, edit tx: Tx) -> Writer {
+    lock_workspace(edit tx, find_viewer(edit tx, by.id, given.workspace).workspace_id)
+    Writer { viewer: find_viewer(edit tx, by.id, given.workspace) }
+  }
+}
+
+fn lock_workspace(edit tx: Tx, id: Int) {
+  _ = tx.one<Int>("select id from {Workspaces.rows()} where id = {id} for no key update")
+}
+
 data Seat is Row { workspace_id: Int, role: Role }
 
 fn find_viewer(edit tx: Tx, person: Str, workspace: Str) -> Viewer {
@@ -77,6 +108,12 @@ fn find_viewer(edit tx: Tx, person: Str, workspace: Str) -> Viewer {
 
 fn Viewer.require_role(self, least: Role) {
   if not @role.is_at_least(least) { fail error.forbidden() }
+}
+
+// An admin or the owner may give, or take away, a role that's below their own.
+pub fn Writer.require_above(self, role: Role) {
+  @viewer.require_role(:admin)
+  if role.is_at_least(@viewer.role) { fail error.forbidden() }
 }
 
 // ## People and workspaces
@@ -129,4 +166,53 @@ pub fn directory(viewer: Viewer) -> Rows<DirectoryEntry> {
     from {Members.rows()} join {People.rows()} on person.id = member.person_id
     where workspace_id = {viewer.workspace_id}
     """
+}
+
+// ## Invitations
+
+pub fn sent_invitations(viewer: Viewer) -> Rows<Invitations> {
+  viewer.require_role(:admin)
+  Invitations.rows().where("workspace_id = {viewer.workspace_id}").read_only()
+}
+
+pub fn editable_invitations(writer: Writer) -> Writable<Invitations, Everyone> {
+  writer.viewer.require_role(:admin)
+  Invitations.rows().restrict_to("workspace_id = {writer.viewer.workspace_id}")
+}
+
+pub data ReceivedInvitation is Json, Row { id: Int, workspace: Text, role: Role }
+
+fn invitations_to(me: auth.Owner) -> Writable<Invitations, Everyone> {
+  Invitations.rows().where("email = (select email from {own_person(me)})")
+}
+
+pub fn received_invitations(me: auth.Owner) -> Rows<ReceivedInvitation> {
+  """
+    select invitation.id, name as workspace, role
+    from {invitations_to(me)} join {Workspaces.rows()} on workspace.id = invitation.workspace_id
+    """
+}
+
+// What someone was invited to be, with the workspace's lock held.
+pub check Invitee {
+  pub readonly workspace_id: Int,
+  pub readonly person: Text,
+  pub readonly role: Role,
+}
+
+// Uses the invitation up.
+pub fn take_invitation(edit tx: Tx, me: auth.Owner, id: Int) -> Invitee {
+  invitations = invitations_to(me)
+  lock_workspace(
+    edit tx,
+    error.found(tx.one<Int>("select workspace_id from {invitations} where id = {id}")),
+  )
+  seat = error.found(
+    tx.execute_one<Seat>("delete from {invitations} where id = {id} returning workspace_id, role")
+  )
+  Invitee { workspace_id: seat.workspace_id, person: me.id, role: seat.role }
+}
+
+pub fn members_to_join(invitee: Invitee) -> Writable<Members, Everyone> {
+  Members.rows().restrict_to("workspace_id = {invitee.workspace_id}")
 }

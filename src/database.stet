@@ -40,5 +40,18 @@ pub Migrations is db.Schema {
         create index member_by_person on member (person_id)
         """,
     ),
+    db.step(
+      "create_invitation",
+      """
+        create table invitation (
+          id bigserial primary key,
+          workspace_id bigint not null references workspace,
+          email text not null,
+          role text not null check (role in ('guest', 'member', 'admin')),
+          invited_by text not null references person,
+          unique (workspace_id, email));
+        create index invitation_by_email on invitation (email)
+        """,
+    ),
   ]
 }

@@ -2,6 +2,8 @@
 import error
 
 pub const workspaces_per_creator = 100
+pub const members_per_workspace = 20_000  // including former members
+pub const invitations_per_workspace = 20_000
 
 // Fails unless one more fits.
 pub fn check_room(used: Int, limit: Int, what: Literal) {

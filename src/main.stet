@@ -12,11 +12,13 @@ import server/session
 import server/session_sql
 import ./accounts
 import ./database
+import ./invitations
 import ./workspaces
 
 fn add_routes(edit router: http.Router<Text>) {
   accounts.add_routes(edit router)
   workspaces.add_routes(edit router)
+  invitations.add_routes(edit router)
   router.health("/healthz", () => true)
 }
 

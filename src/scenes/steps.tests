@@ -50,3 +50,24 @@ pub fn found_workspace(workspace: Str, name: Str) -> TestClient {
   expect try_create_workspace(owner, workspace, name).status() == 201
   owner
 }
+
+pub fn invite(admin: TestClient, workspace: Str, email: Str, role: Str) -> Reply {
+  body = json.object().put("email", email).put("role", role).finish()
+  admin.post("/workspaces/{workspace}/invitations", body)
+}
+
+pub fn accept_invitation(person: TestClient, id: Int, handle: Str) -> Reply {
+  person.post("/invitations/{id}/accept", json.object().put("handle", handle).finish())
+}
+
+pub fn add_member(admin: TestClient, workspace: Str, person: TestClient, handle: Str, role: Str) {
+  id = invite(admin, workspace, "{person.name}@example.com", role).int_at("id")
+  expect accept_invitation(person, id, handle).status() == 201
+}
+
+// Signs someone up, and adds them with their name as their handle.
+pub fn hire(admin: TestClient, workspace: Str, name: Str, role: Str = "member") -> TestClient {
+  person = sign_up(name)
+  add_member(admin, workspace, person, name, role)
+  person
+}
