@@ -15,7 +15,7 @@ import server/tables
 import server/verbs
 import ./limits
 import ./names { Name }
-import ./roles { Role }
+import ./roles { Role, may_read }
 
 // ## Tables
 
@@ -50,6 +50,26 @@ pub type Invitations {}
 Invitations is tables.Shared {
   name = "invitation"
   fixed = ["workspace_id", "email"]
+}
+
+pub type Channels {}
+
+Channels is tables.Shared {
+  name = "channel"
+  fixed = ["is_private"]
+}
+
+pub Channels is row_ids.Table {
+  Key = Int
+  fn column() -> row_ids.Column { Channels.whole().ids_in("id") }
+}
+
+// Who has been added to which channel.
+pub type Listings {}
+
+Listings is tables.Shared {
+  name = "listing"
+  fixed = ["channel_id", "person_id"]
 }
 
 // ## Callers
@@ -215,4 +235,99 @@ pub fn take_invitation(edit tx: Tx, me: auth.Owner, id: Int) -> Invitee {
 
 pub fn members_to_join(invitee: Invitee) -> Writable<Members, Everyone> {
   Members.rows().restrict_to("workspace_id = {invitee.workspace_id}")
+}
+
+// ## Channels
+
+// The one rule for what a caller reads. Any other channel gets 404, along with all that's in it.
+pub fn readable_channels(viewer: Viewer) -> Rows<Channels> {
+  listed = Listings.rows().where("person_id = {viewer.person}")
+  reads_all_public = may_read(viewer.role, false, false)
+  channels_in(viewer.workspace_id)
+    .where("({reads_all_public} and not is_private) or id in (select channel_id from {listed})")
+    .read_only()
+}
+
+fn channels_in(workspace_id: Int) -> Writable<Channels, Everyone> {
+  Channels.rows().where("workspace_id = {workspace_id}")
+}
+
+fn listings_in(workspace_id: Int) -> Writable<Listings, Everyone> {
+  Listings.rows().where("channel_id in (select id from {channels_in(workspace_id)})")
+}
+
+// A channel that the caller reads.
+pub check OpenChannel { pub readonly id: Int, pub readonly is_private: Bool }
+
+pub fn open_channel(edit tx: Tx, viewer: Viewer, id: Int) -> OpenChannel {
+  is_private =
+    error.found(tx.one<Bool>("select is_private from {readable_channels(viewer)} where id = {id}"))
+  OpenChannel { id, is_private }
+}
+
+// Returns none if the name is taken. A private channel's first reader is its creator.
+pub fn create_channel(edit tx: Tx, writer: Writer, name: Name, is_private: Bool) -> Int? {
+  viewer = writer.viewer
+  viewer.require_role(:member)
+  used = row.required(tx.one<Int>("select count(*) from {channels_in(viewer.workspace_id)}"))
+  limits.check_room(used, limits.channels_per_workspace, "channels")
+
+  id = try tx.execute_one<Int>("""
+    insert into {Channels.rows()} (workspace_id, name, is_private)
+    values ({viewer.workspace_id}, {name}, {is_private})
+    on conflict (workspace_id, name) do nothing returning id
+    """)
+  if is_private { add_listing(edit tx, writer, id, viewer.person) }
+  id
+}
+
+pub data Named is Json, Row { person: Text, handle: Text }
+
+// Everyone who is or was a member.
+pub fn handles(viewer: Viewer) -> Rows<Named> {
+  "select person_id as person, handle from {Members.rows()} where workspace_id = {viewer.workspace_id}"
+}
+
+pub fn listed_people(viewer: Viewer, channel: OpenChannel) -> Rows<Named> {
+  handles(viewer)
+    .where("person in (select person_id from {Listings.rows()} where channel_id = {channel.id})")
+}
+
+pub data Colleague is Row { person_id: Text, role: Role }
+
+fn find_colleague(edit tx: Tx, viewer: Viewer, handle: Str) -> Colleague {
+  error.found(tx.one<Colleague>("""
+    select person_id, role from {Members.rows()}
+    where workspace_id = {viewer.workspace_id} and handle = {handle} and role <> 'former'
+    """))
+}
+
+// Any full member of a private channel may add to it, but it takes an admin to let a guest into a
+// public one.
+pub fn add_to_channel(edit tx: Tx, writer: Writer, channel: OpenChannel, handle: Str) {
+  writer.viewer.require_role(if channel.is_private { :member } else { :admin })
+  added = find_colleague(edit tx, writer.viewer, handle)
+  if not may_read(added.role, channel.is_private, false) {
+    add_listing(edit tx, writer, channel.id, added.person_id)
+  }
+}
+
+fn add_listing(edit tx: Tx, writer: Writer, channel_id: Int, person: Str) {
+  used = row.required(tx.one<Int>("select count(*) from {listings_in(writer.viewer.workspace_id)}"))
+  added = tx.execute_and_count("""
+    insert into {Listings.rows()} (channel_id, person_id) values ({channel_id}, {person})
+    on conflict do nothing
+    """)
+  if added > 0 {
+    limits.check_room(used, limits.listings_per_workspace, "places in channels")
+  }
+}
+
+// Anyone may leave, and an admin who reads the channel may remove others.
+pub fn remove_from_channel(edit tx: Tx, writer: Writer, channel: OpenChannel, handle: Str) {
+  person = find_colleague(edit tx, writer.viewer, handle).person_id
+  if person != writer.viewer.person { writer.viewer.require_role(:admin) }
+  tx.must_change(
+    "delete from {Listings.rows()} where channel_id = {channel.id} and person_id = {person}"
+  )
 }

@@ -53,5 +53,21 @@ pub Migrations is db.Schema {
         create index invitation_by_email on invitation (email)
         """,
     ),
+    db.step(
+      "create_channel",
+      """
+        create table channel (
+          id bigserial primary key,
+          workspace_id bigint not null references workspace,
+          name text not null,
+          is_private boolean not null,
+          unique (workspace_id, name));
+        create table listing (
+          channel_id bigint not null references channel,
+          person_id text not null references person,
+          primary key (channel_id, person_id));
+        create index listing_by_person on listing (person_id)
+        """,
+    ),
   ]
 }

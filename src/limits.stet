@@ -4,6 +4,8 @@ import error
 pub const workspaces_per_creator = 100
 pub const members_per_workspace = 20_000  // including former members
 pub const invitations_per_workspace = 20_000
+pub const channels_per_workspace = 5_000
+pub const listings_per_workspace = 200_000  // one for each person who is added to each channel
 
 // Fails unless one more fits.
 pub fn check_room(used: Int, limit: Int, what: Literal) {

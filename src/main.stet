@@ -11,6 +11,7 @@ import server/mail
 import server/session
 import server/session_sql
 import ./accounts
+import ./channels
 import ./database
 import ./invitations
 import ./workspaces
@@ -19,6 +20,7 @@ fn add_routes(edit router: http.Router<Text>) {
   accounts.add_routes(edit router)
   workspaces.add_routes(edit router)
   invitations.add_routes(edit router)
+  channels.add_routes(edit router)
   router.health("/healthz", () => true)
 }
 

@@ -71,3 +71,32 @@ pub fn hire(admin: TestClient, workspace: Str, name: Str, role: Str = "member") 
   add_member(admin, workspace, person, name, role)
   person
 }
+
+pub fn try_create_channel(
+  member: TestClient,
+  workspace: Str,
+  name: Str,
+  is_private: Bool,
+) -> Reply {
+  body = json.object().put("name", name).put("is_private", is_private).finish()
+  member.post("/workspaces/{workspace}/channels", body)
+}
+
+pub fn create_channel(
+  member: TestClient,
+  workspace: Str,
+  name: Str,
+  is_private: Bool = false,
+  adding: [Str] = [],
+) -> Int {
+  id = try_create_channel(member, workspace, name, is_private).int_at("id")
+  for handle in adding {
+    expect member.put("/workspaces/{workspace}/channels/{id}/members/{handle}", "").status() == 204
+  }
+
+  id
+}
+
+pub fn channel_names(member: TestClient, workspace: Str) -> List<Text> {
+  column(member.get("/workspaces/{workspace}/channels"), "name")
+}
