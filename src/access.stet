@@ -293,7 +293,7 @@ pub fn listed_people(viewer: Viewer, channel: OpenChannel) -> Rows<Named> {
     .where("person in (select person_id from {Listings.rows()} where channel_id = {channel.id})")
 }
 
-pub data Colleague is Row { person_id: Text, role: Role }
+data Colleague is Row { person_id: Text, role: Role }
 
 fn find_colleague(edit tx: Tx, viewer: Viewer, handle: Str) -> Colleague {
   error.found(tx.one<Colleague>("""
@@ -330,4 +330,38 @@ pub fn remove_from_channel(edit tx: Tx, writer: Writer, channel: OpenChannel, ha
   tx.must_change(
     "delete from {Listings.rows()} where channel_id = {channel.id} and person_id = {person}"
   )
+}
+
+// ## Changing roles
+
+// Anyone but the owner may leave, by becoming `former`.
+pub fn set_role(edit tx: Tx, writer: Writer, handle: Str, role: Role) {
+  viewer = writer.viewer
+  colleague = find_colleague(edit tx, viewer, handle)
+  person = colleague.person_id
+  is_leaving = person == viewer.person and role == :former and viewer.role != :owner
+  if not is_leaving {
+    writer.require_above(colleague.role)
+    writer.require_above(role)
+  }
+
+  if role == colleague.role { return }
+  tx.must_change("""
+    update {Members.rows()} set role = {role}
+    where workspace_id = {viewer.workspace_id} and person_id = {person}
+    """)
+
+  // A new guest starts with no public channels. Someone who is removed loses the private ones too,
+  // so that neither a new invitation nor a merge can give those back.
+  lost = channels_in(viewer.workspace_id).where("not is_private or {role == :former}")
+  tx.execute(
+    "delete from {Listings.rows()} where person_id = {person} and channel_id in (select id from {lost})"
+  )
+
+  // An old invitation, from them or to them, mustn't undo this.
+  tx.execute("""
+    delete from {Invitations.rows()}
+    where workspace_id = {viewer.workspace_id}
+      and (invited_by = {person} or email = (select email from {People.rows()} where id = {person}))
+    """)
 }

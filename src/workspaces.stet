@@ -5,13 +5,16 @@ import server/db { Page, Tx }
 import server/http { Created, SignedIn }
 import server/owned
 import server/verbs { Verbs }
-import ./access { DirectoryEntry, OwnWorkspace, Viewer }
+import ./access { DirectoryEntry, OwnWorkspace, Viewer, Writer }
 import ./names { Name }
+import ./roles { Role }
 
 pub fn add_routes(edit router: http.Router<Text>) {
   router.change("POST /workspaces", create)
   router.query("GET /workspaces", list_own)
   router.query("GET /workspaces/:workspace/members", list_members)
+  router.change("PUT /workspaces/:workspace/members/:handle/role", set_role)
+  router.change("DELETE /workspaces/:workspace/members/:handle", remove_member)
 }
 
 type Paging = owned.Wanted<200>
@@ -30,4 +33,14 @@ fn list_own(caller: SignedIn<Text>, edit tx: Tx, paging: Paging) -> Page<OwnWork
 
 fn list_members(viewer: Viewer, edit tx: Tx, paging: Paging) -> Page<DirectoryEntry> {
   tx.page<DirectoryEntry>(access.directory(viewer), "handle", paging.page())
+}
+
+data NewRole is Json { role: Role }
+
+fn set_role(writer: Writer, edit tx: Tx, handle: Str, new: NewRole) {
+  access.set_role(edit tx, writer, handle, new.role)
+}
+
+fn remove_member(writer: Writer, edit tx: Tx, handle: Str) {
+  access.set_role(edit tx, writer, handle, :former)
 }

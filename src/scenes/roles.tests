@@ -1,0 +1,60 @@
+import json
+import server/scenarios { TestClient }
+import ./steps {
+  accept_invitation, add_member, channel_names, create_channel, found_workspace, hire, invite,
+  sign_up, with_server,
+}
+
+with scenarios
+
+fn set_role(admin: TestClient, handle: Str, role: Str) -> Int {
+  body = json.object().put("role", role).finish()
+  admin.put("/workspaces/acme/members/{handle}/role", body).status()
+}
+
+test "admins change only the roles below their own, and the owner stays" {
+  with_server(() => {
+    ann = found_workspace("acme", "ann")
+    (al, sam) = (hire(ann, "acme", "al", "admin"), hire(ann, "acme", "sam"))
+    expect set_role(sam, "sam", "admin") == 403 and set_role(al, "sam", "admin") == 403
+    expect set_role(al, "ann", "guest") == 403 and set_role(ann, "al", "owner") == 403
+    expect ann.delete("/workspaces/acme/members/ann").status() == 403
+    expect sam.delete("/workspaces/acme/members/al").status() == 403
+    expect set_role(al, "sam", "guest") == 204
+    expect sam.delete("/workspaces/acme/members/sam").status() == 204
+    expect sam.get("/workspaces").int_at("items.size") == 0
+  })
+}
+
+test "a new guest keeps only their private channels, and someone who returns has none" {
+  with_server(() => {
+    ann = found_workspace("acme", "ann")
+    sam = hire(ann, "acme", "sam", "guest")
+    _ = create_channel(ann, "acme", "general", adding: ["sam"])
+    _ = create_channel(ann, "acme", "leads", true, ["sam"])
+    expect set_role(ann, "sam", "guest") == 204
+    expect channel_names(sam, "acme") == ["general", "leads"]
+    expect set_role(ann, "sam", "member") == 204 and set_role(ann, "sam", "guest") == 204
+    expect channel_names(sam, "acme") == ["leads"]
+
+    expect ann.delete("/workspaces/acme/members/sam").status() == 204
+    expect sam.get("/workspaces/acme/channels").status() == 404
+    add_member(ann, "acme", sam, "sam", "member")
+    expect channel_names(sam, "acme") == ["general"]
+  })
+}
+
+test "removing someone ends the invitations from them and to them, and keeps their handle" {
+  with_server(() => {
+    ann = found_workspace("acme", "ann")
+    (al, pal) = (hire(ann, "acme", "al", "admin"), sign_up("pal"))
+    from_al = invite(al, "acme", "pal@example.com", "member").int_at("id")
+    to_al = invite(ann, "acme", "al@example.com", "member").int_at("id")
+    expect ann.delete("/workspaces/acme/members/al").status() == 204
+    expect accept_invitation(pal, from_al, "pal").status() == 404
+    expect accept_invitation(al, to_al, "al").status() == 404
+
+    to_pal = invite(ann, "acme", "pal@example.com", "member").int_at("id")
+    expect accept_invitation(pal, to_pal, "al").text_at("code") == "handle_taken"
+  })
+}
