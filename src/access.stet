@@ -72,6 +72,16 @@ Listings is tables.Shared {
   fixed = ["channel_id", "person_id"]
 }
 
+pub type Messages {}
+
+Messages is tables.Shared {
+  name = "message"
+  fixed = ["author_id", "body", "posted_at"]
+}
+
+pub type Mentions {}
+Mentions is tables.Shared { name = "mention" }
+
 // ## Callers
 // Anyone who isn't in the path's workspace gets 404, as if it didn't exist.
 
@@ -364,4 +374,41 @@ pub fn set_role(edit tx: Tx, writer: Writer, handle: Str, role: Role) {
     where workspace_id = {viewer.workspace_id}
       and (invited_by = {person} or email = (select email from {People.rows()} where id = {person}))
     """)
+}
+
+// ## Messages
+
+pub fn messages_in(channel: OpenChannel) -> Rows<Messages> {
+  Messages.rows().where("channel_id = {channel.id}").read_only()
+}
+
+pub fn editable_messages(_: Writer, channel: OpenChannel) -> Writable<Messages, Everyone> {
+  Messages.rows().restrict_to("channel_id = {channel.id}")
+}
+
+fn readable_messages(viewer: Viewer) -> Rows<Messages> {
+  Messages.rows().where("channel_id in (select id from {readable_channels(viewer)})").read_only()
+}
+
+// Being mentioned doesn't show anyone a message that they couldn't read anyway.
+pub fn messages_mentioning(viewer: Viewer) -> Rows<Messages> {
+  readable_messages(viewer)
+    .where("id in (select message_id from {Mentions.rows()} where person_id = {viewer.person})")
+}
+
+pub fn readable_mentions(viewer: Viewer) -> Rows<Mentions> {
+  Mentions.rows().where("message_id in (select id from {readable_messages(viewer)})").read_only()
+}
+
+pub fn new_mentions(_: Writer, message_id: Int) -> Writable<Mentions, Everyone> {
+  Mentions.rows().restrict_to("message_id = {message_id}")
+}
+
+// This counts private channels' messages too.
+pub fn count_messages(edit tx: Tx, viewer: Viewer) -> Int {
+  viewer.require_role(:admin)
+  row.required(tx.one<Int>("""
+    select count(*) from {Messages.rows()}
+    where channel_id in (select id from {channels_in(viewer.workspace_id)})
+    """))
 }

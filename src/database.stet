@@ -1,5 +1,6 @@
 // The tables.
 import server/db
+import server/db_rules
 import server/idempotency_sql
 import server/jobs_sql
 import server/members_sql
@@ -69,5 +70,25 @@ pub Migrations is db.Schema {
         create index listing_by_person on listing (person_id)
         """,
     ),
+    db.step(
+      "create_message",
+      """
+        create table message (
+          id bigserial primary key,
+          channel_id bigint not null references channel,
+          author_id text not null references person,
+          body text not null,
+          posted_at timestamptz not null default now());
+        create index message_by_channel on message (channel_id, id);
+        create table mention (
+          message_id bigint not null references message,
+          starts_at integer not null,
+          ends_at integer not null,
+          person_id text not null references person,
+          primary key (message_id, starts_at));
+        create index mention_by_person on mention (person_id, message_id)
+        """,
+    ),
+    db_rules.on_update("mention_is_final", "mention", "false"),
   ]
 }

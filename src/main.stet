@@ -14,6 +14,7 @@ import ./accounts
 import ./channels
 import ./database
 import ./invitations
+import ./messages
 import ./workspaces
 
 fn add_routes(edit router: http.Router<Text>) {
@@ -21,6 +22,7 @@ fn add_routes(edit router: http.Router<Text>) {
   workspaces.add_routes(edit router)
   invitations.add_routes(edit router)
   channels.add_routes(edit router)
+  messages.add_routes(edit router)
   router.health("/healthz", () => true)
 }
 

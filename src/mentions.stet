@@ -1,10 +1,11 @@
 // Finds the @handles in a message, and shows it again with the handles that those people have now.
 // A mention is tied to a person when it's posted. Its text is never looked up a second time.
+import sql { Row }
 import unicode
 import ./names
 
 // The bytes of an @handle in a message, including the @.
-pub data Span { starts_at: Size, ends_at: Size } where starts_at < ends_at
+pub data Span is Row { starts_at: Size, ends_at: Size }
 
 pub data Mention { span: Span, handle: Text }
 

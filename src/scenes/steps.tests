@@ -100,3 +100,26 @@ pub fn create_channel(
 pub fn channel_names(member: TestClient, workspace: Str) -> List<Text> {
   column(member.get("/workspaces/{workspace}/channels"), "name")
 }
+
+pub fn try_post(author: TestClient, workspace: Str, channel: Int, text: Str) -> Reply {
+  body = json.object().put("text", text).finish()
+  author.post("/workspaces/{workspace}/channels/{channel}/messages", body)
+}
+
+pub fn post(author: TestClient, workspace: Str, channel: Int, text: Str) -> Int {
+  try_post(author, workspace, channel, text).int_at("id")
+}
+
+// Returns the oldest first, each as "author: text".
+pub fn transcript(page: Reply) -> List<Text> {
+  (authors, texts) = (column(page, "author.handle"), column(page, "text"))
+  List.filled_by(texts.size, i => "{authors[i]}: {texts[i]}").reversed()
+}
+
+pub fn history(reader: TestClient, workspace: Str, channel: Int) -> List<Text> {
+  transcript(reader.get("/workspaces/{workspace}/channels/{channel}/messages"))
+}
+
+pub fn count_messages(admin: TestClient, workspace: Str) -> Int {
+  admin.get("/workspaces/{workspace}/message-count").int_at("messages")
+}

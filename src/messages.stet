@@ -1,0 +1,128 @@
+// Posting and reading messages. A message keeps its author, and whoever it mentions, as people and
+// not as handles, and is shown with the handles that they have now.
+import json { Json }
+import sql { Row, Rows }
+import server/db { Page, Tx }
+import server/http { Created }
+import server/owned
+import server/row
+import server/verbs { Verbs }
+import ./access { Messages, Named, Viewer, Writer }
+import ./mentions { Mention, Span }
+
+pub fn add_routes(edit router: http.Router<Text>) {
+  router.change("POST /workspaces/:workspace/channels/:channel/messages", post)
+  router.query("GET /workspaces/:workspace/channels/:channel/messages", list)
+  router.query("GET /workspaces/:workspace/mentions", list_mentioning)
+  router.query("GET /workspaces/:workspace/message-count", count)
+}
+
+type Body = Text where 1 <= it.char_count() <= 4_000
+
+data NewMessage is Json { text: Body }
+data Posted is Json, Row { id: Int }
+data StoredMention is Row { message_id: Int, span: Span, person_id: Text }
+
+fn post(writer: Writer, edit tx: Tx, channel: Int, new: NewMessage) -> Created<Posted> {
+  open = access.open_channel(edit tx, writer.viewer, channel)
+  posted = row.required(tx.execute_one<Posted>("""
+    insert into {access.editable_messages(writer, open)} (channel_id, author_id, body)
+    values ({open.id}, {writer.viewer.person}, {new.text}) returning id
+    """))
+  save_mentions(edit tx, writer, posted.id, mentions.find(new.text))
+  Created(posted)
+}
+
+// A handle that nobody has is plain text, and stays so even if someone gets it later.
+fn save_mentions(edit tx: Tx, writer: Writer, message_id: Int, found: [Mention]) {
+  if found.is_empty() { return }
+  wanted = found.map(mention => copy mention.handle)
+  known = tx.all<Named>(
+    "select * from {access.handles(writer.viewer)} known where handle = any({wanted})"
+  )
+  people = Map.of(known, named => (copy named.handle, copy named.person))
+  stored = found.filter_map(mention => {
+    StoredMention { message_id, span: mention.span, person_id: try people.get(mention.handle) }
+  })
+
+  _ = tx.insert_all(access.new_mentions(writer, message_id), stored)
+}
+
+type Paging = owned.Wanted<50>
+
+data StoredMessage is Row {
+  id: Int,
+  channel_id: Int,
+  author_id: Text,
+  body: Text,
+  posted_at: Moment,
+}
+
+data Message is Json {
+  id: Int,
+  channel: Int,
+  author: Named,
+  text: Text,
+  mentions: List<Named>,
+  posted_at: Moment,
+}
+
+fn list(viewer: Viewer, edit tx: Tx, channel: Int, paging: Paging) -> Page<Message> {
+  open = access.open_channel(edit tx, viewer, channel)
+  newest_first(edit tx, viewer, access.messages_in(open), paging)
+}
+
+fn list_mentioning(viewer: Viewer, edit tx: Tx, paging: Paging) -> Page<Message> {
+  newest_first(edit tx, viewer, access.messages_mentioning(viewer), paging)
+}
+
+fn newest_first(
+  edit tx: Tx,
+  viewer: Viewer,
+  rows: Rows<Messages>,
+  paging: Paging,
+) -> Page<Message> {
+  page = tx.page<StoredMessage>(rows, "id desc", paging.page())
+  ids = page.items.map(message => message.id)
+  stored = tx.all<StoredMention>("""
+    select * from {access.readable_mentions(viewer)} where message_id = any({ids})
+    order by message_id, starts_at
+    """)
+
+  var people = Set.of(page.items.map(message => copy message.author_id))
+  for mention in stored { people.add(mention.person_id) }
+  known = tx.all<Named>(
+    "select * from {access.handles(viewer)} known where person = any({people.keys()})"
+  )
+
+  handles = Map.of(known, named => (copy named.person, copy named.handle))
+  by_message = stored.group_by(mention => mention.message_id)
+  items = page.items.map(message => show(message, by_message.get(message.id) else [], handles))
+  Page { items, next: page.next }
+}
+
+fn show(message: StoredMessage, stored: [StoredMention], handles: Map<Text, Text>) -> Message {
+  current = stored.map(mention => Mention {
+    span: mention.span,
+    handle: name(mention.person_id, handles).handle,
+  })
+
+  Message {
+    id: message.id,
+    channel: message.channel_id,
+    author: name(message.author_id, handles),
+    text: mentions.render(message.body, current),
+    mentions: stored.map(mention => name(mention.person_id, handles)),
+    posted_at: message.posted_at,
+  }
+}
+
+fn name(person: Str, handles: Map<Text, Text>) -> Named {
+  Named { person, handle: handles.get(person) else panic("a workspace keeps its former members") }
+}
+
+data Count is Json { messages: Int }
+
+fn count(viewer: Viewer, edit tx: Tx) -> Count {
+  Count { messages: access.count_messages(edit tx, viewer) }
+}
