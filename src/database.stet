@@ -90,5 +90,12 @@ pub Migrations is db.Schema {
         """,
     ),
     db_rules.on_update("mention_is_final", "mention", "false"),
+    db.step(
+      "add_pins",
+      """
+        alter table message add is_pinned boolean not null default false;
+        create index pin_by_channel on message (channel_id, id) where is_pinned
+        """,
+    ),
   ]
 }

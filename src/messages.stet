@@ -1,5 +1,5 @@
-// Posting and reading messages. A message keeps its author, and whoever it mentions, as people and
-// not as handles, and is shown with the handles that they have now.
+// Posting, pinning and reading messages. A message keeps its author, and whoever it mentions, as
+// people and not as handles, and is shown with the handles that they have now.
 import json { Json }
 import sql { Row, Rows }
 import server/db { Page, Tx }
@@ -13,6 +13,9 @@ import ./mentions { Mention, Span }
 pub fn add_routes(edit router: http.Router<Text>) {
   router.change("POST /workspaces/:workspace/channels/:channel/messages", post)
   router.query("GET /workspaces/:workspace/channels/:channel/messages", list)
+  router.change("PUT /workspaces/:workspace/channels/:channel/pins/:message", pin)
+  router.change("DELETE /workspaces/:workspace/channels/:channel/pins/:message", unpin)
+  router.query("GET /workspaces/:workspace/channels/:channel/pins", list_pinned)
   router.query("GET /workspaces/:workspace/mentions", list_mentioning)
   router.query("GET /workspaces/:workspace/message-count", count)
 }
@@ -48,6 +51,20 @@ fn save_mentions(edit tx: Tx, writer: Writer, message_id: Int, found: [Mention])
   _ = tx.insert_all(access.new_mentions(writer, message_id), stored)
 }
 
+fn pin(writer: Writer, edit tx: Tx, channel: Int, message: Int) {
+  set_pinned(edit tx, writer, channel, message, true)
+}
+
+fn unpin(writer: Writer, edit tx: Tx, channel: Int, message: Int) {
+  set_pinned(edit tx, writer, channel, message, false)
+}
+
+// A pin is part of its message, so it goes wherever that does.
+fn set_pinned(edit tx: Tx, writer: Writer, channel: Int, message: Int, is_pinned: Bool) {
+  messages = access.editable_messages(writer, access.open_channel(edit tx, writer.viewer, channel))
+  tx.must_change("update {messages} set is_pinned = {is_pinned} where id = {message}")
+}
+
 type Paging = owned.Wanted<50>
 
 data StoredMessage is Row {
@@ -55,6 +72,7 @@ data StoredMessage is Row {
   channel_id: Int,
   author_id: Text,
   body: Text,
+  is_pinned: Bool,
   posted_at: Moment,
 }
 
@@ -64,12 +82,18 @@ data Message is Json {
   author: Named,
   text: Text,
   mentions: List<Named>,
+  is_pinned: Bool,
   posted_at: Moment,
 }
 
 fn list(viewer: Viewer, edit tx: Tx, channel: Int, paging: Paging) -> Page<Message> {
   open = access.open_channel(edit tx, viewer, channel)
   newest_first(edit tx, viewer, access.messages_in(open), paging)
+}
+
+fn list_pinned(viewer: Viewer, edit tx: Tx, channel: Int, paging: Paging) -> Page<Message> {
+  open = access.open_channel(edit tx, viewer, channel)
+  newest_first(edit tx, viewer, access.messages_in(open).where("is_pinned"), paging)
 }
 
 fn list_mentioning(viewer: Viewer, edit tx: Tx, paging: Paging) -> Page<Message> {
@@ -113,6 +137,7 @@ fn show(message: StoredMessage, stored: [StoredMention], handles: Map<Text, Text
     author: name(message.author_id, handles),
     text: mentions.render(message.body, current),
     mentions: stored.map(mention => name(mention.person_id, handles)),
+    is_pinned: message.is_pinned,
     posted_at: message.posted_at,
   }
 }

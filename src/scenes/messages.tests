@@ -63,3 +63,18 @@ test "a retry under the same key doesn't post twice" {
     expect count_messages(ann, "acme") == 1
   })
 }
+
+test "a message is pinned and unpinned through its own channel" {
+  with_server(() => {
+    ann = found_workspace("acme", "ann")
+    (general, random) =
+      (create_channel(ann, "acme", "general"), create_channel(ann, "acme", "random"))
+    (rules, _) = (post(ann, "acme", general, "be kind"), post(ann, "acme", general, "lunch?"))
+    pins = "/workspaces/acme/channels/{general}/pins"
+    expect ann.put("/workspaces/acme/channels/{random}/pins/{rules}", "").status() == 404
+    expect ann.put("{pins}/{rules}", "").status() == 204
+    expect transcript(ann.get(pins)) == ["ann: be kind"]
+    expect ann.delete("{pins}/{rules}").status() == 204
+    expect transcript(ann.get(pins)).is_empty()
+  })
+}
