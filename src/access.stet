@@ -82,6 +82,10 @@ Messages is tables.Shared {
 pub type Mentions {}
 Mentions is tables.Shared { name = "mention" }
 
+// Each is one owner's agreement to fold their workspace into another.
+pub type Offers {}
+Offers is tables.Shared { name = "offer" }
+
 // ## Callers
 // Anyone who isn't in the path's workspace gets 404, as if it didn't exist.
 
@@ -411,4 +415,55 @@ pub fn count_messages(edit tx: Tx, viewer: Viewer) -> Int {
     select count(*) from {Messages.rows()}
     where channel_id in (select id from {channels_in(viewer.workspace_id)})
     """))
+}
+
+// ## Offers to merge
+
+// A workspace that has been folded into another has no members left, and isn't found.
+fn find_workspace(edit tx: Tx, name: Str) -> Int {
+  error.found(tx.one<Int>("""
+    select id from {Workspaces.rows()}
+    where name = {name} and id in (select workspace_id from {Members.rows()} where role = 'owner')
+    """))
+}
+
+// This replaces any earlier offer.
+pub fn make_offer(edit tx: Tx, writer: Writer, host: Str) {
+  writer.viewer.require_role(:owner)
+  (incoming_id, host_id) = (writer.viewer.workspace_id, find_workspace(edit tx, host))
+  error.check(host_id != incoming_id, "A workspace can't be merged into itself.")
+  tx.execute("""
+    insert into {Offers.rows()} (incoming_id, host_id) values ({incoming_id}, {host_id})
+    on conflict (incoming_id) do update set host_id = excluded.host_id
+    """)
+}
+
+pub fn withdraw_offer(edit tx: Tx, writer: Writer) {
+  writer.viewer.require_role(:owner)
+  tx.must_change("delete from {Offers.rows()} where incoming_id = {writer.viewer.workspace_id}")
+}
+
+pub fn decline_offer(edit tx: Tx, writer: Writer, incoming: Str) {
+  writer.viewer.require_role(:owner)
+  incoming_id = find_workspace(edit tx, incoming)
+  tx.must_change(
+    "delete from {Offers.rows()} where incoming_id = {incoming_id} and host_id = {writer.viewer.workspace_id}"
+  )
+}
+
+// Anyone can give a workspace any free name, so an offer says whose verified address is behind it.
+pub data Offer is Json, Row { incoming: Text, host: Text, offered_by: Text }
+
+// Those from the caller's workspace, and those to it.
+pub fn offers(viewer: Viewer) -> Rows<Offer> {
+  viewer.require_role(:owner)
+  """
+    select incoming.name as incoming, host.name as host, email as offered_by
+    from {Offers.rows()}
+      join {Workspaces.rows()} incoming on incoming.id = incoming_id
+      join {Workspaces.rows()} host on host.id = host_id
+      join {Members.rows()} on member.workspace_id = incoming_id and role = 'owner'
+      join {People.rows()} on person.id = member.person_id
+    where {viewer.workspace_id} in (incoming_id, host_id)
+    """
 }

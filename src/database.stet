@@ -97,5 +97,15 @@ pub Migrations is db.Schema {
         create index pin_by_channel on message (channel_id, id) where is_pinned
         """,
     ),
+    db.step(
+      "create_offer",
+      """
+        create table offer (
+          incoming_id bigint primary key references workspace,
+          host_id bigint not null references workspace,
+          check (incoming_id <> host_id));
+        create index offer_by_host on offer (host_id)
+        """,
+    ),
   ]
 }

@@ -15,6 +15,7 @@ import ./channels
 import ./database
 import ./invitations
 import ./messages
+import ./offers
 import ./workspaces
 
 fn add_routes(edit router: http.Router<Text>) {
@@ -23,6 +24,7 @@ fn add_routes(edit router: http.Router<Text>) {
   invitations.add_routes(edit router)
   channels.add_routes(edit router)
   messages.add_routes(edit router)
+  offers.add_routes(edit router)
   router.health("/healthz", () => true)
 }
 

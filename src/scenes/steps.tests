@@ -123,3 +123,8 @@ pub fn history(reader: TestClient, workspace: Str, channel: Int) -> List<Text> {
 pub fn count_messages(admin: TestClient, workspace: Str) -> Int {
   admin.get("/workspaces/{workspace}/message-count").int_at("messages")
 }
+
+pub fn offer(owner: TestClient, incoming: Str, host: Str) -> Reply {
+  body = json.object().put("host", host).finish()
+  owner.put("/workspaces/{incoming}/merge-offer", body)
+}
