@@ -125,8 +125,38 @@ pub Writer is verbs.Caller<Text> {
   }
 }
 
+// A write shares this advisory lock of its workspace's, and a merge holds it alone.
+const merge_lock = 1
+
+// A write doesn't wait for a merge. That may be long, and those waiting would take all of the
+// database connections from other workspaces.
 fn lock_workspace(edit tx: Tx, id: Int) {
+  is_free = row.required(
+    tx.one<Bool>("select pg_try_advisory_xact_lock_shared({merge_lock}::int, {id}::int)")
+  )
+  if not is_free {
+    fail error.with_retry_after(
+      error.unavailable("the workspace is being merged", code: "merging"),
+      1s,
+    )
+  }
+
   _ = tx.one<Int>("select id from {Workspaces.rows()} where id = {id} for no key update")
+}
+
+// An owner who holds no lock yet, because a merge has to take two in order.
+pub check Owner { viewer: Viewer }
+
+pub Owner is verbs.Caller<Text> {
+  checks = ["member", "owner"]
+
+  fn enter(by: SignedIn<Text>, _request: http.Request) { rate.enforce(write_rate, by.id) }
+
+  fn admit(take by: SignedIn<Text>, given: InWorkspace, edit tx: Tx) -> Owner {
+    viewer = find_viewer(edit tx, by.id, given.workspace)
+    viewer.require_role(:owner)
+    Owner { viewer }
+  }
 }
 
 data Seat is Row { workspace_id: Int, role: Role }
@@ -466,4 +496,50 @@ pub fn offers(viewer: Viewer) -> Rows<Offer> {
       join {People.rows()} on person.id = member.person_id
     where {viewer.workspace_id} in (incoming_id, host_id)
     """
+}
+
+// ## Merging
+
+// Both owners have agreed, and nothing else can write to either workspace until the commit. It's
+// the only way to reach two workspaces' rows.
+pub check Agreement { pub readonly host_id: Int, pub readonly incoming_id: Int }
+
+// Uses up the offer, and ends whatever else would lead into the incoming workspace. The host's own
+// offer ends too, since that was for the host as it was.
+pub fn accept_offer(edit tx: Tx, owner: Owner, incoming: Str) -> Agreement {
+  (host_id, incoming_id) = (owner.viewer.workspace_id, find_workspace(edit tx, incoming))
+  offer = Offers.rows().where("incoming_id = {incoming_id} and host_id = {host_id}")
+  _ = error.found(tx.one<Int>("select host_id from {offer}"))
+
+  for id in [min(host_id, incoming_id), max(host_id, incoming_id)] {
+    _ = tx.one<Text>("select pg_advisory_xact_lock({merge_lock}::int, {id}::int)::text")
+  }
+
+  // During that wait, the offer may have ended, or the host may have been folded into another.
+  _ = error.found(tx.one<Int>("""
+    select host_id from {offer}
+    where host_id in (select workspace_id from {Members.rows()} where person_id = {owner.viewer.person} and role = 'owner')
+    """))
+
+  tx.execute(
+    "delete from {Offers.rows()} where incoming_id in ({host_id}, {incoming_id}) or host_id = {incoming_id}"
+  )
+  tx.execute("delete from {Invitations.rows()} where workspace_id = {incoming_id}")
+  Agreement { host_id, incoming_id }
+}
+
+pub fn Agreement.members(self) -> Writable<Members, Everyone> {
+  Members.rows().where("workspace_id in ({@host_id}, {@incoming_id})")
+}
+
+pub fn Agreement.channels(self) -> Writable<Channels, Everyone> {
+  Channels.rows().where("workspace_id in ({@host_id}, {@incoming_id})")
+}
+
+pub fn Agreement.listings(self) -> Writable<Listings, Everyone> {
+  Listings.rows().where("channel_id in (select id from {@channels()})")
+}
+
+pub fn Agreement.messages(self) -> Writable<Messages, Everyone> {
+  Messages.rows().where("channel_id in (select id from {@channels()})")
 }

@@ -14,6 +14,7 @@ import ./accounts
 import ./channels
 import ./database
 import ./invitations
+import ./merges
 import ./messages
 import ./offers
 import ./workspaces
@@ -25,6 +26,7 @@ fn add_routes(edit router: http.Router<Text>) {
   channels.add_routes(edit router)
   messages.add_routes(edit router)
   offers.add_routes(edit router)
+  merges.add_routes(edit router)
   router.health("/healthz", () => true)
 }
 

@@ -128,3 +128,12 @@ pub fn offer(owner: TestClient, incoming: Str, host: Str) -> Reply {
   body = json.object().put("host", host).finish()
   owner.put("/workspaces/{incoming}/merge-offer", body)
 }
+
+pub fn accept_offer(owner: TestClient, host: Str, incoming: Str) -> Reply {
+  owner.post("/workspaces/{host}/merge-offers/{incoming}/accept", "")
+}
+
+pub fn merge(incoming_owner: TestClient, incoming: Str, host_owner: TestClient, host: Str) {
+  expect offer(incoming_owner, incoming, host).status() == 204
+  expect accept_offer(host_owner, host, incoming).status() == 200
+}

@@ -1,0 +1,88 @@
+// Reads a workspace from the database for a merge, and saves the plan that was made from it.
+import sql { Row }
+import server/db { Tx }
+import ./access { Agreement }
+import ./merge { Channel, Member, Plan, Workspace }
+import ./names { Name }
+import ./roles { Role }
+
+data MemberRow is Row { workspace_id: Int, person_id: Text, handle: Name, role: Role }
+data ChannelRow is Row { id: Int, name: Name, is_private: Bool, listed: Set<Text>, messages: Int }
+
+pub fn load(edit tx: Tx, agreement: Agreement, id: Int) -> Workspace {
+  // The order decides who gets which new name, so it's fixed.
+  members = tx.all<MemberRow>(
+    "select * from {agreement.members()} where workspace_id = {id} order by handle"
+  )
+  channels = tx.all<ChannelRow>("""
+    select id, name, is_private,
+      array(select person_id from {agreement.listings()} where channel_id = channel.id) as listed,
+      (select count(*) from {agreement.messages()} where channel_id = channel.id) as messages
+    from {agreement.channels()} where workspace_id = {id} order by id
+    """)
+
+  Workspace {
+    members: Map.of(
+      members,
+      row => (copy row.person_id, Member { handle: row.handle, role: row.role }),
+    ),
+    channels: Map.of(channels, row => {
+      (
+        row.id,
+        Channel {
+          name: row.name,
+          is_private: row.is_private,
+          listed: row.listed,
+          messages: row.messages,
+        },
+      )
+    }),
+  }
+}
+
+// The plan is proved, but these statements aren't. So the result is read back, and unless it's just
+// what was planned, the panic rolls the transaction back.
+pub fn save(edit tx: Tx, agreement: Agreement, incoming: Workspace, plan: Plan) {
+  move_members(edit tx, agreement, incoming, plan)
+  for id, _ in incoming.channels {
+    if plan.joined.get(id) is some(into) {
+      join_channel(edit tx, agreement, id, into)
+    } else {
+      tx.must_change("""
+        update {agreement.channels()}
+        set workspace_id = {agreement.host_id}, name = {plan.merged.channels[id].name} where id = {id}
+        """)
+    }
+  }
+
+  if load(edit tx, agreement, agreement.host_id) != plan.merged {
+    panic("the merged workspace isn't the one that was planned")
+  }
+}
+
+fn move_members(edit tx: Tx, agreement: Agreement, incoming: Workspace, plan: Plan) {
+  rows = incoming.members.map((person, _) => {
+    after = plan.merged.members[person]
+    MemberRow {
+      workspace_id: agreement.host_id,
+      person_id: person,
+      handle: after.handle,
+      role: after.role,
+    }
+  })
+
+  tx.execute("delete from {agreement.members()} where workspace_id = {agreement.incoming_id}")
+  _ = tx.insert_all(
+    agreement.members(),
+    rows,
+    on_conflict: "(workspace_id, person_id) do update set role = excluded.role",
+  )
+}
+
+// A message keeps its id, so its pin and its mentions go with it, and the two histories interleave
+// in the order that they were written.
+fn join_channel(edit tx: Tx, agreement: Agreement, id: Int, into: Int) {
+  tx.execute("update {agreement.messages()} set channel_id = {into} where channel_id = {id}")
+  tx.execute("delete from {agreement.listings()} where channel_id = {id}")
+  tx.must_change("delete from {agreement.channels()} where id = {id}")
+}

@@ -1,0 +1,50 @@
+// The second half of an agreement: the host's owner accepts an offer, and the workspaces are merged
+// in that one transaction.
+import error
+import json { Json }
+import server/db { Tx }
+import server/http
+import server/verbs { Verbs }
+import ./access { Owner }
+import ./limits
+import ./merge { Workspace }
+import ./merge_rows
+
+pub fn add_routes(edit router: http.Router<Text>) {
+  router.with(http.Options { time_limit: 20m, cpu: 5s }, group => {
+    group.change("POST /workspaces/:workspace/merge-offers/:incoming/accept", accept)
+  })
+}
+
+data Counts is Json { host: Int, incoming: Int, merged: Int }
+data Merged is Json { messages: Counts }
+
+fn accept(owner: Owner, edit tx: Tx, incoming: Str) -> Merged {
+  agreement = access.accept_offer(edit tx, owner, incoming)
+  ours = merge_rows.load(edit tx, agreement, agreement.host_id)
+  theirs = merge_rows.load(edit tx, agreement, agreement.incoming_id)
+  plan = merge.plan(ours, theirs, incoming)
+  if not is_within_limits(plan.merged) {
+    fail error.conflict("The merged workspace would be over a limit.", code: "full")
+  }
+
+  merge_rows.save(edit tx, agreement, theirs, plan)
+  Merged {
+    messages: Counts {
+      host: messages(ours),
+      incoming: messages(theirs),
+      merged: messages(plan.merged),
+    },
+  }
+}
+
+fn messages(workspace: Workspace) -> Int {
+  workspace.channels.map((_, channel) => channel.messages).sum()
+}
+
+fn is_within_limits(workspace: Workspace) -> Bool {
+  listings = workspace.channels.map((_, channel) => channel.listed.size).sum()
+  workspace.members.size <= limits.members_per_workspace
+    and workspace.channels.size <= limits.channels_per_workspace
+    and listings <= limits.listings_per_workspace
+}

@@ -1,0 +1,92 @@
+import server/scenarios
+import ./steps {
+  accept_invitation, accept_offer, add_member, channel_names, column, count_messages,
+  create_channel, found_workspace, hire, history, invite, merge, offer, post, sign_up, transcript,
+  try_create_workspace, try_post, with_server,
+}
+
+with scenarios
+
+test "two companies each have a general and a sam" {
+  with_server(() => {
+    (ann, bo) = (found_workspace("acme", "ann"), found_workspace("beta", "bo"))
+    (our_sam, their_sam, kim) =
+      (hire(ann, "acme", "sam"), sign_up("sam2"), hire(ann, "acme", "kim"))
+    add_member(bo, "beta", their_sam, "sam", "member")
+    add_member(bo, "beta", kim, "kimberly", "admin")
+    (ours, theirs) = (create_channel(ann, "acme", "general"), create_channel(bo, "beta", "general"))
+    pinned = post(their_sam, "beta", theirs, "ask @kimberly")
+    _ = post(ann, "acme", ours, "hi @sam")
+    _ = post(kim, "beta", theirs, "hi @sam, and whoever @ann is")
+    expect bo.put("/workspaces/beta/channels/{theirs}/pins/{pinned}", "").status() == 204
+
+    expect offer(bo, "beta", "acme").status() == 204
+    expect accept_offer(ann, "acme", "beta").json_at("messages")
+      == `{"host":1,"incoming":2,"merged":3}`
+
+    members = bo.get("/workspaces/acme/members")
+    expect column(members, "handle") == ["ann", "bo", "kim", "sam", "sam-beta"]
+    expect column(members, "role") == ["owner", "admin", "admin", "member", "member"]
+    expect channel_names(bo, "acme") == ["general"] and count_messages(ann, "acme") == 3
+    expect history(bo, "acme", ours)
+      == ["sam-beta: ask @kim", "ann: hi @sam", "kim: hi @sam-beta, and whoever @ann is"]
+    expect transcript(ann.get("/workspaces/acme/channels/{ours}/pins")) == ["sam-beta: ask @kim"]
+    expect column(our_sam.get("/workspaces/acme/mentions"), "author.handle") == ["ann"]
+    expect column(their_sam.get("/workspaces/acme/mentions"), "author.handle") == ["kim"]
+    expect column(ann.get("/workspaces/acme/mentions"), "text").is_empty()
+  })
+}
+
+test "private channels keep their readers, and guests gain nothing" {
+  with_server(() => {
+    (ann, bo) = (found_workspace("acme", "ann"), found_workspace("beta", "bo"))
+    (gus, gwen) = (hire(ann, "acme", "gus", "guest"), hire(bo, "beta", "gwen", "guest"))
+    ours = create_channel(ann, "acme", "leads", true)
+    theirs = create_channel(bo, "beta", "leads", true, ["gwen"])
+    _ = create_channel(ann, "acme", "help", adding: ["gus"])
+    _ = create_channel(bo, "beta", "help")
+    _ = post(bo, "beta", theirs, "our lowest price")
+    merge(bo, "beta", ann, "acme")
+
+    expect channel_names(ann, "acme") == ["help", "help-beta", "leads"]
+    expect channel_names(bo, "acme") == ["help", "help-beta", "leads-beta"]
+    expect channel_names(gus, "acme") == ["help"] and channel_names(gwen, "acme") == ["leads-beta"]
+    expect history(gwen, "acme", theirs) == ["bo: our lowest price"]
+    expect ann.get("/workspaces/acme/channels/{theirs}/messages").status() == 404
+    expect bo.get("/workspaces/acme/channels/{ours}/messages").status() == 404
+  })
+}
+
+test "nothing is merged unless both owners agree" {
+  with_server(() => {
+    (ann, bo) = (found_workspace("acme", "ann"), found_workspace("beta", "bo"))
+    (al, cy) = (hire(ann, "acme", "al", "admin"), found_workspace("core", "cy"))
+    expect accept_offer(ann, "acme", "beta").status() == 404
+    expect offer(bo, "beta", "acme").status() == 204
+    expect accept_offer(al, "acme", "beta").status() == 403
+    expect accept_offer(bo, "acme", "beta").status() == 404
+    expect accept_offer(bo, "beta", "acme").status() == 404
+    expect accept_offer(cy, "core", "beta").status() == 404
+    expect bo.delete("/workspaces/beta/merge-offer").status() == 204
+    expect accept_offer(ann, "acme", "beta").status() == 404
+    expect column(bo.get("/workspaces"), "name") == ["beta"]
+  })
+}
+
+test "nothing leads to the old workspace afterward, and its name isn't given out again" {
+  with_server(() => {
+    (ann, bo) = (found_workspace("acme", "ann"), found_workspace("beta", "bo"))
+    (cy, random) = (found_workspace("core", "cy"), create_channel(bo, "beta", "random"))
+    invitation = invite(bo, "beta", "cy@example.com", "admin").int_at("id")
+    expect offer(cy, "core", "beta").status() == 204 and offer(ann, "acme", "core").status() == 204
+    merge(bo, "beta", ann, "acme")
+
+    expect column(bo.get("/workspaces"), "name") == ["acme"]
+    expect try_post(bo, "beta", random, "@sam?").status() == 404
+    expect accept_invitation(cy, invitation, "cy").status() == 404
+    expect column(cy.get("/workspaces/core/merge-offers"), "host").is_empty()
+    expect offer(cy, "core", "beta").status() == 404
+    expect accept_offer(ann, "acme", "beta").status() == 404
+    expect try_create_workspace(cy, "beta", "cy").status() == 409
+  })
+}
