@@ -86,6 +86,16 @@ Mentions is tables.Shared { name = "mention" }
 pub type Offers {}
 Offers is tables.Shared { name = "offer" }
 
+// What each merge did. Its `workspace_id` is where its people are now, and follows later merges.
+pub type Merges {}
+Merges is tables.Shared { name = "merge" }
+
+pub type MergeMembers {}
+MergeMembers is tables.Shared { name = "merge_member" }
+
+pub type MergeChannels {}
+MergeChannels is tables.Shared { name = "merge_channel" }
+
 // ## Callers
 // Anyone who isn't in the path's workspace gets 404, as if it didn't exist.
 
@@ -542,4 +552,48 @@ pub fn Agreement.listings(self) -> Writable<Listings, Everyone> {
 
 pub fn Agreement.messages(self) -> Writable<Messages, Everyone> {
   Messages.rows().where("channel_id in (select id from {@channels()})")
+}
+
+// ## Records of merges
+
+pub data MergeRecord {
+  id: Int,
+  members: Writable<MergeMembers, Everyone>,
+  channels: Writable<MergeChannels, Everyone>,
+}
+
+pub fn Agreement.start_record(self, edit tx: Tx) -> MergeRecord {
+  tx.execute(
+    "update {Merges.rows()} set workspace_id = {@host_id} where workspace_id = {@incoming_id}"
+  )
+  id = row.required(tx.execute_one<Int>("""
+    insert into {Merges.rows()} (workspace_id, host, incoming)
+    values (
+      {@host_id},
+      (select name from {Workspaces.rows()} where id = {@host_id}),
+      (select name from {Workspaces.rows()} where id = {@incoming_id}))
+    returning id
+    """))
+  MergeRecord {
+    id,
+    members: MergeMembers.rows().where("merge_id = {id}"),
+    channels: MergeChannels.rows().where("merge_id = {id}"),
+  }
+}
+
+pub fn own_merge_members(me: auth.Owner) -> Rows<MergeMembers> {
+  MergeMembers.rows().where("person_id = {me.id}").read_only()
+}
+
+// Those that the caller went through, for as long as they stay in the workspace.
+pub fn own_merges(me: auth.Owner) -> Rows<Merges> {
+  Merges.rows()
+    .where("id in (select merge_id from {own_merge_members(me)})")
+    .where("workspace_id in (select id from {own_workspaces(me)} own)")
+    .read_only()
+}
+
+// This includes channels that the caller can't read, which `changes.describe` leaves out.
+pub fn channels_of_own_merges(me: auth.Owner) -> Rows<MergeChannels> {
+  MergeChannels.rows().where("merge_id in (select id from {own_merges(me)})").read_only()
 }

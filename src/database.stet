@@ -107,5 +107,36 @@ pub Migrations is db.Schema {
         create index offer_by_host on offer (host_id)
         """,
     ),
+    db.step(
+      "create_merge",
+      """
+        create table merge (
+          id bigserial primary key,
+          workspace_id bigint not null references workspace,
+          host text not null,
+          incoming text not null unique,
+          merged_at timestamptz not null default now());
+        create index merge_by_workspace on merge (workspace_id);
+        create table merge_member (
+          merge_id bigint not null references merge,
+          person_id text not null references person,
+          handle text not null,
+          role text not null,
+          host_role text,
+          incoming_handle text,
+          incoming_role text,
+          listed_in bigint[] not null,
+          primary key (person_id, merge_id));
+        create table merge_channel (
+          merge_id bigint not null references merge,
+          id bigint not null,
+          name text not null,
+          is_private boolean not null,
+          is_from_host boolean not null,
+          incoming_id bigint,
+          incoming_name text,
+          primary key (merge_id, id))
+        """,
+    ),
   ]
 }

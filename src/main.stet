@@ -11,6 +11,7 @@ import server/mail
 import server/session
 import server/session_sql
 import ./accounts
+import ./changes
 import ./channels
 import ./database
 import ./invitations
@@ -27,6 +28,7 @@ fn add_routes(edit router: http.Router<Text>) {
   messages.add_routes(edit router)
   offers.add_routes(edit router)
   merges.add_routes(edit router)
+  changes.add_routes(edit router)
   router.health("/healthz", () => true)
 }
 

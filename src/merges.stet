@@ -6,6 +6,7 @@ import server/db { Tx }
 import server/http
 import server/verbs { Verbs }
 import ./access { Owner }
+import ./changes
 import ./limits
 import ./merge { Workspace }
 import ./merge_rows
@@ -17,7 +18,7 @@ pub fn add_routes(edit router: http.Router<Text>) {
 }
 
 data Counts is Json { host: Int, incoming: Int, merged: Int }
-data Merged is Json { messages: Counts }
+data Merged is Json { id: Int, messages: Counts }
 
 fn accept(owner: Owner, edit tx: Tx, incoming: Str) -> Merged {
   agreement = access.accept_offer(edit tx, owner, incoming)
@@ -30,6 +31,7 @@ fn accept(owner: Owner, edit tx: Tx, incoming: Str) -> Merged {
 
   merge_rows.save(edit tx, agreement, theirs, plan)
   Merged {
+    id: changes.record(edit tx, agreement, ours, theirs, plan),
     messages: Counts {
       host: messages(ours),
       incoming: messages(theirs),

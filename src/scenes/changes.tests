@@ -1,0 +1,59 @@
+import server/scenarios { Reply, TestClient }
+import ./steps {
+  add_member, column, create_channel, found_workspace, hire, merge, sign_up, with_server,
+}
+
+with scenarios
+
+fn latest_report(member: TestClient) -> Reply {
+  member.get("/merges/{member.get("/merges").int_at("items.0.id")}")
+}
+
+fn channel_changes(report: Reply) -> List<Text> {
+  List.filled_by(report.int_at("channels.size"), i => {
+    "{report.text_at("channels.{i}.name")} {report.text_at("channels.{i}.change")}"
+  })
+}
+
+test "each member learns their own handle, role and channels" {
+  with_server(() => {
+    (ann, bo) = (found_workspace("acme", "ann"), found_workspace("beta", "bo"))
+    (gus, sam) = (hire(ann, "acme", "gus", "guest"), sign_up("sam"))
+    add_member(bo, "beta", sam, "gus", "member")
+    _ = (create_channel(ann, "acme", "general"), create_channel(ann, "acme", "leads", true))
+    _ = create_channel(ann, "acme", "help", adding: ["gus"])
+    general = create_channel(bo, "beta", "general")
+    leads = create_channel(bo, "beta", "leads", true, ["gus"])
+    merge(bo, "beta", ann, "acme")
+
+    report = latest_report(sam)
+    expect report.text_at("handle") == "gus-beta" and report.text_at("merge.host") == "acme"
+    expect report.json_at("was") == `[{"workspace":"beta","handle":"gus","role":"member"}]`
+    expect channel_changes(report) == ["general joined", "help gained", "leads-beta renamed"]
+    expect report.int_at("channels.0.was.0.id") == general
+    expect report.int_at("channels.2.id") == leads
+      and report.text_at("channels.2.was.0.name") == "leads"
+
+    expect latest_report(bo).text_at("role") == "admin"
+    expect latest_report(bo).text_at("was.0.role") == "owner"
+    expect channel_changes(latest_report(ann))
+      == ["general joined", "help unchanged", "leads unchanged"]
+    expect channel_changes(latest_report(gus)) == ["help unchanged"]
+  })
+}
+
+test "reports outlast a second merge, and are only for those who were there and still are" {
+  with_server(() => {
+    (ann, bo) = (found_workspace("acme", "ann"), found_workspace("beta", "bo"))
+    (cy, sam) = (found_workspace("core", "cy"), hire(bo, "beta", "sam"))
+    merge(bo, "beta", ann, "acme")
+    merge(ann, "acme", cy, "core")
+    expect column(sam.get("/merges"), "incoming") == ["acme", "beta"]
+    expect column(cy.get("/merges"), "incoming") == ["acme"]
+
+    first = "/merges/{sam.get("/merges").int_at("items.1.id")}"
+    expect sam.get(first).status() == 200 and cy.get(first).status() == 404
+    expect cy.delete("/workspaces/core/members/sam").status() == 204
+    expect sam.get(first).status() == 404
+  })
+}
