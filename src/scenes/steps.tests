@@ -1,6 +1,7 @@
 // The steps that scenes share. A scene runs the real server beside an empty database, on a
 // simulated network and clock.
 import json
+import sql
 import server/db { Schema }
 import server/scenarios {
   Reply, TestClient, anonymous, as_user, becomes_true, checkpoint, last_as_reply,
@@ -10,9 +11,12 @@ import server/test_db
 import ../database
 import ../main
 
-pub fn with_server(scene: fn()) {
+pub fn with_server(scene: fn()) { with_server_after([], scene) }
+
+// Runs `statements` on the database first.
+pub fn with_server_after(statements: [Sql], scene: fn()) {
   settings = ["SMTP={mail_relay_address("smtp")}", "MAIL_FROM=chat@example.com"]
-  test_db.run(main.main, database.Migrations.steps, settings: settings, scene)
+  test_db.run(main.main, database.Migrations.steps, settings: settings, inserts: statements, scene)
 }
 
 pub fn mailed_code(email: Str) -> Text {
