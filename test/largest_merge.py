@@ -1,0 +1,165 @@
+#!/usr/bin/env python3
+"""Runs the built server, merges two workspaces into one that's at every limit, and reads it.
+
+MESSAGES sets how many messages each has. The bulk of the rows are put in by psql.
+"""
+import json
+import os
+import re
+import subprocess
+import time
+import urllib.error
+import urllib.request
+from concurrent.futures import ThreadPoolExecutor
+
+MESSAGES = int(os.environ.get("MESSAGES", 50_000))
+
+
+def call(token, method, path, body=None):
+    headers = {"content-type": "application/json"}
+    if token:
+        headers["authorization"] = f"Bearer {token}"
+    data = None if body is None else json.dumps(body).encode()
+    request = urllib.request.Request(os.environ["URL"] + path, data, headers, method=method)
+    try:
+        response = urllib.request.urlopen(request, timeout=600)
+    except urllib.error.HTTPError as refusal:
+        response = refusal
+    return response.status, json.loads(response.read() or "null")
+
+
+def expect(status, token, method, path, body=None):
+    began = time.monotonic()
+    got, reply = call(token, method, path, body)
+    print(f"{time.monotonic() - began:7.3f} s  {got} {method} {path}")
+    assert got == status, reply
+    return reply
+
+
+def sql(statements):
+    command = ["psql", "-XAqt", "-v", "ON_ERROR_STOP=1", os.environ["DATABASE_URL"]]
+    return subprocess.run(command, input=statements, text=True, check=True, stdout=subprocess.PIPE).stdout.strip()
+
+
+def wait_for_log(pattern):
+    for _ in range(600):
+        with open("server.log") as log:
+            if found := re.search(pattern, log.read()):
+                return found
+        time.sleep(0.1)
+    raise TimeoutError(pattern)
+
+
+def found_workspace(workspace, name):
+    email = f"{name}@example.com"
+    expect(202, None, "POST", "/email-codes", {"email": email})
+    code = wait_for_log(f'to "{email}".*\n.*mail: +(\\S+)')[1]
+    account = {"email": email, "code": code, "password": "a password for tests"}
+    token = expect(201, None, "POST", "/accounts", account)["token"]
+    expect(201, token, "POST", "/workspaces", {"name": workspace, "handle": name})
+    return token
+
+
+def fill(workspace):
+    """Gives it half of each limit, with the same handles and channel names as the other."""
+    sql(f"""
+        select id as workspace from workspace where name = '{workspace}' \\gset
+        create temp table staff as select n, md5('{workspace}' || n) as id from generate_series(1, 9999) n;
+        insert into st_member (id, name, login_name, stamp) select id, id, id, '' from staff;
+        insert into person select id, id || '@example.com' from staff;
+        insert into member select :workspace, id, 'p' || n, 'member' from staff;
+
+        insert into channel (workspace_id, name, is_private)
+          select :workspace, 'c' || n, n > 1500 from generate_series(1, 2500) n;
+        select min(id) as first from channel where workspace_id = :workspace \\gset
+        insert into listing
+          select :first + 1500 + c, id from generate_series(0, 999) c join staff on n % 100 = c % 100;
+        insert into listing
+          select :first + 1500 + c, created_by from generate_series(0, 999, 100) c, workspace where id = :workspace;
+
+        insert into message (channel_id, author_id, body, is_pinned)
+          select :first + case when n % 2 = 0 then 0 else n % 2500 end, md5('{workspace}' || 1 + n % 9999),
+            '@p1 ' || repeat('words ', 15), n % 1000 = 0
+          from generate_series(1, {MESSAGES}) n;
+        insert into mention select id, 0, 3, md5('{workspace}1') from message where channel_id >= :first;
+        analyze person, member, channel, listing, message, mention;
+        """)
+
+
+def channel_id(workspace, name):
+    return sql(f"""select channel.id from channel join workspace on workspace.id = workspace_id
+                   where workspace.name = '{workspace}' and channel.name = '{name}'""")
+
+
+def check_merge(ann, bo, cy):
+    accept = "/workspaces/acme/merge-offers/beta/accept"
+    expect(204, bo, "PUT", "/workspaces/beta/merge-offer", {"host": "acme"})
+
+    # One more place in a channel would put the merged workspace over its limit.
+    extra = f"/workspaces/beta/channels/{channel_id('beta', 'c1501')}/members/p1"
+    expect(204, bo, "PUT", extra)
+    assert expect(409, ann, "POST", accept)["code"] == "full"
+    expect(204, bo, "DELETE", extra)
+
+    ours = f"/workspaces/acme/channels/{channel_id('acme', 'c1')}/messages"
+    with ThreadPoolExecutor() as pool:
+        merging = pool.submit(expect, 200, ann, "POST", accept)
+        while sql("select count(*) from pg_locks where locktype = 'advisory' and mode = 'ExclusiveLock'"
+                  " and database = (select oid from pg_database where datname = current_database())"
+                  " and classid = 1 and objsubid = 2 and granted") != "2":
+            assert not merging.done(), merging.result()
+
+        # Meanwhile its writes are turned away, and reads and other workspaces go on.
+        assert expect(503, ann, "POST", ours, {"text": "now?"})["code"] == "merging"
+        expect(200, ann, "GET", ours)
+        expect(201, cy, "POST", "/workspaces/core/channels", {"name": "general", "is_private": False})
+        merged = merging.result()
+
+    assert merged["messages"] == {"host": MESSAGES, "incoming": MESSAGES, "merged": 2 * MESSAGES}
+    assert expect(200, bo, "GET", ours)["items"][0]["text"].startswith("@p1-beta words")
+    assert len(expect(200, bo, "GET", f"/merges/{merged['id']}")["channels"]) == 1510
+
+
+def check_full_workspace(ann, cy):
+    acme = "/workspaces/acme"
+    general = f"{acme}/channels/{channel_id('acme', 'c1')}"
+    private = f"{acme}/channels/{channel_id('acme', 'c1501')}"
+    assert expect(200, ann, "GET", f"{acme}/message-count") == {"messages": 2 * MESSAGES}
+    for path in [f"{acme}/members", f"{acme}/channels", f"{private}/members", f"{general}/pins"]:
+        assert expect(200, ann, "GET", path)["items"]
+
+    # A full page of the messages that have the most mentions.
+    text = "@ann " + " ".join(f"@p{n % 9 + 1}" for n in range(999))
+    for _ in range(49):
+        assert call(ann, "POST", f"{general}/messages", {"text": text})[0] == 201
+    expect(201, ann, "POST", f"{general}/messages", {"text": text})
+    for path in [f"{general}/messages", f"{acme}/mentions"]:
+        assert [message["text"] for message in expect(200, ann, "GET", path)["items"]] == [text] * 50
+
+    assert expect(409, ann, "PUT", f"{private}/members/p1")["code"] == "full"
+    invited = expect(201, ann, "POST", f"{acme}/invitations", {"email": "cy@example.com", "role": "guest"})
+    assert expect(409, cy, "POST", f"/invitations/{invited['id']}/accept", {"handle": "cy"})["code"] == "full"
+    sql("""insert into channel (workspace_id, name, is_private)
+           select id, 'more' || n, false from workspace, generate_series(1, 1499) n where name = 'acme'""")
+    expect(201, ann, "POST", f"{acme}/channels", {"name": "last", "is_private": False})
+    assert expect(409, ann, "POST", f"{acme}/channels", {"name": "over", "is_private": False})["code"] == "full"
+    expect(204, ann, "DELETE", f"{acme}/members/p1-beta")
+
+
+def main():
+    settings = dict(os.environ, SMTP="log", MAIL_FROM="chat@example.com")
+    with open("server.log", "w") as log:
+        server = subprocess.Popen([os.environ["PROGRAM"]], env=settings, stdout=log, stderr=log)
+    try:
+        wait_for_log("listening on")
+        ann, bo, cy = found_workspace("acme", "ann"), found_workspace("beta", "bo"), found_workspace("core", "cy")
+        fill("acme")
+        fill("beta")
+        check_merge(ann, bo, cy)
+        check_full_workspace(ann, cy)
+    finally:
+        server.terminate()
+        server.wait()
+
+
+main()
