@@ -29,7 +29,7 @@ fn set_up_company(name: Str) -> Customer {
   expect invite(owner, "{name}-other", "{name}-member@example.com", "guest").status() == 201
 
   Customer {
-    people: [owner, member, guest],
+    people: [owner, spare, member, guest],
     never_sees: [([member, guest], "select body from message where channel_id = {leads}")],
     never_changes: [([member, guest], "select * from listing where channel_id = {leads}")],
     refused: [
