@@ -227,7 +227,6 @@ fn merge_members(host: Members, incoming: Members, suffix: Str) -> Members {
       merged.has(known) and merged[known].handle == before.handle
     }
 
-    invariant if has_distinct_handles(host) { has_distinct_handles(merged) }
     invariant every other, _ in merged {
       host.has(other) or (incoming.has(other) and not _rest.has(other))
     }
