@@ -1,4 +1,6 @@
+import server/db
 import server/scenarios
+import server/test_db
 import ./steps {
   add_member, column, count_messages, create_channel, found_workspace, hire, history, post,
   transcript, try_post, with_server,
@@ -76,5 +78,18 @@ test "a message is pinned and unpinned through its own channel" {
     expect transcript(ann.get(pins)) == ["ann: be kind"]
     expect ann.delete("{pins}/{rules}").status() == 204
     expect transcript(ann.get(pins)).is_empty()
+  })
+}
+
+test "the database refuses to point a mention at someone else" {
+  with_server(() => {
+    ann = found_workspace("acme", "ann")
+    (_, general) = (hire(ann, "acme", "sam"), create_channel(ann, "acme", "general"))
+    _ = post(ann, "acme", general, "@sam")
+    with db.Pool = db.new_pool(), db.Db = test_db.of_scene() {
+      expect db.execute("update mention set person_id = (select author_id from message)") fails _
+    }
+
+    expect history(ann, "acme", general) == ["ann: @sam"]
   })
 }
