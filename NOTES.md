@@ -18,3 +18,28 @@
 5. No message or pin is lost or doubled: the merged workspace has the sum of both message counts.
 6. Nobody is taken for me unless they've verified my email address, and nobody shares my handle.
 7. A merge happens completely or not at all.
+
+## Other rules
+- An account needs a mailed code, and its address can't change. Addresses ignore ASCII case. Someone
+  who has only been invited isn't a member, so a typed address never matches anyone.
+- Names are 1 to 64 of `a-z`, `0-9`, `-` and `_`, with a letter or a digit at each end. A long name
+  is cut to make room for what a merge adds to it.
+- Nothing of the host's is renamed, even if its channel is private and the incoming one is public.
+- Channel names are unique across public and private ones. So a full member can learn that a
+  private name is in use, by a 409 or a renaming, but nothing else about that channel.
+- A workspace has one owner, who can't leave or be replaced except by a merge.
+- Someone who is removed becomes `former`. They lose all their channels, and their handle stays
+  reserved. If they're in the other workspace, a merge lets them in with the role that they have
+  there, and doesn't restore their private channels.
+- Changing someone's role takes away the public channels that they were added to as a guest, and
+  ends the invitations from them and to them. Invitations don't expire otherwise.
+- A private channel that everyone has left can't be read again. Its messages still count.
+- An `@handle` is a mention at the start of a message, or after a space or one of `( [ { " ' “ ‘ , ; *`,
+  in any case. If nobody has the handle then, it's plain text for good, and isn't in `mentions`.
+- Being mentioned doesn't let anyone read a message. Messages can't be edited or deleted.
+- A workspace has one open offer at a time. A merge ends the incoming workspace's invitations, the
+  offers to it, and the host's own offer.
+- After a merge the incoming workspace's paths get 404, and its name is never reused. They aren't
+  forwarded, since an `@sam` that was meant for there could name someone else.
+- A merge can't be undone. Its report shows things as they were just after it, and only to those who
+  were members then and still are.
