@@ -1,0 +1,89 @@
+// What counts as a mention, seen through merges in which its handle changes.
+import server/scenarios { Reply, TestClient }
+import ./steps {
+  add_member, column, create_channel, found_workspace, merge, post, sign_up, with_server,
+}
+
+with scenarios
+
+// A workspace with a public channel, and a sam who is in no other.
+data Company { name: Text, owner: TestClient, sam: TestClient, sam_id: Text, channel: Int }
+
+fn found_company(name: Str, owner_name: Str) -> Company {
+  (owner, sam) = (found_workspace(name, owner_name), sign_up("sam-of-{name}"))
+  add_member(owner, name, sam, "sam", "member")
+  channel = create_channel(owner, name, "{name}-news")
+  Company { name, owner, sam, sam_id: person_called(owner, name, "sam"), channel }
+}
+
+fn person_called(member: TestClient, workspace: Str, handle: Str) -> Text {
+  members = member.get("/workspaces/{workspace}/members")
+  at = column(members, "handle").find(handle) else panic("nobody has that handle")
+  members.text_at("items.{at}.person")
+}
+
+fn Company.take_over(self, incoming: Company) {
+  merge(incoming.owner, incoming.name, @owner, @name)
+}
+
+data Seen { text: Text, people: List<Text> }
+
+// Returns the oldest first.
+fn seen_in(page: Reply) -> List<Seen> {
+  List
+    .filled_by(page.int_at("items.size"), i => Seen {
+      text: page.text_at("items.{i}.text"),
+      people: List.filled_by(
+        page.int_at("items.{i}.mentions.size"),
+        j => page.text_at("items.{i}.mentions.{j}.person"),
+      ),
+    })
+    .reversed()
+}
+
+fn Company.messages(self, channel: Int) -> List<Seen> {
+  seen_in(@owner.get("/workspaces/{@name}/channels/{channel}/messages"))
+}
+
+fn Company.mentions_of(self, person: TestClient) -> List<Seen> {
+  seen_in(person.get("/workspaces/{@name}/mentions"))
+}
+
+test "a mention follows its person wherever it stands, except in an address or a link" {
+  with_server(() => {
+    (acme, beta) = (found_company("acme", "ann"), found_company("beta", "bo"))
+    (bo, sam) = (person_called(beta.owner, "beta", "bo"), beta.sam_id)
+    addresses = "x@sam.com josé@sam.com 7@sam"
+    links = "https://example.com/@sam example.com/@sam https://example.com/map,@sam"
+
+    // What's posted, how it reads after the merge, and whom it mentions.
+    cases: List<(Text, Text, List<Text>)> = [
+      ("@bo/@sam", "@bo/@sam-beta", [bo, sam]),
+      ("cc:@sam", "cc:@sam-beta", [sam]),
+      ("thanks—@sam", "thanks—@sam-beta", [sam]),
+      ("👋@sam", "👋@sam-beta", [sam]),
+      ("hi.@sam", "hi.@sam-beta", [sam]),
+      (
+        ">@SAM said _@sam_ or «@sam»",
+        ">@sam-beta said _@sam-beta_ or «@sam-beta»",
+        [sam, sam, sam],
+      ),
+      (addresses, addresses, []),
+      (links, links, []),
+      ("https://example.com/a cc:@sam", "https://example.com/a cc:@sam-beta", [sam]),
+      ("cc:@ann", "cc:@ann", []),
+    ]
+    for (text, _, _) in cases { _ = post(beta.owner, "beta", beta.channel, text) }
+
+    before = cases.map(((text, _, people)) => Seen { text: text.replace("@SAM", "@sam"), people })
+    expect beta.messages(beta.channel) == before
+    expect beta.mentions_of(beta.sam) == before.filter(message => message.people.has(sam))
+    expect acme.mentions_of(acme.sam).is_empty()
+
+    acme.take_over(beta)
+    after = cases.map(((_, text, people)) => Seen { text, people })
+    expect acme.messages(beta.channel) == after
+    expect acme.mentions_of(beta.sam) == after.filter(message => message.people.has(sam))
+    expect acme.mentions_of(acme.sam).is_empty() and acme.mentions_of(acme.owner).is_empty()
+  })
+}
