@@ -1,7 +1,8 @@
 // What counts as a mention, seen through merges in which its handle changes.
+import random
 import server/scenarios { Reply, TestClient }
 import ./steps {
-  add_member, column, create_channel, found_workspace, merge, post, sign_up, with_server,
+  add_member, column, create_channel, found_workspace, hire, merge, post, sign_up, with_server,
 }
 
 with scenarios
@@ -85,5 +86,48 @@ test "a mention follows its person wherever it stands, except in an address or a
     expect acme.messages(beta.channel) == after
     expect acme.mentions_of(beta.sam) == after.filter(message => message.people.has(sam))
     expect acme.mentions_of(acme.sam).is_empty() and acme.mentions_of(acme.owner).is_empty()
+  })
+}
+
+// In these, % stands for the handle of the author's sam. An "@sam" is part of an address or a link.
+const signs: List<Text> = ["", ":", "/", "—", "-", "_", "@", "=", "«", "、", "€", "👋", "❤\u{fe0f}"]
+const mentioning: List<Text> = ["@%", "@%_", "@%'s", "@%/@%", "@%-@%", "@%.@%"]
+const plain: List<Text> = ["é@sam.com", "e\u{301}@sam.com", "٧@sam", "a.b/(@sam)", "x://y;@sam"]
+
+fn draw_message(edit rng: random.Rng) -> Text {
+  words = mentioning + plain
+  List
+    .filled_by(1 + rng.below(4), _ => signs[rng.below(signs.size)] + words[rng.below(words.size)])
+    .join(if rng.below(2) == 0 { " " } else { "\n" })
+}
+
+test "through three merges, random messages keep their people, and only their handles change" {
+  seed = each(0..4)
+  with_server(() => {
+    var rng = random.new(seed)
+    beta = found_company("beta", "bo")
+    texts = List.filled_by(25, _ => draw_message(edit rng))
+    for text in texts {
+      _ = post(beta.owner, "beta", beta.channel, text.replace("%", "sam"))
+    }
+
+    // Each host has a sam, and someone else with the handle that beta's sam has by then.
+    var home = copy beta, handle = "sam"
+    for name in ["acme", "core", "dyne"] {
+      host = found_company(name, "owner-of-{name}")
+      if handle != "sam" { _ = hire(host.owner, name, handle) }
+      host.take_over(home)
+      handle += "-{home.name}"
+
+      expected = texts.map(text => Seen {
+        text: text.replace("%", handle),
+        people: List.filled(text.count("%"), beta.sam_id),
+      })
+
+      expect host.messages(beta.channel) == expected
+      expect host.mentions_of(beta.sam) == expected.filter(message => not message.people.is_empty())
+      expect host.mentions_of(host.sam).is_empty()
+      home = host
+    }
   })
 }
