@@ -14,10 +14,12 @@
 1. My workspace is merged only if I, its owner, and the other owner have both agreed.
 2. A private channel is never joined with another, and exactly the same people read it afterward.
 3. A guest can read nothing after a merge that they couldn't read before it.
-4. A mention always names the person whom its author meant.
+4. A mention always names the person whom its author meant. Whatever punctuation, symbol or emoji I
+   put before one outside a link, it names the same person after any number of merges.
 5. No message or pin is lost or doubled: the merged workspace has the sum of both message counts.
 6. Nobody is taken for me unless they've verified my email address, and nobody shares my handle.
 7. A merge happens completely or not at all.
+8. A merge changes nothing in a message's text but the handles in its mentions.
 
 ## Other rules
 - An account needs a mailed code, and its address can't change. Addresses ignore ASCII case. Someone
@@ -34,8 +36,6 @@
 - Changing someone's role takes away the public channels that they were added to as a guest, and
   ends the invitations from them and to them. Invitations don't expire otherwise.
 - A private channel that everyone has left can't be read again. Its messages still count.
-- An `@handle` is a mention at the start of a message, or after a space or one of `( [ { " ' “ ‘ , ; *`,
-  in any case. If nobody has the handle then, it's plain text for good, and isn't in `mentions`.
 - Being mentioned doesn't let anyone read a message. Messages can't be edited or deleted.
 - A workspace has one open offer at a time. A merge ends the incoming workspace's invitations, the
   offers to it, and the host's own offer.

@@ -13,6 +13,24 @@ The incoming workspace's owner offers, and the host's owner accepts. Then, in on
 
 Each member can then ask what changed for them. NOTES.md has the finer rules and the open questions.
 
+## Mentions
+An `@handle` is a mention wherever it stands, unless the `@` comes straight after a letter or a digit
+of any script, or is in a link. It's in a link if the text before it, back to the nearest white space
+or the start of the message, holds `://`, or holds a `.` with a `/` anywhere after it. So `cc:@sam`,
+`@bo/@sam` and `👋@sam` mention sam, and `josé@sam.com` and `example.com/@sam` don't.
+
+A letter includes its accents and vowel signs, and an emoji such as ℹ️ or 1️⃣ isn't a letter or a digit.
+The handle runs over letters, `0-9`, `-` and `_`, less any `-` or `_` at its end, and case is ignored.
+A mention is tied to a person when it's posted, and is shown with the handle that they have now.
+
+Text can't always settle what was meant, so the rule has limits:
+- It misses `thanks@sam`, `你好@sam`, `hi.@bo/@sam` and `example.com/a,@sam`. There `@sam` is plain
+  text, which no merge changes, so it may come to read as someone else. Put a space before the `@`.
+- It takes `x-@sam.com`, `example.com?to=@sam` and an `@sam` in quoted code for mentions, so they change
+  with sam's handle.
+- A handle that nobody has when the message is posted is plain text for good.
+- A message keeps just the mentions that it was saved with, even if that was under an earlier rule.
+
 ## Running it
 Build it with `stet build`, and start it on a database of its own. It creates its tables.
 
@@ -100,5 +118,6 @@ they match the plan. The database refuses a shared handle, a second owner, and a
 **Only tested:** that both owners have to agree; that addresses are verified; that routes let in only
 those who should read or write; which channels are joined and what new names are picked; that mentions
 are found and shown rightly, and pins kept; what reports say; and that a merge is all or nothing
-through races, crashes and lost replies. src/scenes/ has those tests, and test/largest_merge.py runs
-the built server at its limits.
+through races, crashes and lost replies. src/scenes/ has those tests, src/mentions.tests tries every
+letter, digit, punctuation mark and symbol before an `@`, and test/largest_merge.py runs the built
+server at its limits.

@@ -9,11 +9,12 @@ pub data Span is Row { starts_at: Size, ends_at: Size }
 
 pub data Mention { span: Span, handle: Text }
 
-// Returns all that could be a mention, in order, with the handles in lower case.
+// Returns all that could be a mention, in order, with the handles in lower case. An @ inside an
+// email address or a link isn't one, since a new handle there would break it.
 pub fn find(text: Str) -> List<Mention> {
-  var found = List<Mention>(), at = 0, previous = ' '
+  var found = List<Mention>(), at = 0, preceding = Preceding {}
   for char in text.chars {
-    if char == '@' and can_precede_mention(previous) {
+    if char == '@' and not preceding.ends_in_letter_or_digit and not preceding.is_link {
       handle = word_at_start(text[at + 1..]).lower_ascii()
       if names.is_name(handle) {
         found.push(Mention { span: Span { starts_at: at, ends_at: at + 1 + handle.size }, handle })
@@ -21,16 +22,35 @@ pub fn find(text: Str) -> List<Mention> {
     }
 
     at += char.utf8_size()
-    previous = char
+    preceding.add(char, text[..at])
   }
 
   found
 }
 
-// An @ inside an email address or a link isn't a mention, since a new handle there would break it.
-fn can_precede_mention(char: Char) -> Bool {
-  char.is_space() or char is '(' | '[' | '{' | '"' | '\'' | '“' | '‘' | ',' | ';' | '*'
+// What matters about the text so far, back to the nearest white space.
+type Preceding {
+  ends_in_letter_or_digit: Bool = false,
+  has_dot: Bool = false,
+  is_link: Bool = false,
 }
+
+// `so_far` is the message up to and including `char`.
+fn Preceding.add(edit self, char: Char, so_far: Str) {
+  if char.is_space() { self = Preceding {} }
+  if char == '.' { @has_dot = true }
+  if char == '/' and (@has_dot or so_far.ends_with("://")) { @is_link = true }
+
+  // Unicode lists the emoji ℹ as a letter, and U+FE0F, which ends many emoji, as an accent.
+  if char is 'ℹ' | '\u{fe0f}' {
+    @ends_in_letter_or_digit = false
+  } else if not is_accent(char) {
+    @ends_in_letter_or_digit = unicode.is_letter(char) or unicode.is_digit(char)
+  }
+}
+
+// An accent or a vowel sign is part of what it follows, so é is a letter however it's typed.
+fn is_accent(char: Char) -> Bool { unicode.category(char) is :nonspacing_mark | :spacing_mark }
 
 // Letters of any script count, so that @josé isn't a mention of jos.
 fn word_at_start(text: Str) -> Str {

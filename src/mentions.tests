@@ -2,8 +2,12 @@ fn handles_in(text: Str) -> List<Text> { find(text).map(mention => copy mention.
 
 expect handles_in("@sam, (@Kim) and @sam-beta_2.") == ["sam", "kim", "sam-beta_2"]
 expect handles_in("ask @sam's team\n@lee- é “@bo”") == ["sam", "lee", "bo"]
-expect handles_in(each("sam@acme.com", "é@sam", "https://a.example/@sam", "?to=@sam")).is_empty()
-expect handles_in(each("", "@", "@ sam", "@@sam", "@-sam", "@josé")).is_empty()
+
+expect handles_in(each("sam@acme.com", "é@sam", "https://a.example/@sam", "a.example/?to=@sam"))
+  .is_empty()
+
+expect handles_in(each("?to=@sam", "@@sam", "a.example?to=@sam", "x-@sam.com")) == ["sam"]
+expect handles_in(each("", "@", "@ sam", "@-sam", "@josé")).is_empty()
 expect handles_in("@{"a".repeat(65)}").is_empty()
 
 test "two people can swap handles" {
