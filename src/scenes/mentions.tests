@@ -1,6 +1,8 @@
 // What counts as a mention, seen through merges in which its handle changes.
 import random
+import server/db
 import server/scenarios { Reply, TestClient }
+import server/test_db
 import ./steps {
   add_member, column, create_channel, found_workspace, hire, merge, post, sign_up, with_server,
 }
@@ -129,5 +131,22 @@ test "through three merges, random messages keep their people, and only their ha
       expect host.mentions_of(host.sam).is_empty()
       home = host
     }
+  })
+}
+
+test "a message that was saved under another rule keeps just the mentions that it has" {
+  with_server(() => {
+    (acme, beta) = (found_company("acme", "ann"), found_company("beta", "bo"))
+    with db.Pool = db.new_pool(), db.Db = test_db.of_scene() {
+      _ = db.execute("""
+        insert into message (channel_id, author_id, body)
+        values ({beta.channel}, {beta.sam_id}, 'cc:@sam a.b/c,@sam')
+        """)
+      _ = db.execute("insert into mention select id, 14, 18, author_id from message")
+    }
+
+    acme.take_over(beta)
+    expect acme.messages(beta.channel)
+      == [Seen { text: "cc:@sam a.b/c,@sam-beta", people: [beta.sam_id] }]
   })
 }
