@@ -128,13 +128,21 @@ def check_full_workspace(ann, cy):
     for path in [f"{acme}/members", f"{acme}/channels", f"{private}/members", f"{general}/pins"]:
         assert expect(200, ann, "GET", path)["items"]
 
-    # A full page of the messages that have the most mentions.
+    # A full page of messages that each have a thousand mentions.
     text = "@ann " + " ".join(f"@p{n % 9 + 1}" for n in range(999))
     for _ in range(49):
         assert call(ann, "POST", f"{general}/messages", {"text": text})[0] == 201
     expect(201, ann, "POST", f"{general}/messages", {"text": text})
     for path in [f"{general}/messages", f"{acme}/mentions"]:
         assert [message["text"] for message in expect(200, ann, "GET", path)["items"]] == [text] * 50
+
+    # Full pages of the longest messages without white space. The first has the most mentions that fit.
+    sql("update member set handle = 'a' where handle = 'p10'")
+    for text, count in [("@a/" * 1333, 1333), ("👋@p1" * 1000, 1000), ("@" * 4000, 0), ("a.b/" + ",@a" * 1332, 0)]:
+        for _ in range(50):
+            assert call(ann, "POST", f"{general}/messages", {"text": text})[0] == 201
+        page = expect(200, ann, "GET", f"{general}/messages")["items"]
+        assert [(message["text"], len(message["mentions"])) for message in page] == [(text, count)] * 50
 
     assert expect(409, ann, "PUT", f"{private}/members/p1")["code"] == "full"
     invited = expect(201, ann, "POST", f"{acme}/invitations", {"email": "cy@example.com", "role": "guest"})
