@@ -57,6 +57,19 @@ spec fn keeps_access(side: Members, before: Channel, merged: Members, after: Cha
   }
 }
 
+// README.md's rule for joining. It's kept apart from `can_join`, so that a slip there can't change
+// it.
+spec fn belong_together(ours: Channel, theirs: Channel, merged: Members) -> Bool {
+  ours.name == theirs.name
+    and not ours.is_private
+    and not theirs.is_private
+    and every person: Person {
+      if role_in(merged, person) is some(:guest) {
+        ours.listed.has(person) == theirs.listed.has(person)
+      }
+    }
+}
+
 pub fn Workspace.lists_only_members(self) -> Bool {
   every _, channel in @channels {
     channel.listed.all(person => role_in(@members, person) is some(role) and role != :former)
@@ -94,6 +107,19 @@ pub fn plan(host: Workspace, incoming: Workspace, suffix: Str) -> Plan {
     not incoming.channels[id].is_private and not host.channels[into].is_private
   }
 
+  // Two channels are joined exactly when they belong together.
+  claim every id, into in result.joined {
+    belong_together(host.channels[into], incoming.channels[id], result.merged.members)
+  }
+
+  claim if has_distinct_names(host.channels) {
+    every id, theirs in incoming.channels {
+      every into, ours in host.channels {
+        if belong_together(ours, theirs, result.merged.members) { result.destination(id) == into }
+      }
+    }
+  }
+
   claim message_count(result.merged.channels)
     == message_count(host.channels) + message_count(incoming.channels)
   claim if has_distinct_names(host.channels) { has_distinct_names(result.merged.channels) }
@@ -108,6 +134,8 @@ pub fn plan(host: Workspace, incoming: Workspace, suffix: Str) -> Plan {
 // Joining shows each channel's past to the other's readers. So both have to be public, and every
 // guest has to be in both or in neither.
 fn can_join(ours: Channel, theirs: Channel, members: Members) -> Bool {
+  claim result == belong_together(ours, theirs, members)
+
   ours.name == theirs.name
     and not ours.is_private
     and not theirs.is_private
@@ -123,14 +151,38 @@ fn has_guests_of(channel: Channel, other: Channel, members: Members) -> Bool {
 
 fn find_joins(host: Channels, incoming: Channels, members: Members) -> Map<ChannelId, ChannelId> {
   claim every id, into in result {
-    incoming.has(id) and host.has(into) and can_join(host[into], incoming[id], members)
+    incoming.has(id) and host.has(into) and belong_together(host[into], incoming[id], members)
+  }
+
+  claim if has_distinct_names(host) {
+    every id, theirs in incoming {
+      every into, ours in host {
+        if belong_together(ours, theirs, members) { result.get(id) == some(into) }
+      }
+    }
   }
 
   var by_name = Map<Text, ChannelId>()
-  for id, channel in host { by_name[channel.name] = id }
+  for id, channel in host {
+    invariant if has_distinct_names(host) {
+      every into, ours in host { _rest.has(into) or by_name.get(ours.name) == some(into) }
+    }
+
+    by_name[channel.name] = id
+  }
 
   var joined = Map<ChannelId, ChannelId>()
   for id, channel in incoming {
+    invariant if has_distinct_names(host) {
+      every other, theirs in incoming {
+        every into, ours in host {
+          if not _rest.has(other) and belong_together(ours, theirs, members) {
+            joined.get(other) == some(into)
+          }
+        }
+      }
+    }
+
     namesake = by_name.get(channel.name) else continue
     if can_join(host[namesake], channel, members) { joined[id] = namesake }
   }
