@@ -35,6 +35,32 @@ spec fn has_distinct_names(channels: Channels) -> Bool {
   }
 }
 
+spec fn has_handle(members: Members, handle: Text) -> Bool {
+  any _, member in members { member.handle == handle }
+}
+
+spec fn has_name(channels: Channels, name: Text) -> Bool {
+  any _, channel in channels { channel.name == name }
+}
+
+// A newcomer keeps their handle unless the host has it. A new one was nobody's on either side.
+spec fn settles_handle(host: Members, incoming: Members, before: Text, after: Text) -> Bool {
+  if has_handle(host, before) {
+    not has_handle(host, after) and not has_handle(incoming, after)
+  } else {
+    after == before
+  }
+}
+
+// The same goes for the name of an incoming channel that isn't joined.
+spec fn settles_name(host: Channels, incoming: Channels, before: Text, after: Text) -> Bool {
+  if has_name(host, before) {
+    not has_name(host, after) and not has_name(incoming, after)
+  } else {
+    after == before
+  }
+}
+
 spec fn reads(members: Members, person: Person, channel: Channel) -> Bool {
   may_read(role_in(members, person), channel.is_private, channel.listed.has(person))
 }
@@ -123,6 +149,33 @@ pub fn plan(host: Workspace, incoming: Workspace, suffix: Str) -> Plan {
   claim message_count(result.merged.channels)
     == message_count(host.channels) + message_count(incoming.channels)
   claim if has_distinct_names(host.channels) { has_distinct_names(result.merged.channels) }
+
+  // Nothing of the host's is renamed, and nothing else is unless it clashes.
+  claim every id, channel in host.channels { result.merged.channels[id].name == channel.name }
+  claim if has_distinct_names(incoming.channels) {
+    every id, channel in incoming.channels {
+      result.joined.has(id)
+        or settles_name(
+          host.channels,
+          incoming.channels,
+          channel.name,
+          result.merged.channels[id].name,
+        )
+    }
+  }
+
+  claim if has_distinct_handles(incoming.members) {
+    every person, member in incoming.members {
+      host.members.has(person)
+        or settles_handle(
+          host.members,
+          incoming.members,
+          member.handle,
+          result.merged.members[person].handle,
+        )
+    }
+  }
+
   claim result.merged.members == merge_members(host.members, incoming.members, suffix)
 
   members = merge_members(host.members, incoming.members, suffix)
@@ -210,6 +263,11 @@ fn merge_channels(
   claim every id, _ in result { host.has(id) or (incoming.has(id) and not joined.has(id)) }
   claim message_count(result) == message_count(host) + message_count(incoming)
   claim if has_distinct_names(host) { has_distinct_names(result) }
+  claim if has_distinct_names(incoming) {
+    every id, before in incoming {
+      joined.has(id) or settles_name(host, incoming, before.name, result[id].name)
+    }
+  }
 
   var merged = copy host
   var namer = Namer(names_of(host), names_of(incoming), suffix)
@@ -232,6 +290,16 @@ fn merge_channels(
         or (merged.get(other) is some(after) and has_same_access(before, after))
     }
 
+    invariant if has_distinct_names(incoming) {
+      every other, before in incoming {
+        if _rest.has(other) {
+          namer.taken.has(before.name) == has_name(host, before.name)
+        } else {
+          joined.has(other) or settles_name(host, incoming, before.name, merged[other].name)
+        }
+      }
+    }
+
     invariant message_count(merged) + _rest.entry_list().sum(left => left.value.messages)
       == message_count(host) + message_count(incoming)
 
@@ -251,6 +319,7 @@ spec fn has_same_access(a: Channel, b: Channel) -> Bool {
 
 fn names_of(channels: Channels) -> Set<Text> {
   claim every _, channel in channels { result.has(channel.name) }
+  claim every name in result { has_name(channels, name) }
 
   var taken = Set<Text>()
   for _, channel in channels { taken.add(channel.name) }
@@ -270,6 +339,11 @@ fn merge_members(host: Members, incoming: Members, suffix: Str) -> Members {
   // The host's members keep their handles, and nobody comes to share one.
   claim every person, member in host { result[person].handle == member.handle }
   claim if has_distinct_handles(host) { has_distinct_handles(result) }
+  claim if has_distinct_handles(incoming) {
+    every person, member in incoming {
+      host.has(person) or settles_handle(host, incoming, member.handle, result[person].handle)
+    }
+  }
 
   var merged = copy host
   var namer = Namer(handles_of(host), handles_of(incoming), suffix)
@@ -291,6 +365,16 @@ fn merge_members(host: Members, incoming: Members, suffix: Str) -> Members {
       )
     }
 
+    invariant if has_distinct_handles(incoming) {
+      every other, before in incoming {
+        if _rest.has(other) {
+          namer.taken.has(before.handle) == has_handle(host, before.handle)
+        } else {
+          host.has(other) or settles_handle(host, incoming, before.handle, merged[other].handle)
+        }
+      }
+    }
+
     handle = if host.get(person) is some(known) {
       copy known.handle
     } else {
@@ -305,6 +389,7 @@ fn merge_members(host: Members, incoming: Members, suffix: Str) -> Members {
 
 fn handles_of(members: Members) -> Set<Text> {
   claim every _, member in members { result.has(member.handle) }
+  claim every handle in result { has_handle(members, handle) }
 
   var handles = Set<Text>()
   for _, member in members { handles.add(member.handle) }
