@@ -31,6 +31,19 @@ claim every in_host: Role? {
   }
 }
 
+// The incoming owner becomes an admin, and nobody else loses rank.
+claim every in_host: Role? {
+  in_host is some(:owner) or merged_role(in_host, :owner) == :admin
+}
+
+claim every in_host: Role? {
+  every in_incoming: Role? {
+    Int(merged_role(in_host, in_incoming)) >= Int(in_host else :former)
+      and Int(merged_role(in_host, in_incoming))
+        >= min(Int(in_incoming else :former), Int(Role.admin))
+  }
+}
+
 // Full members read every public channel. Guests read those that they're listed in, and so does
 // everyone if the channel is private, even the owner.
 pub table may_read(role: Role?, is_private: Bool, is_listed: Bool) -> Bool {
@@ -44,3 +57,18 @@ pub table may_read(role: Role?, is_private: Bool, is_listed: Bool) -> Bool {
 // No rank opens a private channel, and a guest reads only what they've been given.
 claim every role: Role? { not may_read(role, true, false) }
 claim every is_private: Bool { not may_read(:guest, is_private, false) }
+
+// A stranger reads nothing, and nor does someone who has been removed.
+claim every is_private: Bool {
+  every is_listed: Bool {
+    not may_read(none, is_private, is_listed) and not may_read(:former, is_private, is_listed)
+  }
+}
+
+// Everyone else reads what they've been added to, and full members read all that's public. Without
+// this, a rule that let nobody read would keep every promise about a merge.
+claim every role: Role {
+  every is_private: Bool { role == :former or may_read(role, is_private, true) }
+}
+
+claim every role: Role { role is :former | :guest or may_read(role, false, false) }
