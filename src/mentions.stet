@@ -52,12 +52,14 @@ fn Preceding.add(edit self, char: Char, so_far: Str) {
 // An accent or a vowel sign is part of what it follows, so é is a letter however it's typed.
 fn is_accent(char: Char) -> Bool { unicode.category(char) is :nonspacing_mark | :spacing_mark }
 
-// Letters of any script count, so that @josé isn't a mention of jos.
+// Letters of any script count, with their accents, so that @josé isn't a mention of jos or of jose.
 fn word_at_start(text: Str) -> Str {
   var size = 0, at = 0
   for char in text.chars {
+    follows_letter_or_digit = size == at
     at += char.utf8_size()
-    if unicode.is_letter(char) or char.is_digit() {
+    if is_emoji_part(char, text[at..]) { break }
+    if unicode.is_letter(char) or char.is_digit() or (follows_letter_or_digit and is_accent(char)) {
       size = at
     } else if char is not '-' | '_' {
       break
@@ -65,6 +67,13 @@ fn word_at_start(text: Str) -> Str {
   }
 
   text[..size]
+}
+
+// Those that Unicode lists as a letter, an accent or a digit: ℹ, the two marks that say how to draw
+// an emoji, and the 1 of 1️⃣.
+fn is_emoji_part(char: Char, rest: Str) -> Bool {
+  char is 'ℹ' | '\u{fe0e}' | '\u{fe0f}'
+    or (char.is_digit() and (rest.starts_with("\u{fe0f}") or rest.starts_with("\u{20e3}")))
 }
 
 // `mentions` are in order, and have the handles to show.

@@ -55,6 +55,22 @@ test "an address may have a letter or a digit of any script before its @" {
 
 expect handles_in(each("सीता@sam.com", "มานี@sam.com")).is_empty()
 
+test "a letter with a separate accent isn't the plain letter, so @josé is never a mention of jose" {
+  expect handles_in(each("@jose\u{301}", "@jose\u{301}e", "@zoe\u{308}-b")).is_empty()
+  for char in chars_with("Letter") {
+    text = "@a{char}"
+    expect handles_in(unicode.nfd(text)) == handles_in(unicode.nfc(text))
+  }
+}
+
+test "any punctuation, symbol, emoji or space may follow a mention" {
+  for char in chars_with(each("Punctuation", "Symbol", "Extended_Pictographic", "White_Space")) {
+    for style in ["", "\u{fe0e}", "\u{fe0f}"] { expect handles_in("@sam{char}{style}") == ["sam"] }
+  }
+}
+
+expect handles_in("@sam{each("1\u{fe0f}\u{20e3}", "1\u{20e3}", "\u{fe0e}", "\u{fe0f}")}") == ["sam"]
+
 test "any white space ends a link" {
   for space in chars_with("White_Space") {
     expect handles_in("https://a.example/@kim{space}/@sam") == ["sam"]
