@@ -9,11 +9,52 @@ pub data Span is Row { starts_at: Size, ends_at: Size }
 
 pub data Mention { span: Span, handle: Text }
 
+// Each lies within the text, and ends before the next one starts.
+pub spec fn are_in_order(text: [u8], mentions: [Mention]) -> Bool {
+  every i, mention in mentions {
+    mention.span.starts_at < mention.span.ends_at <= text.size
+      and every earlier in mentions[..i] { earlier.span.ends_at <= mention.span.starts_at }
+  }
+}
+
+// Its span holds an @ and then its handle, in either case.
+pub spec fn is_written_in(text: [u8], mention: Mention) -> Bool {
+  Span { starts_at, ends_at } = mention.span
+  starts_at < ends_at <= text.size
+    and ends_at == starts_at + 1 + mention.handle.size
+    and text[starts_at] == '@'
+    and every i, byte in mention.handle.bytes { text[starts_at + 1 + i].lower_ascii() == byte }
+}
+
+// The text with an @ and its handle in place of each mention, and every other byte as it was.
+pub spec fn with_handles(text: [u8], mentions: [Mention]) -> [u8] {
+  last = mentions.last() else return text
+  Span { starts_at, ends_at } = last.span
+  if not (starts_at <= ends_at <= text.size) { return text }
+  with_handles(text[..starts_at], mentions[..mentions.size - 1])
+    + ['@']
+    + last.handle.bytes
+    + text[ends_at..]
+}
+
 // Returns all that could be a mention, in order, with the handles in lower case. An @ inside an
 // email address or a link isn't one, since a new handle there would break it.
 pub fn find(text: Str) -> List<Mention> {
+  // So all that a new handle can replace is an @ and the old handle.
+  claim are_in_order(text, result)
+  claim every mention in result { is_written_in(text, mention) }
+
   var found = List<Mention>(), at = 0, preceding = Preceding {}
   for char in text.chars {
+    invariant at <= text.size and _rest.bytes == text.bytes[at..]
+    invariant are_in_order(text, found)
+    invariant every mention in found { is_written_in(text, mention) }
+
+    // A handle has no @ in it, so the next mention can't start inside the last.
+    invariant if found.last() is some(last) {
+      every i in at..last.span.ends_at { text.bytes[i] != '@' }
+    }
+
     if char == '@' and not preceding.ends_in_letter_or_digit and not preceding.is_link {
       handle = word_at_start(text[at + 1..]).lower_ascii()
       if names.is_name(handle) {
@@ -54,6 +95,8 @@ fn is_accent(char: Char) -> Bool { unicode.category(char) is :nonspacing_mark | 
 
 // Letters of any script count, with their accents, so that @josé isn't a mention of jos or of jose.
 fn word_at_start(text: Str) -> Str {
+  claim result.size <= text.size and result.bytes == text.bytes[..result.size]
+
   var size = 0, at = 0
   for char in text.chars {
     follows_letter_or_digit = size == at
@@ -78,11 +121,39 @@ fn is_emoji_part(char: Char, rest: Str) -> Bool {
 
 // `mentions` are in order, and have the handles to show.
 pub fn render(text: Str, mentions: [Mention]) -> Text {
+  claim if are_in_order(text, mentions) { result.bytes == with_handles(text, mentions) }
+
   var shown = "", at = 0
-  for mention in mentions {
+  for i, mention in mentions {
+    invariant at == if i == 0 { 0 } else { mentions[i - 1].span.ends_at }
+    invariant if are_in_order(text, mentions) {
+      shown.bytes == with_handles(text.bytes[..at], mentions[..i])
+    }
+
     shown.add("{text[at..mention.span.starts_at]}@{mention.handle}")
     at = mention.span.ends_at
   }
 
   shown + text[at..]
+}
+
+// If nobody's handle has changed, my message reads as I wrote it, but for the case of the handles.
+pub proof fn reads_as_written(text: Str) {
+  claim if render(text, find(text)) returns shown {
+    shown.bytes.lower_ascii() == text.bytes.lower_ascii()
+  }
+
+  old_handles_change_nothing(text, find(text))
+}
+
+proof fn old_handles_change_nothing(text: [u8], mentions: [Mention]) {
+  require are_in_order(text, mentions), every mention in mentions { is_written_in(text, mention) }
+  claim with_handles(text, mentions).size == text.size
+  claim every i, byte in with_handles(text, mentions) {
+    byte.lower_ascii() == text[i].lower_ascii()
+  }
+
+  if mentions.last() is some(last) {
+    old_handles_change_nothing(text[..last.span.starts_at], mentions[..mentions.size - 1])
+  }
 }
