@@ -176,6 +176,17 @@ pub fn plan(host: Workspace, incoming: Workspace, suffix: Str) -> Plan {
     }
   }
 
+  // A mention is shown with its person's handle, so they have to have one that's nobody else's.
+  claim every person: Person {
+    if has_distinct_handles(host.members)
+        and (host.members.has(person) or incoming.members.has(person)) {
+      result.merged.members.get(person) is some(mentioned)
+        and every other, member in result.merged.members {
+          other == person or member.handle != mentioned.handle
+        }
+    }
+  }
+
   claim result.merged.members == merge_members(host.members, incoming.members, suffix)
 
   members = merge_members(host.members, incoming.members, suffix)

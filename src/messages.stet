@@ -36,19 +36,38 @@ fn post(writer: Writer, edit tx: Tx, channel: Int, new: NewMessage) -> Created<P
   Created(posted)
 }
 
-// A handle that nobody has is plain text, and stays so even if someone gets it later.
 fn save_mentions(edit tx: Tx, writer: Writer, message_id: Int, found: [Mention]) {
   if found.is_empty() { return }
   wanted = found.map(mention => copy mention.handle)
   known = tx.all<Named>(
     "select * from {access.handles(writer.viewer)} known where handle = any({wanted})"
   )
+  _ = tx.insert_all(access.new_mentions(writer, message_id), tie(message_id, found, known))
+}
+
+// A handle that nobody has is plain text, and stays so even if someone gets it later.
+fn tie(message_id: Int, found: [Mention], known: [Named]) -> List<StoredMention> {
+  // Each is tied to the person who has the handle that's written there, and none is left out.
+  claim every stored in result {
+    stored.message_id == message_id and any mention in found {
+      mention.span == stored.span and is_called(known, stored.person_id, mention.handle)
+    }
+  }
+
+  claim every mention in found {
+    if known.any(named => named.handle == mention.handle) {
+      any stored in result { stored.span == mention.span }
+    }
+  }
+
   people = Map.of(known, named => (copy named.handle, copy named.person))
-  stored = found.filter_map(mention => {
+  found.filter_map(mention => {
     StoredMention { message_id, span: mention.span, person_id: try people.get(mention.handle) }
   })
+}
 
-  _ = tx.insert_all(access.new_mentions(writer, message_id), stored)
+spec fn is_called(known: [Named], person: Text, handle: Text) -> Bool {
+  any named in known { named.person == person and named.handle == handle }
 }
 
 fn pin(writer: Writer, edit tx: Tx, channel: Int, message: Int) {
@@ -119,10 +138,46 @@ fn newest_first(
     "select * from {access.handles(viewer)} known where person = any({people.keys()})"
   )
 
+  Page { items: show_all(page.items, stored, known), next: page.next }
+}
+
+// It names the people that were saved with it, by the handles that they have now, and the rest of
+// its text is as it was written.
+spec fn shows(
+  shown: Message,
+  message: StoredMessage,
+  own: [StoredMention],
+  known: [Named],
+) -> Bool {
+  shown.id == message.id
+    and shown.channel == message.channel_id
+    and shown.is_pinned == message.is_pinned
+    and shown.author.person == message.author_id
+    and is_called(known, shown.author.person, shown.author.handle)
+    and shown.mentions.size == own.size
+    and every i, named in shown.mentions {
+      named.person == own[i].person_id and is_called(known, named.person, named.handle)
+    }
+    and has_text(shown, message.body, own)
+}
+
+spec fn has_text(shown: Message, body: Text, own: [StoredMention]) -> Bool {
+  current = range_list(0, own.size)
+    .map(i => Mention { span: own[i].span, handle: shown.mentions[i].handle })
+  if mentions.are_in_order(body, current) {
+    shown.text.bytes == mentions.with_handles(body, current)
+  }
+}
+
+fn show_all(messages: [StoredMessage], stored: [StoredMention], known: [Named]) -> List<Message> {
+  claim result.size == messages.size
+  claim every i, message in messages {
+    shows(result[i], message, stored.filter(mention => mention.message_id == message.id), known)
+  }
+
   handles = Map.of(known, named => (copy named.person, copy named.handle))
   by_message = stored.group_by(mention => mention.message_id)
-  items = page.items.map(message => show(message, by_message.get(message.id) else [], handles))
-  Page { items, next: page.next }
+  messages.map(message => show(message, by_message.get(message.id) else [], handles))
 }
 
 fn show(message: StoredMessage, stored: [StoredMention], handles: Map<Text, Text>) -> Message {
