@@ -155,7 +155,7 @@ fn lock_workspace(edit tx: Tx, id: Int) {
 }
 
 // An owner who holds no lock yet, because a merge has to take two in order.
-pub check Owner { viewer: Viewer }
+pub check Owner { viewer: Viewer, workspace: Text }
 
 pub Owner is verbs.Caller<Text> {
   checks = ["member", "owner"]
@@ -165,7 +165,7 @@ pub Owner is verbs.Caller<Text> {
   fn admit(take by: SignedIn<Text>, given: InWorkspace, edit tx: Tx) -> Owner {
     viewer = find_viewer(edit tx, by.id, given.workspace)
     viewer.require_role(:owner)
-    Owner { viewer }
+    Owner { viewer, workspace: given.workspace }
   }
 }
 
@@ -472,6 +472,11 @@ pub fn make_offer(edit tx: Tx, writer: Writer, host: Str) {
   writer.viewer.require_role(:owner)
   (incoming_id, host_id) = (writer.viewer.workspace_id, find_workspace(edit tx, host))
   error.check(host_id != incoming_id, "A workspace can't be merged into itself.")
+  save_offer(edit tx, incoming_id, host_id)
+}
+
+// Every offer has to be saved here, where the claim in main.stet about who makes one applies.
+fn save_offer(edit tx: Tx, incoming_id: Int, host_id: Int) {
   tx.execute("""
     insert into {Offers.rows()} (incoming_id, host_id) values ({incoming_id}, {host_id})
     on conflict (incoming_id) do update set host_id = excluded.host_id
@@ -517,25 +522,56 @@ pub check Agreement { pub readonly host_id: Int, pub readonly incoming_id: Int }
 // Uses up the offer, and ends whatever else would lead into the incoming workspace. The host's own
 // offer ends too, since that was for the host as it was.
 pub fn accept_offer(edit tx: Tx, owner: Owner, incoming: Str) -> Agreement {
-  (host_id, incoming_id) = (owner.viewer.workspace_id, find_workspace(edit tx, incoming))
-  offer = Offers.rows().where("incoming_id = {incoming_id} and host_id = {host_id}")
-  _ = error.found(tx.one<Int>("select host_id from {offer}"))
-
-  for id in [min(host_id, incoming_id), max(host_id, incoming_id)] {
-    _ = tx.one<Text>("select pg_advisory_xact_lock({merge_lock}::int, {id}::int)::text")
+  // The offer, and the caller's role, are read once both workspaces are locked.
+  claim if succeeds {
+    last lock_for_merge(_, host_id, incoming_id) returned _
+      and host_id == result.host_id
+      and incoming_id == result.incoming_id
   }
 
+  claim if succeeds {
+    after lock_for_merge(_, _, _) returned _ { offered_host returned _ and find_viewer returned _ }
+  }
+
+  // The incoming workspace is on offer to the host, and the caller owns the host.
+  claim if succeeds {
+    last offered_host(_, incoming_id) returned some(host_id)
+      and host_id == result.host_id
+      and incoming_id == result.incoming_id
+  }
+
+  claim if succeeds {
+    last find_viewer(_, person, _) returned viewer
+      and person == owner.viewer.person
+      and viewer.workspace_id == result.host_id
+      and viewer.role == :owner
+  }
+
+  (host_id, incoming_id) = (owner.viewer.workspace_id, find_workspace(edit tx, incoming))
+  if offered_host(edit tx, incoming_id) != host_id { fail error.not_found() }
+  lock_for_merge(edit tx, host_id, incoming_id)
+
   // During that wait, the offer may have ended, or the host may have been folded into another.
-  _ = error.found(tx.one<Int>("""
-    select host_id from {offer}
-    where host_id in (select workspace_id from {Members.rows()} where person_id = {owner.viewer.person} and role = 'owner')
-    """))
+  viewer = find_viewer(edit tx, owner.viewer.person, owner.workspace)
+  if viewer.workspace_id != host_id or viewer.role != :owner { fail error.not_found() }
+  if offered_host(edit tx, incoming_id) != host_id { fail error.not_found() }
 
   tx.execute(
     "delete from {Offers.rows()} where incoming_id in ({host_id}, {incoming_id}) or host_id = {incoming_id}"
   )
   tx.execute("delete from {Invitations.rows()} where workspace_id = {incoming_id}")
   Agreement { host_id, incoming_id }
+}
+
+fn offered_host(edit tx: Tx, incoming_id: Int) -> Int? {
+  tx.one<Int>("select host_id from {Offers.rows()} where incoming_id = {incoming_id}")
+}
+
+// The order is the same for every merge, so that two can't deadlock.
+fn lock_for_merge(edit tx: Tx, host_id: Int, incoming_id: Int) {
+  for id in [min(host_id, incoming_id), max(host_id, incoming_id)] {
+    _ = tx.one<Text>("select pg_advisory_xact_lock({merge_lock}::int, {id}::int)::text")
+  }
 }
 
 pub fn Agreement.members(self) -> Writable<Members, Everyone> {

@@ -10,15 +10,32 @@ import server/http
 import server/mail
 import server/session
 import server/session_sql
+import ./access
 import ./accounts
 import ./changes
 import ./channels
 import ./database
 import ./invitations
+import ./merge_rows
 import ./merges
 import ./messages
 import ./offers
 import ./workspaces
+
+// A merge needs both owners, whichever route makes it. An offer is only saved for a caller who was
+// found, in the same transaction, to own the workspace that's offered.
+claim before access.save_offer(_, incoming_id, _) inside db.change {
+  any access.find_viewer(_, _, _) returned viewer {
+    viewer.workspace_id == incoming_id and viewer.role == :owner
+  }
+}
+
+// And a merge is only saved in the transaction in which the host's owner accepted that offer.
+claim before merge_rows.save(_, agreement, _, _) inside db.change {
+  any access.accept_offer(_, _, _) returned agreed {
+    agreed.host_id == agreement.host_id and agreed.incoming_id == agreement.incoming_id
+  }
+}
 
 fn add_routes(edit router: http.Router<Text>) {
   accounts.add_routes(edit router)
