@@ -293,12 +293,16 @@ pub fn members_to_join(invitee: Invitee) -> Writable<Members, Everyone> {
 
 // ## Channels
 
-// The one rule for what a caller reads. Any other channel gets 404, along with all that's in it.
+// All that a caller reads. Any other channel gets 404, along with all that's in it. The statement
+// takes its answers from `may_read`, which is the rule that a merge's proofs are about.
 pub fn readable_channels(viewer: Viewer) -> Rows<Channels> {
   listed = Listings.rows().where("person_id = {viewer.person}")
-  reads_all_public = may_read(viewer.role, false, false)
+  reach = roles.reach(viewer.role)
   channels_in(viewer.workspace_id)
-    .where("({reads_all_public} and not is_private) or id in (select channel_id from {listed})")
+    .where("""
+      is_private = any({reach.always})
+        or (is_private = any({reach.if_listed}) and id in (select channel_id from {listed}))
+      """)
     .read_only()
 }
 

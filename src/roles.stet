@@ -72,3 +72,21 @@ claim every role: Role {
 }
 
 claim every role: Role { role is :former | :guest or may_read(role, false, false) }
+
+// `may_read` for one role, as values that a statement can take. Each list has those values of a
+// channel's `is_private` that the role reads.
+pub data Reach { always: List<Bool>, if_listed: List<Bool> }
+
+pub fn reach(role: Role) -> Reach {
+  claim every is_private: Bool {
+    every is_listed: Bool {
+      may_read(role, is_private, is_listed)
+        == (result.always.has(is_private) or (is_listed and result.if_listed.has(is_private)))
+    }
+  }
+
+  Reach {
+    always: [false, true].filter(is_private => may_read(role, is_private, false)),
+    if_listed: [false, true].filter(is_private => may_read(role, is_private, true)),
+  }
+}
