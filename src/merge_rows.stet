@@ -2,7 +2,7 @@
 import sql { Row }
 import server/db { Tx }
 import ./access { Agreement }
-import ./merge { Channel, Member, Plan, Workspace }
+import ./merge { Channel, ChannelId, Member, Plan, Workspace }
 import ./names { Name }
 import ./roles { Role }
 
@@ -43,6 +43,7 @@ pub fn load(edit tx: Tx, agreement: Agreement, id: Int) -> Workspace {
 // The plan is proved, but these statements aren't. So the result is read back, and unless it's just
 // what was planned, the panic rolls the transaction back.
 pub fn save(edit tx: Tx, agreement: Agreement, incoming: Workspace, plan: Plan) {
+  expected = planned_digests(digests(edit tx, agreement), plan)
   move_members(edit tx, agreement, incoming, plan)
   for id, _ in incoming.channels {
     if plan.joined.get(id) is some(into) {
@@ -58,6 +59,36 @@ pub fn save(edit tx: Tx, agreement: Agreement, incoming: Workspace, plan: Plan) 
   if load(edit tx, agreement, agreement.host_id) != plan.merged {
     panic("the merged workspace isn't the one that was planned")
   }
+
+  left = load(edit tx, agreement, agreement.incoming_id)
+  if not left.members.is_empty() or not left.channels.is_empty() {
+    panic("something was left in the incoming workspace")
+  }
+
+  if digests(edit tx, agreement) != expected {
+    panic("a channel doesn't have just the messages that were planned")
+  }
+}
+
+// For each channel that has messages, the XOR of their hashes, since there may be too many to load.
+// A hash covers a message's id, pin, author and text. Its mentions are kept by that id.
+type Digests = Map<ChannelId, u64>
+
+data DigestRow is Row { channel_id: Int, digest: Int }
+
+fn digests(edit tx: Tx, agreement: Agreement) -> Digests {
+  rows = tx.all<DigestRow>("""
+    select channel_id,
+      bit_xor(hashtextextended(body, hashtextextended(author_id, 2 * id + is_pinned::int))) as digest
+    from {agreement.messages()} group by channel_id
+    """)
+  Map.of(rows, row => (row.channel_id, u64.wrap(row.digest)))
+}
+
+fn planned_digests(before: Digests, plan: Plan) -> Digests {
+  var after = Digests()
+  for id, digest in before { after.get_or_insert(plan.destination(id), 0) ^= digest }
+  after
 }
 
 fn move_members(edit tx: Tx, agreement: Agreement, incoming: Workspace, plan: Plan) {

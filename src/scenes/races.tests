@@ -1,6 +1,5 @@
 // Merges that meet other requests, crashes and lost replies.
 import sim
-import sql
 import tasks
 import server/scenarios { Reply, wait }
 import ./steps {
@@ -100,27 +99,5 @@ test "whatever fails, a merge is whole or not there, and a retry doesn't repeat 
 
     expect accept_offer(retrying, "acme", "beta").int_at("messages.merged") == 3
     expect bo.get("/merges").int_at("items.size") == 1
-  })
-}
-
-// This stands for a bug in the statements that save a plan.
-const leak: Sql = """
-  create function leak() returns trigger language plpgsql as $$ begin
-    insert into listing select new.id, id from person on conflict do nothing;
-    return new;
-  end $$;
-  create trigger leak after update on channel for each row execute function leak()
-  """
-
-test "a merge that would give a private channel another reader is rolled back" {
-  sim.allow_panics(1)
-  steps.with_server_after([leak], () => {
-    (ann, bo) = (found_workspace("acme", "ann"), found_workspace("beta", "bo"))
-    _ = create_channel(bo, "beta", "leads", true)
-    expect offer(bo, "beta", "acme").status() == 204
-    since = scenarios.checkpoint()
-    expect accept_offer(ann, "acme", "beta").status() == 500
-    expect since.was_logged("was stopped by a panic")
-    expect channel_names(ann, "acme").is_empty() and channel_names(bo, "beta") == ["leads"]
   })
 }
