@@ -138,5 +138,7 @@ pub Migrations is db.Schema {
           primary key (merge_id, id))
         """,
     ),
+    db_rules.on_delete("mention_is_kept", "mention", "false").ignorable(),
+    db_rules.on_delete("message_is_kept", "message", "false").ignorable(),
   ]
 }
