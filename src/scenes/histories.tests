@@ -1,0 +1,284 @@
+// Random histories of four workspaces, which are merged until one is left. Each step is taken on
+// the server and in model.tests, and after each merge, all that everyone is shown has to agree.
+import random
+import server/scenarios { Reply, TestClient }
+import ./model { Merge, Note, Piece, Rank, Room, Seat, Space, Who }
+import ./steps {
+  accept_offer, add_member, column, count_messages, create_channel, offer, post, sign_up,
+  try_create_workspace, with_server,
+}
+
+with scenarios
+
+// There are so few names that most of them clash, even with those that a merge picks.
+const workspaces: List<Text> = ["acme", "beta", "core", "dyne"]
+const handles: List<Text> = ["sam", "sam-beta", "sam-beta-2", "sam-core", "kim", "kim-acme", "lee"]
+const room_names: List<Text> = ["general", "general-beta", "help", "ops"]
+const ranks: List<Rank> = [:guest, :guest, :guest, :member, :member, :admin]
+
+// What may come before a mention, and text that only looks like one.
+const leads: List<Text> = [" ", "\n", " cc:", " é—", " 👋", " ("]
+const lookalikes: List<Text> = [" x@sam.com", " a.b/@kim", " @same\u{301}", " @kim\u{301}", " @"]
+
+type Scene {
+  rng: random.Rng,
+  people: List<TestClient>,
+  spaces: List<Space> = [],
+  merges: Map<Int, Merge> = Map(),
+}
+
+fn Scene.pick<T: Copy>(edit self, choices: [T]) -> T? {
+  if choices.is_empty() { none } else { copy choices[@rng.below(choices.size)] }
+}
+
+fn Scene.everyone(self) -> List<Who> { List.filled_by(@people.size, who => who) }
+
+// ## Steps
+// Each does nothing if the workspace has nobody or nothing that it could apply to.
+
+fn Scene.found(edit self, name: Str) {
+  (who, handle) = (@rng.below(@people.size), handles[@rng.below(handles.size)])
+  expect try_create_workspace(@people[who], name, handle).status() == 201
+  @spaces.push(Space { name, seats: Map.of_pairs([(who, Seat { handle, rank: :owner })]) })
+}
+
+// A former member may come back, under their old handle or another.
+fn Scene.join(edit self, edit space: Space) {
+  who = @pick(@everyone().filter(who => space.rank(who) == :former)) else return
+  handle = @pick(handles.filter(handle => (space.holder(handle) else who) == who)) else return
+  rank = ranks[@rng.below(ranks.size)]
+  add_member(@people[space.owner()], space.name, @people[who], handle, rank.name)
+  space.seats[who] = Seat { handle, rank }
+}
+
+fn Scene.set_rank(edit self, edit space: Space) {
+  who = @pick(@everyone().filter(who => space.rank(who) is not :former | :owner)) else return
+  rank = if @rng.below(2) == 0 { Rank.former } else { ranks[@rng.below(ranks.size)] }
+  path = "/workspaces/{space.name}/members/{space.seats[who].handle}/role"
+  expect @people[space.owner()].put(path, "\{\"role\":\"{rank.name}\"}").status() == 204
+  space.set_rank(who, rank)
+}
+
+fn Scene.open_room(edit self, edit space: Space) {
+  who = @pick(@everyone().filter(who => space.is_at_least(who, :member))) else return
+  name = @pick(room_names.filter(name => space.rooms.all(room => room.name != name))) else return
+  is_private = @rng.below(3) == 0
+  id = create_channel(@people[who], space.name, name, is_private)
+  space.rooms.push(Room {
+    id,
+    name,
+    is_private,
+    added: if is_private { Set.of([who]) } else { Set() },
+  })
+}
+
+fn Scene.reader(edit self, space: Space, at: Int, least: Rank) -> Who? {
+  @pick(
+    @everyone().filter(who => space.reads(who, space.rooms[at]) and space.is_at_least(who, least))
+  )
+}
+
+fn room_path(space: Space, room: Room) -> Text { "/workspaces/{space.name}/channels/{room.id}" }
+
+fn Scene.add_to_room(edit self, edit space: Space, at: Int) {
+  room = space.rooms[at]
+  adder = @reader(space, at, if room.is_private { :member } else { :admin }) else return
+  who = @pick(@everyone().filter(who => space.rank(who) != :former and not space.reads(who, room)))
+    else return
+  path = "{room_path(space, room)}/members/{space.seats[who].handle}"
+  expect @people[adder].put(path, "").status() == 204
+  space.rooms[at].added.add(who)
+}
+
+fn Scene.leave_room(edit self, edit space: Space, at: Int) {
+  who = @pick(space.rooms[at].added.keys()) else return
+  path = "{room_path(space, space.rooms[at])}/members/{space.seats[who].handle}"
+  expect @people[who].delete(path).status() == 204
+  _ = space.rooms[at].added.swap_remove(who)
+}
+
+fn Scene.write(edit self, edit space: Space, at: Int) {
+  author = @reader(space, at, :guest) else return
+  var pieces = List<Piece>()
+  for _ in 0..=@rng.below(3) {
+    if @rng.below(4) == 0 { pieces.push(:words(lookalikes[@rng.below(lookalikes.size)])) }
+    pieces.push(:words(leads[@rng.below(leads.size)]))
+    handle = @pick(handles + space.seats.map((_, seat) => copy seat.handle)) else return
+    pieces.push(if space.holder(handle) is some(who) { :mention(who) } else { :words("@{handle}") })
+  }
+
+  var note = Note { id: 0, author, pieces, is_pinned: @rng.below(3) == 0 }
+  note.id = post(@people[author], space.name, space.rooms[at].id, space.text(note))
+  if note.is_pinned {
+    expect @people[author].put("{room_path(space, space.rooms[at])}/pins/{note.id}", "").status()
+      == 204
+  }
+
+  space.rooms[at].notes.push(note)
+}
+
+fn Scene.take_steps(edit self, index: Int, count: Int) {
+  var space = copy @spaces[index]
+  for _ in 0..count {
+    at = @rng.below(max(space.rooms.size, 1))
+    match if space.rooms.is_empty() { 0 } else { @rng.below(16) } {
+      0..=2 => @open_room(edit space)
+      3..=6 => @join(edit space)
+      7 => @set_rank(edit space)
+      8..=10 => @add_to_room(edit space, at)
+      11 => @leave_room(edit space, at)
+      else => @write(edit space, at)
+    }
+  }
+
+  @spaces[index] = space
+}
+
+// Returns where the merged workspace is in `spaces`.
+fn Scene.merge_two(edit self) -> Int {
+  incoming = @spaces.remove(@rng.below(@spaces.size))
+  at = @rng.below(@spaces.size)
+  host = copy @spaces[at]
+  expect offer(@people[incoming.owner()], incoming.name, host.name).status() == 204
+  reply = accept_offer(@people[host.owner()], host.name, incoming.name)
+  (ours, theirs) = (note_count(host), note_count(incoming))
+  expect reply.json_at("messages")
+    == "\{\"host\":{ours},\"incoming\":{theirs},\"merged\":{ours + theirs}}"
+
+  made = model.merge(host, incoming)
+  @spaces[at] = made.merged
+  @merges[reply.int_at("id")] = made
+  at
+}
+
+fn note_count(space: Space) -> Int { space.rooms.sum(room => room.notes.size) }
+
+// ## Comparing
+
+data Seen { id: Int, author: Text, text: Text, mentions: List<Text>, is_pinned: Bool }
+
+// Follows the pages, and returns the oldest first.
+fn seen_at(reader: TestClient, path: Str) -> List<Seen> {
+  var seen = List<Seen>(), page = reader.get(path)
+  loop {
+    for i in 0..page.int_at("items.size") {
+      seen.push(Seen {
+        id: page.int_at("items.{i}.id"),
+        author: page.text_at("items.{i}.author.handle"),
+        text: page.text_at("items.{i}.text"),
+        mentions: List.filled_by(
+          page.int_at("items.{i}.mentions.size"),
+          j => page.text_at("items.{i}.mentions.{j}.handle"),
+        ),
+        is_pinned: page.json_at("items.{i}.is_pinned") == "true",
+      })
+    }
+
+    if not page.body.contains(`"next":"`) { return seen.reversed() }
+    page = reader.get("{path}?after={page.text_at("next")}")
+  }
+}
+
+fn as_seen(space: Space, notes: [Note]) -> List<Seen> {
+  notes.sorted_by(note => note.id).map(note => Seen {
+    id: note.id,
+    author: space.seats[note.author].handle,
+    text: space.text(note),
+    mentions: note.pieces.filter_map(piece => if piece is :mention(who) {
+      copy space.seats[who].handle
+    } else {
+      none
+    }),
+    is_pinned: note.is_pinned,
+  })
+}
+
+fn Scene.compare_members(self, space: Space) {
+  owner = @people[space.owner()]
+  seats = space.seats.map(
+    (who, seat) => (copy seat.handle, "{@people[who].name}@example.com", Text(seat.rank.name))
+  )
+  page = owner.get("/workspaces/{space.name}/members")
+  (names, emails, roles) = (column(page, "handle"), column(page, "email"), column(page, "role"))
+  expect List.filled_by(names.size, i => (copy names[i], copy emails[i], copy roles[i]))
+    == seats.sorted()
+  expect count_messages(owner, space.name) == note_count(space)
+}
+
+fn Scene.compare_reading(self, space: Space, who: Who) {
+  reader = @people[who]
+  for room in space.rooms {
+    path = room_path(space, room)
+    if space.reads(who, room) {
+      expect seen_at(reader, "{path}/messages") == as_seen(space, room.notes)
+    } else {
+      expect reader.get("{path}/messages").status() == 404
+    }
+  }
+
+  if space.rank(who) == :former { return }
+  rooms = space.rooms.filter(room => space.reads(who, room)).sorted_by(room => room.name[..])
+  page = reader.get("/workspaces/{space.name}/channels")
+  expect column(page, "name") == rooms.map(room => copy room.name)
+  expect column(page, "id") == rooms.map(room => "{room.id}")
+
+  mentioning = rooms.flat_map(room => room.notes.filter(note => note.pieces.has(:mention(who))))
+  expect seen_at(reader, "/workspaces/{space.name}/mentions") == as_seen(space, mentioning)
+}
+
+// Follows later merges, to the workspace that has this one's people now.
+fn Scene.home_of(self, name: Str) -> Space {
+  for _, made in @merges {
+    if made.incoming.name == name { return @home_of(made.host.name) }
+  }
+
+  @spaces.first_where(space => space.name == name) else panic("it's either merged or still there")
+}
+
+// Earlier merges' reports are compared again, since they mustn't change.
+fn Scene.compare_reports(self, who: Who) {
+  for id, made in @merges {
+    report = @people[who].get("/merges/{id}")
+    if made.merged.rank(who) == :former or @home_of(made.host.name).rank(who) == :former {
+      expect report.status() == 404
+      continue
+    }
+
+    seat = made.merged.seats[who]
+    expect report.text_at("handle") == seat.handle and report.text_at("role") == seat.rank.name
+    expect report.json_at("was") == made.former_seats(who)
+    expect report.json_at("channels") == made.changes(who)
+  }
+}
+
+fn play(seed: Int) {
+  with_server(() => {
+    var scene = Scene { rng: random.new(seed), people: List.filled_by(6, i => sign_up("p{i}")) }
+    for index, name in workspaces {
+      scene.found(name)
+      scene.take_steps(index, 25)
+    }
+
+    while scene.spaces.size > 1 {
+      at = scene.merge_two()
+      scene.compare_members(scene.spaces[at])
+      for who in scene.everyone() {
+        scene.compare_reading(scene.spaces[at], who)
+        scene.compare_reports(who)
+      }
+
+      if scene.spaces.size > 1 { scene.take_steps(at, 12) }
+    }
+  })
+}
+
+test "through three merges, everyone's messages and reports are as the model has them" {
+  set_time_limit(5m)
+  play(each(0..24))
+}
+
+// `stet test --for` tries new seeds here.
+test "and so they are from any seed" (seed: u32) {
+  set_time_limit(5m)
+  play(seed)
+}
