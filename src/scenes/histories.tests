@@ -12,8 +12,13 @@ with scenarios
 
 // There are so few names that most of them clash, even with those that a merge picks.
 const workspaces: List<Text> = ["acme", "beta", "core", "dyne"]
-const handles: List<Text> = ["sam", "sam-beta", "sam-beta-2", "sam-core", "kim", "kim-acme", "lee"]
-const room_names: List<Text> = ["general", "general-beta", "help", "ops"]
+
+fn handles_in(space: Str) -> List<Text> {
+  ["sam", "sam-{space}", "sam-beta-2", "sam-acme", "kim", "kim-{space}", "lee"]
+}
+
+fn room_names_in(space: Str) -> List<Text> { ["general", "general-{space}", "help", "ops"] }
+
 const ranks: List<Rank> = [:guest, :guest, :guest, :member, :member, :admin]
 
 // What may come before a mention, and text that only looks like one.
@@ -37,6 +42,7 @@ fn Scene.everyone(self) -> List<Who> { List.filled_by(@people.size, who => who) 
 // Each does nothing if the workspace has nobody or nothing that it could apply to.
 
 fn Scene.found(edit self, name: Str) {
+  handles = handles_in(name)
   (who, handle) = (@rng.below(@people.size), handles[@rng.below(handles.size)])
   expect try_create_workspace(@people[who], name, handle).status() == 201
   @spaces.push(Space { name, seats: Map.of_pairs([(who, Seat { handle, rank: :owner })]) })
@@ -45,6 +51,7 @@ fn Scene.found(edit self, name: Str) {
 // A former member may come back, under their old handle or another.
 fn Scene.join(edit self, edit space: Space) {
   who = @pick(@everyone().filter(who => space.rank(who) == :former)) else return
+  handles = handles_in(space.name)
   handle = @pick(handles.filter(handle => (space.holder(handle) else who) == who)) else return
   rank = ranks[@rng.below(ranks.size)]
   add_member(@people[space.owner()], space.name, @people[who], handle, rank.name)
@@ -61,7 +68,8 @@ fn Scene.set_rank(edit self, edit space: Space) {
 
 fn Scene.open_room(edit self, edit space: Space) {
   who = @pick(@everyone().filter(who => space.is_at_least(who, :member))) else return
-  name = @pick(room_names.filter(name => space.rooms.all(room => room.name != name))) else return
+  names = room_names_in(space.name)
+  name = @pick(names.filter(name => space.rooms.all(room => room.name != name))) else return
   is_private = @rng.below(3) == 0
   id = create_channel(@people[who], space.name, name, is_private)
   space.rooms.push(Room {
@@ -103,7 +111,8 @@ fn Scene.write(edit self, edit space: Space, at: Int) {
   for _ in 0..=@rng.below(3) {
     if @rng.below(4) == 0 { pieces.push(:words(lookalikes[@rng.below(lookalikes.size)])) }
     pieces.push(:words(leads[@rng.below(leads.size)]))
-    handle = @pick(handles + space.seats.map((_, seat) => copy seat.handle)) else return
+    handle =
+      @pick(handles_in(space.name) + space.seats.map((_, seat) => copy seat.handle)) else return
     pieces.push(if space.holder(handle) is some(who) { :mention(who) } else { :words("@{handle}") })
   }
 
