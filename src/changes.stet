@@ -61,6 +61,20 @@ fn member_records(
   incoming: Workspace,
   plan: Plan,
 ) -> List<MemberRecord> {
+  // It has each person's own new handle and role, and lists them in no channel that they weren't
+  // in.
+  claim every saved in result {
+    plan.merged.members.get(saved.person_id) is some(member)
+      and saved.handle == member.handle
+      and saved.role == member.role
+  }
+
+  claim every saved in result {
+    every id in saved.listed_in {
+      is_listed(host, saved.person_id, id) or is_listed(incoming, saved.person_id, id)
+    }
+  }
+
   var listed_in = Map<Text, List<Int>>()
   note_listings(edit listed_in, host)
   note_listings(edit listed_in, incoming)
@@ -79,9 +93,33 @@ fn member_records(
   })
 }
 
+spec fn is_listed(side: Workspace, person: Text, id: Int) -> Bool {
+  side.channels.get(id) is some(channel) and channel.listed.has(person)
+}
+
+spec fn adds_only_listings(
+  before: Map<Text, List<Int>>,
+  after: Map<Text, List<Int>>,
+  side: Workspace,
+) -> Bool {
+  every person, ids in after {
+    every id in ids {
+      is_listed(side, person, id) or (before.get(person) is some(earlier) and earlier.has(id))
+    }
+  }
+}
+
 fn note_listings(edit listed_in: Map<Text, List<Int>>, side: Workspace) {
+  claim adds_only_listings(old listed_in, listed_in, side)
+
   for id, channel in side.channels {
-    for person in channel.listed { listed_in.get_or_insert(person, []).push(id) }
+    invariant adds_only_listings(old listed_in, listed_in, side)
+
+    for person in channel.listed {
+      invariant adds_only_listings(old listed_in, listed_in, side)
+
+      listed_in.get_or_insert(person, []).push(id)
+    }
   }
 }
 
@@ -91,6 +129,13 @@ fn channel_records(
   incoming: Workspace,
   plan: Plan,
 ) -> List<ChannelRecord> {
+  // A private channel is never recorded as a public one, which every full member would be told of.
+  claim every saved in result {
+    plan.merged.channels.get(saved.id) is some(channel)
+      and saved.is_private == channel.is_private
+      and saved.name == channel.name
+  }
+
   sources = Map.of_pairs(incoming.channels.map((id, _) => (plan.destination(id), id)))
   plan.merged.channels.map((id, channel) => ChannelRecord {
     merge_id,
