@@ -3,8 +3,9 @@ import sim
 import tasks
 import server/scenarios { Reply, wait }
 import ./steps {
-  accept_invitation, accept_offer, channel_names, column, count_messages, create_channel,
-  found_workspace, hire, history, invite, offer, post, sign_up, try_post, with_server,
+  accept_invitation, accept_offer, add_member, channel_names, column, count_messages,
+  create_channel, found_workspace, hire, history, invite, offer, post, sign_up,
+  try_create_workspace, try_post, with_server,
 }
 
 with scenarios
@@ -78,6 +79,94 @@ test "an offer that's withdrawn as it's accepted is one or the other" {
     is_withdrawn = was_saved(replies[1], 204)
     expect replies[0].status() == if is_withdrawn { 404 } else { 200 }
     expect column(bo.get("/workspaces"), "name") == [if is_withdrawn { "beta" } else { "acme" }]
+  })
+}
+
+// Starts `second` that many milliseconds after `first`, or before it if that's negative.
+fn overlap(
+  lead: Int,
+  first: concurrent fn() -> Reply,
+  second: concurrent fn() -> Reply,
+) -> List<Reply> {
+  simulate(only: [], () => tasks.map_index(2, i => {
+    wait(Duration.from_ms(max(if i == 0 { -lead } else { lead }, 0)))
+    if i == 0 { first() } else { second() }
+  }))
+}
+
+test "an offer that goes to another host as it's accepted is one or the other" {
+  set_time_limit(5m)
+  lead = each(-20, -3, 0, 20)
+  with_server(() => {
+    (ann, bo) = (found_workspace("acme", "ann"), found_workspace("beta", "bo"))
+    cy = found_workspace("core", "cy")
+    expect offer(bo, "beta", "acme").status() == 204
+    replies =
+      overlap(lead, () => accept_offer(ann, "acme", "beta"), () => offer(bo, "beta", "core"))
+
+    is_redirected = was_saved(replies[1], 204)
+    expect replies[0].status() == if is_redirected { 404 } else { 200 }
+    expect accept_offer(cy, "core", "beta").status() == if is_redirected { 200 } else { 404 }
+    expect column(bo.get("/workspaces"), "name") == [if is_redirected { "core" } else { "acme" }]
+  })
+}
+
+// Bo has agreed to acme as it is and not to core, and Ann offered acme without beta.
+test "a workspace can't both take one in and be taken in at once" {
+  set_time_limit(5m)
+  lead = each(-3, 0, 3)
+  with_server(() => {
+    (ann, bo) = (found_workspace("acme", "ann"), found_workspace("beta", "bo"))
+    cy = found_workspace("core", "cy")
+    expect offer(bo, "beta", "acme").status() == 204 and offer(ann, "acme", "core").status() == 204
+    replies =
+      overlap(lead, () => accept_offer(ann, "acme", "beta"), () => accept_offer(cy, "core", "acme"))
+
+    expect replies.map(reply => reply.status()).sorted() == [200, 404]
+    homes = [ann, bo].flat_map(owner => column(owner.get("/workspaces"), "name"))
+    expect homes == if replies[0].status() == 200 { ["acme", "acme"] } else { ["core", "beta"] }
+  })
+}
+
+test "two workspaces that enter one host at once keep their messages, and their sams apart" {
+  set_time_limit(5m)
+  with_server(() => {
+    ann = found_workspace("acme", "ann")
+    general = create_channel(ann, "acme", "general")
+    _ = hire(ann, "acme", "sam")
+    for name in ["beta", "core"] {
+      owner = sign_up(name)
+      expect try_create_workspace(owner, name, "sam").status() == 201
+      _ = post(owner, name, create_channel(owner, name, "general"), "I'm @sam")
+      expect offer(owner, name, "acme").status() == 204
+    }
+
+    replies =
+      overlap(0, () => accept_offer(ann, "acme", "beta"), () => accept_offer(ann, "acme", "core"))
+    expect replies.map(reply => reply.int_at("messages.merged")).sorted() == [1, 2]
+    expect history(ann, "acme", general) == ["sam-beta: I'm @sam-beta", "sam-core: I'm @sam-core"]
+  })
+}
+
+test "a merge doesn't undo a removal that it races" {
+  set_time_limit(5m)
+  lead = each(-20, -3, 0, 20)
+  with_server(() => {
+    (ann, bo) = (found_workspace("acme", "ann"), found_workspace("beta", "bo"))
+    sam = hire(bo, "beta", "sam")
+    add_member(ann, "acme", sam, "sam", "guest")
+    _ = create_channel(bo, "beta", "leads", true, ["sam"])
+    expect offer(bo, "beta", "acme").status() == 204
+    replies = overlap(
+      lead,
+      () => accept_offer(ann, "acme", "beta"),
+      () => bo.delete("/workspaces/beta/members/sam"),
+    )
+
+    expect replies[0].status() == 200
+    is_removed = was_saved(replies[1], 204)
+    expect column(sam.get("/workspaces"), "role") == [if is_removed { "guest" } else { "member" }]
+    expect channel_names(sam, "acme") == if is_removed { [] } else { ["leads"] }
   })
 }
 
