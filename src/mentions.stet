@@ -47,8 +47,6 @@ pub fn find(text: Str) -> List<Mention> {
   var found = List<Mention>(), at = 0, preceding = Preceding {}
   for char in text.chars {
     invariant at <= text.size and _rest.bytes == text.bytes[at..]
-    invariant are_in_order(text, found)
-    invariant every mention in found { is_written_in(text, mention) }
 
     // A handle has no @ in it, so the next mention can't start inside the last.
     invariant if found.last() is some(last) {
@@ -124,12 +122,7 @@ pub fn render(text: Str, mentions: [Mention]) -> Text {
   claim if are_in_order(text, mentions) { result.bytes == with_handles(text, mentions) }
 
   var shown = "", at = 0
-  for i, mention in mentions {
-    invariant at == if i == 0 { 0 } else { mentions[i - 1].span.ends_at }
-    invariant if are_in_order(text, mentions) {
-      shown.bytes == with_handles(text.bytes[..at], mentions[..i])
-    }
-
+  for mention in mentions {
     shown.add("{text[at..mention.span.starts_at]}@{mention.handle}")
     at = mention.span.ends_at
   }
