@@ -3,6 +3,7 @@
 ## Open questions
 - **Is an `@` "straight after a letter" if that letter has a separate accent or vowel sign?** We say
   yes. Otherwise a merge would rewrite `सीता@sam.com`, and `josé@sam.com` as some systems encode it.
+  For the same reason, such an accent after a handle makes it another word, and not a mention.
 
 ## Rules that must always hold
 1. My workspace is merged only if I, its owner, and the other owner have both agreed.
@@ -25,7 +26,9 @@
   is cut to make room for what a merge adds to it.
 - Nothing of the host's is renamed, even if its channel is private and the incoming one is public.
 - Channel names are unique across public and private ones. So a full member can learn that a
-  private name is in use, by a 409 or a renaming, but nothing else about that channel.
+  private name is in use, by a 409 or a renaming, but not who is in that channel or what they say.
+- The count of messages includes private ones, and ids are given out in order. So those show how much
+  private talk there is.
 - A workspace has one owner, who can't leave or be replaced except by a merge.
 - Someone who is removed becomes `former`. They lose all their channels, and their handle stays
   reserved. If they're in the other workspace, a merge lets them in with the role that they have

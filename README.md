@@ -21,6 +21,7 @@ or the start of the message, holds `://`, or holds a `.` with a `/` anywhere aft
 
 A letter includes its accents and vowel signs, and an emoji such as ℹ️ or 1️⃣ isn't a letter or a digit.
 The handle runs over letters, `0-9`, `-` and `_`, less any `-` or `_` at its end, and case is ignored.
+So `@josé` is never a mention of jose, however its accent is typed, and `@sam1️⃣` is one of sam.
 A mention is tied to a person when it's posted, and is shown with the handle that they have now.
 
 Text can't always settle what was meant, so the rule has limits:
@@ -96,28 +97,68 @@ channels, and a merge that would pass a limit gets 409. One person creates up to
 makes 10 writes a second in them, in bursts of 1,000. A message has up to 4,000 characters.
 
 During a merge, writes to either workspace get 503 with a Retry-After, and reads go on. With 20,000
-members and two million messages, a merge took 26 s on four cores.
+members and two million messages, a merge took 25 s on four cores.
 
 ## What's sure
-**Proved,** of the plan that a merge follows (src/merge.stet), for any two workspaces:
+A proof sees the values that go to and from the database, but never what a statement does. So each
+one here stops at the SQL.
+
+### Proved
+**The plan that a merge follows** (src/merge.stet, src/roles.stet), for any two workspaces:
 - No private channel is joined, and each has exactly the same readers afterward.
 - Whoever is a guest afterward reads exactly the channels that they did, and nobody loses a channel.
+- Two channels are joined exactly if they have one name, are both public and have the same guests.
 - The merged workspace has the sum of both message counts.
 - Everyone from either side is still there, and nobody else. Nobody ranks higher than they did on
-  one of the sides, and only the host's owner is an owner.
-- The host's members keep their handles, and no two members or channels come to share a name.
+  one of the sides, and only the host's owner is an owner. The incoming owner becomes an admin,
+  unless they own the host too, and nobody else loses rank.
+- Nothing of the host's is renamed. A newcomer's handle, or an incoming channel's name, is kept
+  unless the host has it, and a new one is one that neither side had. No two members or channels
+  come to share a name. How a new name is spelled is only tested.
 
-It's also proved that a report leaves out each private channel, and each channel of a guest's, that
-the merge's record doesn't list them in. Making that record is only tested.
+**Both owners agree** (src/main.stet, `accept_offer` in src/access.stet), on every route:
+- `save_offer` is only called for a workspace whose owner was found in that same transaction.
+- A plan is only saved in the transaction in which its offer was accepted. That takes an offer of that
+  workspace to that host, and the caller being the host's owner, both as read after taking the locks.
+- It's only tested that sign-in finds the right person, that the statements read and lock the right
+  rows, that no other statement makes an offer, and that a valid acceptance goes through.
 
-**Checked at run time.** Those proofs assume that only current members have been added to channels,
-which each merge checks first. The SQL that saves a plan isn't proved. So each merge reads back the
-members, the channels, who was added to each and each one's message count, and is rolled back unless
-they match the plan. The database refuses a shared handle, a second owner, and any update of a mention.
+**Mentions** (src/mentions.stet, src/messages.stet):
+- Each mention that's found is an `@` and its handle as they stand in the text, and none overlap.
+  Which `@`s are found, and where a handle ends, are only tested.
+- Each is tied to the person who has that handle, among the members that were read.
+- A message is shown with the people that were saved with it, by the handles that were read for
+  them. If its saved mentions are in order and within its text, all the rest of the text is shown
+  byte for byte. If no handle has changed, it reads as it was written, but for case.
+- After a merge, everyone from either side has a handle that's nobody else's.
+- Saving those rows and reading them again are only tested.
 
-**Only tested:** that both owners have to agree; that addresses are verified; that routes let in only
-those who should read or write; which channels are joined and what new names are picked; that mentions
-are found and shown rightly, and pins kept; what reports say; and that a merge is all or nothing
-through races, crashes and lost replies. src/scenes/ has those tests, src/mentions.tests tries every
-letter, digit, punctuation mark and symbol before an `@`, and test/largest_merge.py runs the built
-server at its limits.
+**Who reads what.** Those proofs go by one rule, `may_read`. The statement that picks a caller's
+channels takes two lists, which are proved to give that rule's answers. The statement itself is
+tested against the rule, for every role and kind of channel.
+
+**Reports** (src/changes.stet). A merge's record has each person's planned handle and role, and each
+channel's planned name and privacy, and lists nobody in a channel that they hadn't been added to. A
+report leaves out each private channel, and each channel of a guest's, that the record doesn't list
+them in. That the record is complete, and all else that a report says, are only tested.
+
+### Checked at run time
+- The plan's proofs assume that only current members have been added to channels, which each merge
+  checks first, and that no handle or channel name is used twice on one side.
+- The SQL that saves a plan isn't proved. So each merge reads back the members, the channels, who
+  was added to each, and each one's messages, by their count and a 64-bit digest of their ids, pins,
+  authors and text. It's rolled back unless those match the plan and the incoming workspace is empty.
+  The digest is meant to catch a bug, and someone could craft messages whose hashes cancel out.
+- The database refuses a shared address, handle or channel name, a second owner, any update of a
+  mention, and deleting a mention or a message.
+
+### Only tested
+| What | Where |
+|-|-|
+| Addresses are verified, and routes let in only those who should read or write | src/scenes/: accounts, access, channels and others |
+| Everyone's text, mentions, pins and reports match a plain model, through three merges of random workspaces | src/scenes/histories.tests |
+| No reply to an outsider depends on a private channel's text, pins or readers, in one scene that ends in a merge | src/scenes/secrets.tests |
+| A merge is all or nothing through races, crashes and lost replies | src/scenes/races.tests |
+| The run-time checks catch what they should | src/scenes/: read_back and constraints |
+| What may come before and after a mention, for every letter, punctuation mark and symbol | src/mentions.tests |
+| The built server works at its limits | test/largest_merge.py |
