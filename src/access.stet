@@ -138,9 +138,14 @@ pub Writer is verbs.Caller<Text> {
 // A write shares this advisory lock of its workspace's, and a merge holds it alone.
 const merge_lock = 1
 
+fn lock_workspace(edit tx: Tx, id: Int) {
+  hold_off_merges(edit tx, id)
+  _ = tx.one<Int>("select id from {Workspaces.rows()} where id = {id} for no key update")
+}
+
 // A write doesn't wait for a merge. That may be long, and those waiting would take all of the
 // database connections from other workspaces.
-fn lock_workspace(edit tx: Tx, id: Int) {
+fn hold_off_merges(edit tx: Tx, id: Int) {
   is_free = row.required(
     tx.one<Bool>("select pg_try_advisory_xact_lock_shared({merge_lock}::int, {id}::int)")
   )
@@ -150,8 +155,6 @@ fn lock_workspace(edit tx: Tx, id: Int) {
       1s,
     )
   }
-
-  _ = tx.one<Int>("select id from {Workspaces.rows()} where id = {id} for no key update")
 }
 
 // An owner who holds no lock yet, because a merge has to take two in order.
@@ -479,7 +482,7 @@ pub fn make_offer(edit tx: Tx, writer: Writer, host: Str) {
   save_offer(edit tx, incoming_id, host_id)
 }
 
-// Every offer has to be saved here, where the claim in main.stet about who makes one applies.
+// Every offer has to be saved here, where the claims in main.stet about making one apply.
 fn save_offer(edit tx: Tx, incoming_id: Int, host_id: Int) {
   tx.execute("""
     insert into {Offers.rows()} (incoming_id, host_id) values ({incoming_id}, {host_id})

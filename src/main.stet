@@ -37,6 +37,15 @@ claim before merge_rows.save(_, agreement, _, _) inside db.change {
   }
 }
 
+// No merge can miss an offer. Its host was found to be there once merges of it were held off.
+claim before access.save_offer(_, _, host_id) inside db.change {
+  last access.hold_off_merges(_, id) returned _
+    and id == host_id
+    and after access.hold_off_merges(_, _) returned _ {
+      any access.find_workspace(_, _) returned found { found == host_id }
+    }
+}
+
 fn add_routes(edit router: http.Router<Text>) {
   accounts.add_routes(edit router)
   workspaces.add_routes(edit router)
