@@ -96,8 +96,8 @@ workspace safe to retry, send an `Idempotency-Key` header. A report has the call
 channels, and a merge that would pass a limit gets 409. One person creates up to 100 workspaces, and
 makes 10 writes a second in them, in bursts of 1,000. A message has up to 4,000 characters.
 
-During a merge, writes to either workspace get 503 with a Retry-After, and reads go on. With 20,000
-members and two million messages, a merge took 25 s on four cores.
+During a merge, writes and offers to either workspace get 503 with a Retry-After, and reads go on.
+With 20,000 members and two million messages, a merge took 25 s on four cores.
 
 ## What's sure
 A proof sees the values that go to and from the database, but never what a statement does. So each

@@ -479,6 +479,10 @@ pub fn make_offer(edit tx: Tx, writer: Writer, host: Str) {
   writer.viewer.require_role(:owner)
   (incoming_id, host_id) = (writer.viewer.workspace_id, find_workspace(edit tx, host))
   error.check(host_id != incoming_id, "A workspace can't be merged into itself.")
+
+  // A merge ends the offers to a workspace that it folds in, but wouldn't see one saved meanwhile.
+  hold_off_merges(edit tx, host_id)
+  if find_workspace(edit tx, host) != host_id { fail error.not_found() }
   save_offer(edit tx, incoming_id, host_id)
 }
 
