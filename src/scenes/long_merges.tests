@@ -72,3 +72,29 @@ test "an offer to a workspace that's being folded into another doesn't outlast i
     expect status == 503
   })
 }
+
+test "another workspace can withdraw or decline an offer without waiting for a merge" {
+  with_server_after([pause, pause_at_work], () => {
+    ((ann, _), cy) = (agree_to_merge(), found_workspace("core", "cy"))
+    expect offer(cy, "core", "beta").status() == 204 and offer(ann, "acme", "core").status() == 204
+    during_merge(ann, () => {
+      expect cy.delete("/workspaces/core/merge-offer").status() == 204
+      expect cy.delete("/workspaces/core/merge-offers/acme").status() == 204
+    })
+  })
+}
+
+test "accepting an offer again, or another one, doesn't wait for a merge" {
+  with_server_after([pause, pause_at_work], () => {
+    ((ann, _), cy) = (agree_to_merge(), found_workspace("core", "cy"))
+    expect offer(cy, "core", "acme").status() == 204
+    during_merge(ann, () => {
+      for incoming in ["beta", "core"] {
+        reply = accept_offer(ann, "acme", incoming)
+        expect reply.status() == 503 and reply.header("retry-after") == "1"
+      }
+    })
+
+    expect accept_offer(ann, "acme", "core").status() == 200
+  })
+}
