@@ -1,11 +1,15 @@
 // What happens to other requests while a long merge runs. A statement takes none of a test's time,
 // so a trigger holds the merge up instead.
+import random
 import sql
 import tasks
 import server/db
-import server/scenarios { TestClient, wait }
+import server/scenarios { Reply, TestClient, wait }
 import server/test_db
-import ./steps { accept_offer, column, create_channel, found_workspace, offer, with_server_after }
+import ./steps {
+  accept_offer, column, create_channel, found_workspace, invite, offer, sign_up, try_create_channel,
+  try_create_workspace, with_server_after,
+}
 
 with scenarios
 
@@ -96,5 +100,75 @@ test "accepting an offer again, or another one, doesn't wait for a merge" {
     })
 
     expect accept_offer(ann, "acme", "core").status() == 200
+  })
+}
+
+type Action = add_channel | invite | withdraw | offer(Text) | decline(Text) | accept(Text)
+data Write { workspace: Text, action: Action }
+
+fn every_write(workspaces: [Text]) -> List<Write> {
+  var actions: List<Action> = [:add_channel, :invite, :withdraw]
+  for other in workspaces {
+    actions.extend([:offer(other), :decline(other), :accept(other)])
+  }
+
+  workspaces.flat_map(workspace => actions.map(action => Write { workspace, action }))
+}
+
+fn Write.send(self, owner: TestClient) -> Reply {
+  match @action {
+    :add_channel => try_create_channel(owner, @workspace, "news", false)
+    :invite => invite(owner, @workspace, "al@example.com", "member")
+    :withdraw => owner.delete("/workspaces/{@workspace}/merge-offer")
+    :offer(host) => offer(owner, @workspace, host)
+    :decline(incoming) => owner.delete("/workspaces/{@workspace}/merge-offers/{incoming}")
+    :accept(incoming) => accept_offer(owner, @workspace, incoming)
+  }
+}
+
+fn Write.needs(self, workspace: Text) -> Bool {
+  @workspace == workspace or @action == :offer(workspace) or @action == :accept(workspace)
+}
+
+// A request that waits keeps a database connection, so a few of them would stop the whole service.
+test "whatever offers link workspaces, no write waits for a merge, or is refused for another's" {
+  set_time_limit(5m)
+  seed = each(0..8)
+  with_server_after([pause, pause_at_work], () => {
+    var rng = random.new(seed)
+    ((ann, bo), cy) = (agree_to_merge(), sign_up("cy"))
+    others: List<Text> = ["core", "dyne", "east"]
+    for name in others { expect try_create_workspace(cy, name, "cy").status() == 201 }
+
+    workspaces = others + ["acme", "beta"]
+    expect offer(ann, "acme", others[rng.below(others.size)]).status() == 204
+    for name in others {
+      hosts = workspaces.filter(host => host != name)
+      expect offer(cy, name, hosts[rng.below(hosts.size)]).status() == 204
+    }
+
+    var writes = every_write(workspaces)
+    rng.shuffle(edit writes)
+    during_merge(ann, () => {
+      for write in writes {
+        owner = match write.workspace {
+          "acme" => ann
+          "beta" => bo
+          else => cy
+        }
+
+        began = Clock.now()
+        status = write.send(owner).status()
+        expect Clock.now() - began < 1s
+        is_in_the_way = write.needs("acme") or write.needs("beta")
+        expect if is_in_the_way { status is 400 | 404 | 503 } else { status < 500 }
+      }
+    })
+
+    offers_to_end = test_db.rows("""
+      select incoming_id from offer join workspace on id in (incoming_id, host_id)
+      where (name = 'beta' or (name = 'acme' and id = incoming_id))
+      """)
+    expect offers_to_end.is_empty()
   })
 }
