@@ -39,6 +39,8 @@
 - Being mentioned doesn't let anyone read a message. Messages can't be edited or deleted.
 - A workspace has one open offer at a time. A merge ends the incoming workspace's invitations, the
   offers to it, and the host's own offer.
+- Merges don't queue. Accepting an offer gets 503 while either of its workspaces is being merged.
+  Other workspaces can still withdraw or decline an offer then.
 - After a merge the incoming workspace's paths get 404, and its name is never reused. They aren't
   forwarded, since an `@sam` that was meant for there could name someone else.
 - A merge can't be undone. Its report shows things as they were just after it, and only to those who

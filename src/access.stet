@@ -138,6 +138,9 @@ pub Writer is verbs.Caller<Text> {
 // A write shares this advisory lock of its workspace's, and a merge holds it alone.
 const merge_lock = 1
 
+// Only merges take this one, before the other. So they can wait for writes and not for each other.
+const turn_lock = 2
+
 fn lock_workspace(edit tx: Tx, id: Int) {
   hold_off_merges(edit tx, id)
   _ = tx.one<Int>("select id from {Workspaces.rows()} where id = {id} for no key update")
@@ -149,12 +152,11 @@ fn hold_off_merges(edit tx: Tx, id: Int) {
   is_free = row.required(
     tx.one<Bool>("select pg_try_advisory_xact_lock_shared({merge_lock}::int, {id}::int)")
   )
-  if not is_free {
-    fail error.with_retry_after(
-      error.unavailable("the workspace is being merged", code: "merging"),
-      1s,
-    )
-  }
+  if not is_free { fail being_merged() }
+}
+
+fn being_merged() -> error.Error {
+  error.with_retry_after(error.unavailable("the workspace is being merged", code: "merging"), 1s)
 }
 
 // An owner who holds no lock yet, because a merge has to take two in order.
@@ -530,8 +532,6 @@ pub fn offers(viewer: Viewer) -> Rows<Offer> {
 // the only way to reach two workspaces' rows.
 pub check Agreement { pub readonly host_id: Int, pub readonly incoming_id: Int }
 
-// Uses up the offer, and ends whatever else would lead into the incoming workspace. The host's own
-// offer ends too, since that was for the host as it was.
 pub fn accept_offer(edit tx: Tx, owner: Owner, incoming: Str) -> Agreement {
   // The offer, and the caller's role, are read once both workspaces are locked.
   claim if succeeds {
@@ -562,25 +562,40 @@ pub fn accept_offer(edit tx: Tx, owner: Owner, incoming: Str) -> Agreement {
   if offered_host(edit tx, incoming_id) != host_id { fail error.not_found() }
   lock_for_merge(edit tx, host_id, incoming_id)
 
-  // During that wait, the offer may have ended, or the host may have been folded into another.
+  // Before that, the offer may have ended, or the host may have been folded into another.
   viewer = find_viewer(edit tx, owner.viewer.person, owner.workspace)
   if viewer.workspace_id != host_id or viewer.role != :owner { fail error.not_found() }
   if offered_host(edit tx, incoming_id) != host_id { fail error.not_found() }
 
-  tx.execute(
-    "delete from {Offers.rows()} where incoming_id in ({host_id}, {incoming_id}) or host_id = {incoming_id}"
-  )
-  tx.execute("delete from {Invitations.rows()} where workspace_id = {incoming_id}")
   Agreement { host_id, incoming_id }
+}
+
+// Uses up the offer, and ends whatever else would lead into the incoming workspace. The host's own
+// offer ends too, since that was for the host as it was.
+//
+// This has to be a merge's last step. Other workspaces can write to those offers, and from here on
+// they'd wait for the commit.
+pub fn Agreement.finish(self, edit tx: Tx) {
+  tx.execute("delete from {Invitations.rows()} where workspace_id = {@incoming_id}")
+  tx.execute(
+    "delete from {Offers.rows()} where incoming_id in ({@host_id}, {@incoming_id}) or host_id = {@incoming_id}"
+  )
 }
 
 fn offered_host(edit tx: Tx, incoming_id: Int) -> Int? {
   tx.one<Int>("select host_id from {Offers.rows()} where incoming_id = {incoming_id}")
 }
 
-// The order is the same for every merge, so that two can't deadlock.
+// The order is the same for every merge, so that two can't each turn the other away.
 fn lock_for_merge(edit tx: Tx, host_id: Int, incoming_id: Int) {
-  for id in [min(host_id, incoming_id), max(host_id, incoming_id)] {
+  ids = [min(host_id, incoming_id), max(host_id, incoming_id)]
+  for id in ids {
+    is_free =
+      row.required(tx.one<Bool>("select pg_try_advisory_xact_lock({turn_lock}::int, {id}::int)"))
+    if not is_free { fail being_merged() }
+  }
+
+  for id in ids {
     _ = tx.one<Text>("select pg_advisory_xact_lock({merge_lock}::int, {id}::int)::text")
   }
 }

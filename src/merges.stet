@@ -30,8 +30,10 @@ fn accept(owner: Owner, edit tx: Tx, incoming: Str) -> Merged {
   }
 
   merge_rows.save(edit tx, agreement, theirs, plan)
+  id = changes.record(edit tx, agreement, ours, theirs, plan)
+  agreement.finish(edit tx)
   Merged {
-    id: changes.record(edit tx, agreement, ours, theirs, plan),
+    id,
     messages: Counts {
       host: messages(ours),
       incoming: messages(theirs),

@@ -111,6 +111,7 @@ def check_merge(ann, bo, cy):
 
         # Meanwhile its writes are turned away, and reads and other workspaces go on.
         assert expect(503, ann, "POST", ours, {"text": "now?"})["code"] == "merging"
+        assert expect(503, ann, "POST", accept)["code"] == "merging"
         expect(200, ann, "GET", ours)
         expect(201, cy, "POST", "/workspaces/core/channels", {"name": "general", "is_private": False})
         merged = merging.result()

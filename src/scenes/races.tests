@@ -1,7 +1,7 @@
 // Merges that meet other requests, crashes and lost replies.
 import sim
 import tasks
-import server/scenarios { Reply, wait }
+import server/scenarios { Reply, TestClient, wait }
 import ./steps {
   accept_invitation, accept_offer, add_member, channel_names, column, count_messages,
   create_channel, found_workspace, hire, history, invite, offer, post, sign_up,
@@ -43,6 +43,15 @@ test "a write that races a merge is either moved or refused" {
   })
 }
 
+// An acceptance that meets another merge gets 503, so this tries once more, when it's told to.
+fn accept_in_turn(owner: TestClient, host: Str, incoming: Str) -> Reply {
+  reply = accept_offer(owner, host, incoming)
+  if reply.status() != 503 { return reply }
+  expect reply.text_at("code") == "merging" and reply.header("retry-after") == "1"
+  wait(1s)
+  accept_offer(owner, host, incoming)
+}
+
 test "when two owners accept each other's offers at once, one merge happens" {
   set_time_limit(5m)
   with_server(() => {
@@ -50,9 +59,9 @@ test "when two owners accept each other's offers at once, one merge happens" {
     expect offer(bo, "beta", "acme").status() == 204 and offer(ann, "acme", "beta").status() == 204
     statuses = simulate(only: [], () => tasks.map_index(2, i => {
       if i == 0 {
-        accept_offer(ann, "acme", "beta").status()
+        accept_in_turn(ann, "acme", "beta").status()
       } else {
-        accept_offer(bo, "beta", "acme").status()
+        accept_in_turn(bo, "beta", "acme").status()
       }
     }))
 
@@ -119,8 +128,11 @@ test "a workspace can't both take one in and be taken in at once" {
     (ann, bo) = (found_workspace("acme", "ann"), found_workspace("beta", "bo"))
     cy = found_workspace("core", "cy")
     expect offer(bo, "beta", "acme").status() == 204 and offer(ann, "acme", "core").status() == 204
-    replies =
-      overlap(lead, () => accept_offer(ann, "acme", "beta"), () => accept_offer(cy, "core", "acme"))
+    replies = overlap(
+      lead,
+      () => accept_in_turn(ann, "acme", "beta"),
+      () => accept_in_turn(cy, "core", "acme"),
+    )
 
     expect replies.map(reply => reply.status()).sorted() == [200, 404]
     homes = [ann, bo].flat_map(owner => column(owner.get("/workspaces"), "name"))
@@ -141,8 +153,11 @@ test "two workspaces that enter one host at once keep their messages, and their 
       expect offer(owner, name, "acme").status() == 204
     }
 
-    replies =
-      overlap(0, () => accept_offer(ann, "acme", "beta"), () => accept_offer(ann, "acme", "core"))
+    replies = overlap(
+      0,
+      () => accept_in_turn(ann, "acme", "beta"),
+      () => accept_in_turn(ann, "acme", "core"),
+    )
     expect replies.map(reply => reply.int_at("messages.merged")).sorted() == [1, 2]
     expect history(ann, "acme", general) == ["sam-beta: I'm @sam-beta", "sam-core: I'm @sam-core"]
   })
