@@ -1,6 +1,13 @@
 # Notes
 
 ## Open questions
+- **May the host's guest gain channels by being a full member of the incoming workspace?** We say yes:
+  they get the higher role, and with it all of the host's public channels. SPEC.md says that a guest
+  gains none. The alternatives are to keep them a guest, or to refuse the merge until it's settled.
+- **Should a merge let in someone whom one side removed?** We say yes, with their role on the other
+  side, even if that's admin. The host's owner is shown neither of those groups before accepting.
+- **May a guest find out which handles are in use?** They can't list members, but a mention that they
+  post shows whether someone has that handle, and so does the 403 or 404 for trying to remove them.
 - **Is an `@` "straight after a letter" if that letter has a separate accent or vowel sign?** We say
   yes. Otherwise a merge would rewrite `सीता@sam.com`, and `josé@sam.com` as some systems encode it.
   For the same reason, such an accent after a handle makes it another word, and not a mention.
@@ -26,7 +33,8 @@
   is cut to make room for what a merge adds to it.
 - Nothing of the host's is renamed, even if its channel is private and the incoming one is public.
 - Channel names are unique across public and private ones. So a full member can learn that a
-  private name is in use, by a 409 or a renaming, but not who is in that channel or what they say.
+  private name is in use by a 409, and even a guest by a renaming, but not who is in that channel or
+  what they say.
 - The count of messages includes private ones, and ids are given out in order. So those show how much
   private talk there is.
 - A workspace has one owner, who can't leave or be replaced except by a merge.
@@ -41,6 +49,7 @@
   offers to it, and the host's own offer.
 - Merges don't queue. Accepting an offer gets 503 while either of its workspaces is being merged.
   Other workspaces can still withdraw or decline an offer then.
+- If the owner who accepted an offer signs out of that session, that waits until the merge is over.
 - After a merge the incoming workspace's paths get 404, and its name is never reused. They aren't
   forwarded, since an `@sam` that was meant for there could name someone else.
 - A merge can't be undone. Its report shows things as they were just after it, and only to those who

@@ -25,8 +25,9 @@ So `@josé` is never a mention of jose, however its accent is typed, and `@sam1�
 A mention is tied to a person when it's posted, and is shown with the handle that they have now.
 
 Text can't always settle what was meant, so the rule has limits:
-- It misses `thanks@sam`, `你好@sam`, `hi.@bo/@sam` and `example.com/a,@sam`. There `@sam` is plain
-  text, which no merge changes, so it may come to read as someone else. Put a space before the `@`.
+- It misses `thanks@sam`, `你好@sam`, `hi.@bo/@sam`, `example.com/a,@sam`, `@samさん` and `@sam--see`.
+  There `@sam` is plain text, which no merge changes, so it may come to read as someone else. Put a
+  space on each side of a mention.
 - It takes `x-@sam.com`, `example.com?to=@sam` and an `@sam` in quoted code for mentions, so they change
   with sam's handle.
 - A handle that nobody has when the message is posted is plain text for good.
@@ -101,7 +102,8 @@ With 20,000 members and two million messages, a merge took 25 s on four cores.
 
 ## What's sure
 A proof sees the values that go to and from the database, but never what a statement does. So each
-one here stops at the SQL.
+one here stops at the SQL. Except where it says "on every route", it's also only tested that a route
+hands the proved code the right rows, and uses its answer.
 
 ### Proved
 **The plan that a merge follows** (src/merge.stet, src/roles.stet), for any two workspaces:
@@ -117,11 +119,13 @@ one here stops at the SQL.
   come to share a name. How a new name is spelled is only tested.
 
 **Both owners agree** (src/main.stet, `accept_offer` in src/access.stet), on every route:
-- `save_offer` is only called for a workspace whose owner was found in that same transaction.
+- An offer is only saved for someone who was found, in that transaction, to own what's offered. Its
+  host was found to be there too, once merges of the host were held off.
 - A plan is only saved in the transaction in which its offer was accepted. That takes an offer of that
   workspace to that host, and the caller being the host's owner, both as read after taking the locks.
 - It's only tested that sign-in finds the right person, that the statements read and lock the right
-  rows, that no other statement makes an offer, and that a valid acceptance goes through.
+  rows, that every offer is saved through `save_offer`, that a valid acceptance goes through, that the
+  plan is made from those two workspaces, and that a merge ends the offers that it should.
 
 **Mentions** (src/mentions.stet, src/messages.stet):
 - Each mention that's found is an `@` and its handle as they stand in the text, and none overlap.
@@ -137,9 +141,9 @@ one here stops at the SQL.
 channels takes two lists, which are proved to give that rule's answers. The statement itself is
 tested against the rule, for every role and kind of channel.
 
-**Reports** (src/changes.stet). A merge's record has each person's planned handle and role, and each
-channel's planned name and privacy, and lists nobody in a channel that they hadn't been added to. A
-report leaves out each private channel, and each channel of a guest's, that the record doesn't list
+**Reports** (src/changes.stet). Any handle, role, channel name or privacy that a merge records as its
+outcome is the planned one, and its record lists nobody in a channel that they hadn't been added to.
+A report leaves out each private channel, and each channel of a guest's, that the record doesn't list
 them in. That the record is complete, and all else that a report says, are only tested.
 
 ### Checked at run time
@@ -159,6 +163,7 @@ them in. That the record is complete, and all else that a report says, are only 
 | Everyone's text, mentions, pins and reports match a plain model, through three merges of random workspaces | src/scenes/histories.tests |
 | No reply to an outsider depends on a private channel's text, pins or readers, in one scene that ends in a merge | src/scenes/secrets.tests |
 | A merge is all or nothing through races, crashes and lost replies | src/scenes/races.tests |
+| Writes to workspaces and offers don't wait for a long merge | src/scenes/long_merges.tests |
 | The run-time checks catch what they should | src/scenes/: read_back and constraints |
 | What may come before and after a mention, for every letter, punctuation mark and symbol | src/mentions.tests |
 | The built server works at its limits | test/largest_merge.py |
