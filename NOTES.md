@@ -1,23 +1,14 @@
 # Notes
 
 ## Open questions
-- **May the host's guest gain channels by being a full member of the incoming workspace?** We say yes:
-  they get the higher role, and with it all of the host's public channels. SPEC.md says that a guest
-  gains none. The alternatives are to keep them a guest, or to refuse the merge until it's settled.
-- **Should a merge let in someone whom one side removed?** We say yes, with their role on the other
-  side, even if that's admin. The host's owner is shown neither of those groups before accepting.
-- **May a guest find out which handles are in use?** They can't list members, but a mention that they
-  post shows whether someone has that handle, and so does the 403 or 404 for trying to remove them.
-- **Is an `@` "straight after a letter" if that letter has a separate accent or vowel sign?** We say
-  yes. Otherwise a merge would rewrite `सीता@sam.com`, and `josé@sam.com` as some systems encode it.
-  For the same reason, such an accent after a handle makes it another word, and not a mention.
+None.
 
 ## Rules that must always hold
 1. My workspace is merged only if I, its owner, and the other owner have both agreed.
 2. A private channel is never joined with another, and exactly the same people read it afterward.
 3. A guest can read nothing after a merge that they couldn't read before it. So public namesakes
-   stay apart if joining them would show a guest more. Someone who is a guest on one side and a full
-   member on the other is not a guest.
+   stay apart if joining them would show a guest more. Someone who is a guest on either side, even the
+   host's, and a full member on the other is not a guest, and reads all public channels afterward.
 4. A mention always names the person whom its author meant. Whatever punctuation, symbol or emoji I
    put before one outside a link, it names the same person after any number of merges.
 5. No message or pin is lost or doubled: the merged workspace has the sum of both message counts.
@@ -35,12 +26,15 @@
 - Channel names are unique across public and private ones. So a full member can learn that a
   private name is in use by a 409, and even a guest by a renaming, but not who is in that channel or
   what they say.
+- That a handle is in use is no secret from a guest. The list of members, with their addresses and
+  roles, is closed to guests.
+- A separate accent or vowel sign is part of its letter, both before an `@` and after a handle.
 - The count of messages includes private ones, and ids are given out in order. So those show how much
   private talk there is.
 - A workspace has one owner, who can't leave or be replaced except by a merge.
 - Someone who is removed becomes `former`. They lose all their channels, and their handle stays
   reserved. If they're in the other workspace, a merge lets them in with the role that they have
-  there, and doesn't restore their private channels.
+  there, even admin, and doesn't restore the private channels that they lost.
 - Changing someone's role takes away the public channels that they were added to as a guest, and
   ends the invitations from them and to them. Invitations don't expire otherwise.
 - A private channel that everyone has left can't be read again. Its messages still count.

@@ -57,6 +57,44 @@ test "private channels keep their readers, and guests gain nothing" {
   })
 }
 
+test "someone whom the host removed comes in with their other role, but not to what they lost" {
+  with_server(() => {
+    (ann, bo) = (found_workspace("acme", "ann"), found_workspace("beta", "bo"))
+    dee = hire(ann, "acme", "dee")
+    add_member(bo, "beta", dee, "dee", "admin")
+    _ = create_channel(ann, "acme", "news")
+    leads = create_channel(ann, "acme", "leads", true, ["dee"])
+    _ = create_channel(bo, "beta", "deals", true, ["dee"])
+    expect ann.delete("/workspaces/acme/members/dee").status() == 204
+    merge(bo, "beta", ann, "acme")
+
+    expect column(dee.get("/workspaces"), "role") == ["admin"]
+    expect channel_names(dee, "acme") == ["deals", "news"]
+    expect dee.get("/workspaces/acme/channels/{leads}/messages").status() == 404
+  })
+}
+
+test "the host's guest who is a member of the other side reads all public channels" {
+  with_server(() => {
+    (ann, bo) = (found_workspace("acme", "ann"), found_workspace("beta", "bo"))
+    gus = hire(ann, "acme", "gus", "guest")
+    add_member(bo, "beta", gus, "gus", "member")
+    _ = (create_channel(ann, "acme", "news"), create_channel(bo, "beta", "help"))
+    private = [
+      create_channel(ann, "acme", "leads", true),
+      create_channel(bo, "beta", "deals", true),
+    ]
+    expect channel_names(gus, "acme").is_empty()
+    merge(bo, "beta", ann, "acme")
+
+    expect column(gus.get("/workspaces"), "role") == ["member"]
+    expect channel_names(gus, "acme") == ["help", "news"]
+    for id in private {
+      expect gus.get("/workspaces/acme/channels/{id}/messages").status() == 404
+    }
+  })
+}
+
 test "nothing is merged unless both owners agree" {
   with_server(() => {
     (ann, bo) = (found_workspace("acme", "ann"), found_workspace("beta", "bo"))
