@@ -1,12 +1,7 @@
-import json
-import server/scenarios { Reply, anonymous, as_user }
-import ./steps { mailed_code, sign_up, try_sign_up, with_server }
+import server/scenarios { as_user }
+import ./steps { mailed_code, sign_up, try_log_in, try_sign_up, with_server }
 
 with scenarios
-
-fn log_in(email: Str, password: Str) -> Reply {
-  anonymous().post("/session", json.object().put("email", email).put("password", password).finish())
-}
 
 test "an account needs the code that was mailed to its own address" {
   with_server(() => {
@@ -21,15 +16,15 @@ test "an address has one account, however it's capitalized" {
   with_server(() => {
     _ = sign_up("ann")
     expect try_sign_up("Ann@Example.com", mailed_code("Ann@Example.com")).status() == 409
-    expect log_in("ANN@example.com", steps.password).status() == 201
+    expect try_log_in("ANN@example.com", steps.password).status() == 201
   })
 }
 
 test "a session needs the password, and lasts until it's ended" {
   with_server(() => {
     _ = sign_up("ann")
-    expect log_in("ann@example.com", "a wrong password").status() == 401
-    ann = as_user("ann").with_login(log_in("ann@example.com", steps.password))
+    expect try_log_in("ann@example.com", "a wrong password").status() == 401
+    ann = as_user("ann").with_login(try_log_in("ann@example.com", steps.password))
     expect ann.delete("/session").status() == 204
     expect ann.delete("/session").status() == 401
   })

@@ -7,8 +7,8 @@ import server/db
 import server/scenarios { Reply, TestClient, wait }
 import server/test_db
 import ./steps {
-  accept_offer, column, create_channel, found_workspace, invite, offer, sign_up, try_create_channel,
-  try_create_workspace, with_server_after,
+  accept_offer, column, count_messages, create_channel, found_workspace, hire, invite, offer, post,
+  sign_up, try_create_channel, try_create_workspace, try_post, with_server_after,
 }
 
 with scenarios
@@ -100,6 +100,53 @@ test "accepting an offer again, or another one, doesn't wait for a merge" {
     })
 
     expect accept_offer(ann, "acme", "core").status() == 200
+  })
+}
+
+fn at_once(send: fn() -> Reply) -> Reply {
+  began = Clock.now()
+  reply = send()
+  expect Clock.now() - began < 1s
+  reply
+}
+
+fn expect_to_sign_out(person: TestClient) {
+  expect at_once(() => person.delete("/session")).status() == 204
+  expect person.get("/workspaces").status() == 401
+}
+
+test "the owner who accepted a merge is refused a sign-out at once, and holds nobody up" {
+  times = each(1, 100)
+  with_server_after([pause, each(pause_at_work, pause_at_commit)], () => {
+    ((ann, bo), cy) = (agree_to_merge(), found_workspace("core", "cy"))
+    _ = post(ann, "acme", create_channel(ann, "acme", "news"), "one")
+    _ = post(bo, "beta", create_channel(bo, "beta", "news"), "two")
+    general = create_channel(cy, "core", "general")
+    during_merge(ann, () => {
+      (replies, _) = tasks.all(
+        () => tasks.map_index(times, _ => at_once(() => ann.delete("/session"))),
+        () => {
+          wait(500ms)
+          expect at_once(() => cy.get("/workspaces/core/channels")).status() == 200
+          expect at_once(() => try_post(cy, "core", general, "hello")).status() == 201
+        },
+      )
+      expect replies.all(reply => reply.status() == 503 and reply.header("retry-after") == "1")
+      expect ann.get("/workspaces").status() == 200
+    })
+
+    expect count_messages(ann, "acme") == 2
+    expect_to_sign_out(ann)
+  })
+}
+
+test "everyone else signs out during a merge" {
+  with_server_after([pause, pause_at_work], () => {
+    ((ann, bo), cy) = (agree_to_merge(), found_workspace("core", "cy"))
+    al = hire(ann, "acme", "al", "admin")
+    during_merge(ann, () => {
+      for person in [bo, cy, al] { expect_to_sign_out(person) }
+    })
   })
 }
 

@@ -39,6 +39,10 @@ pub fn sign_up(name: Str) -> TestClient {
   as_user(name).with_login(try_sign_up(email, mailed_code(email)))
 }
 
+pub fn try_log_in(email: Str, given: Str) -> Reply {
+  anonymous().post("/session", json.object().put("email", email).put("password", given).finish())
+}
+
 // Returns one field of each item of a page.
 pub fn column(page: Reply, field: Str) -> List<Text> {
   List.filled_by(page.int_at("items.size"), i => page.text_at("items.{i}.{field}"))
