@@ -7,8 +7,8 @@ import server/db
 import server/scenarios { Reply, TestClient, wait }
 import server/test_db
 import ./steps {
-  accept_offer, column, count_messages, create_channel, found_workspace, hire, invite, offer, post,
-  sign_up, try_create_channel, try_create_workspace, try_post, with_server_after,
+  accept_offer, column, count_messages, create_channel, found_workspace, hire, invite, log_in,
+  offer, post, sign_up, try_create_channel, try_create_workspace, try_post, with_server_after,
 }
 
 with scenarios
@@ -217,5 +217,137 @@ test "whatever offers link workspaces, no write waits for a merge, or is refused
       where (name = 'beta' or (name = 'acme' and id = incoming_id))
       """)
     expect offers_to_end.is_empty()
+  })
+}
+
+// One request for each route. A `~` is tried as the host, and as another workspace of its owner's.
+const requests: List<(Text, Text, Text)> = [
+  ("POST", "/email-codes", `{"email":"ann@example.com"}`),
+  ("POST", "/accounts", `{"email":"ann@example.com","code":"x","password":"a password for tests"}`),
+  ("POST", "/session", `{"email":"ann@example.com","password":"a password for tests"}`),
+  ("DELETE", "/session", ""),
+  ("POST", "/workspaces", `{"name":"beta","handle":"ann"}`),
+  ("GET", "/workspaces", ""),
+  ("POST", "~/invitations", `{"email":"bo@example.com","role":"guest"}`),
+  ("GET", "~/invitations", ""),
+  ("DELETE", "~/invitations/1", ""),
+  ("GET", "/invitations", ""),
+  ("POST", "/invitations/1/accept", `{"handle":"ann"}`),
+  ("GET", "~/members", ""),
+  ("PUT", "~/members/cy/role", `{"role":"admin"}`),
+  ("DELETE", "~/members/ann", ""),
+  ("POST", "~/channels", `{"name":"news","is_private":true}`),
+  ("GET", "~/channels", ""),
+  ("GET", "~/channels/2/members", ""),
+  ("PUT", "~/channels/2/members/cy", ""),
+  ("DELETE", "~/channels/2/members/cy", ""),
+  ("POST", "~/channels/2/messages", `{"text":"hi @cy"}`),
+  ("GET", "~/channels/2/messages", ""),
+  ("GET", "~/channels/2/pins", ""),
+  ("PUT", "~/channels/2/pins/1", ""),
+  ("DELETE", "~/channels/2/pins/1", ""),
+  ("GET", "~/mentions", ""),
+  ("GET", "~/message-count", ""),
+  ("PUT", "~/merge-offer", `{"host":"beta"}`),
+  ("DELETE", "~/merge-offer", ""),
+  ("GET", "~/merge-offers", ""),
+  ("POST", "~/merge-offers/beta/accept", ""),
+  ("DELETE", "~/merge-offers/beta", ""),
+  ("GET", "/merges", ""),
+  ("GET", "/merges/1", ""),
+]
+
+// The server has 16 connections to its database.
+const flood = 20
+
+test "whatever an owner sends during their merge, however often, no other workspace waits" {
+  set_time_limit(10m)
+  (method, path, body) = requests[each(0..requests.size)]
+  with_server_after([pause, pause_at_work], () => {
+    (ann, bo) = agree_to_merge()
+    expect invite(bo, "beta", "ann@example.com", "member").int_at("id") == 1
+    expect try_create_workspace(ann, "core", "ann").status() == 201
+    (cy, general) = (hire(ann, "core", "cy"), create_channel(ann, "core", "general"))
+    expect (general, post(cy, "core", general, "hello")) == (2, 1)
+    (phone, laptop) = (log_in("ann"), log_in("ann"))
+
+    during_merge(ann, () => {
+      _ = tasks.all(
+        () => tasks.map_index(2 * flood, i => {
+          sender = if i % 4 < 2 { ann } else { phone }
+          workspace = if i % 2 == 0 { "/workspaces/acme" } else { "/workspaces/core" }
+          sender.call(method, path.replace("~", workspace), body)
+        }),
+        () => {
+          wait(500ms)
+          expect at_once(() => cy.get("/workspaces/core/channels")).status() == 200
+          expect at_once(() => try_post(cy, "core", general, "hello")).status() == 201
+
+          // Signing in that often ends her older sessions.
+          status = if (method, path) == ("POST", "/session") { 401 } else { 201 }
+          expect at_once(() => try_post(laptop, "core", general, "hello")).status() == status
+        },
+      )
+    })
+  })
+}
+
+test "sign-outs that race an acceptance either come before the merge or are refused" {
+  set_time_limit(10m)
+  (lead, is_same_token) = (each(-20, -6, -3, -1, 0, 1, 3, 6, 20), each(true, false))
+  with_server_after([pause, pause_at_work], () => {
+    (ann, _) = agree_to_merge()
+    leaver = if is_same_token { copy ann } else { log_in("ann") }
+    (accepted, statuses, _) = tasks.all(
+      () => {
+        wait(1s)
+        accept_offer(ann, "acme", "beta").status()
+      },
+      () => tasks.map_index(3, i => {
+        wait(1s + Duration.from_ms(lead + i))
+        at_once(() => leaver.delete("/session")).status()
+      }),
+      () => hold_up(5s),
+    )
+
+    is_signed_out = statuses.has(204)
+    expect leaver.get("/workspaces").status() == if is_signed_out { 401 } else { 200 }
+    expect count_merges() == if accepted == 200 { 1 } else { 0 }
+    if not is_signed_out {
+      expect accepted == 200 and statuses == [503, 503, 503]
+    } else if is_same_token {
+      expect accepted is 401 | 503
+    } else {
+      expect accepted is 200 | 503
+    }
+  })
+}
+
+fn count_merges() -> Int { test_db.rows("select id from merge").size }
+
+const pause_at_post: Sql = """
+  create function pause_post() returns trigger language plpgsql as $$ begin
+    perform pg_advisory_xact_lock(0);
+    return new;
+  end $$;
+  create trigger pause after insert on message for each row execute function pause_post()
+  """
+
+test "a write that's under way is saved before its sender is told that they've signed out" {
+  with_server_after([pause_at_post], () => {
+    cy = found_workspace("core", "cy")
+    general = create_channel(cy, "core", "general")
+    _ = tasks.all(
+      () => {
+        wait(1s)
+        post(cy, "core", general, "goodbye")
+      },
+      () => {
+        wait(2s)
+        expect cy.delete("/session").status() == 204
+        expect test_db.rows("select id from message").size == 1
+      },
+      () => hold_up(5s),
+    )
   })
 }

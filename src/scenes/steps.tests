@@ -43,6 +43,11 @@ pub fn try_log_in(email: Str, given: Str) -> Reply {
   anonymous().post("/session", json.object().put("email", email).put("password", given).finish())
 }
 
+// Begins another session for someone who has signed up.
+pub fn log_in(name: Str) -> TestClient {
+  as_user(name).with_login(try_log_in("{name}@example.com", password))
+}
+
 // Returns one field of each item of a page.
 pub fn column(page: Reply, field: Str) -> List<Text> {
   List.filled_by(page.int_at("items.size"), i => page.text_at("items.{i}.{field}"))
