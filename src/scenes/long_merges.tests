@@ -13,10 +13,10 @@ import ./steps {
 
 with scenarios
 
-// It waits for as long as `hold_up` runs, in a merge of beta and no other.
+// It waits for as long as `hold_up` runs, in a merge of beta, beta-1 or the like and no other.
 const pause: Sql = """
   create function pause() returns trigger language plpgsql as $$ begin
-    perform pg_advisory_xact_lock(0) from merge where id = new.merge_id and incoming = 'beta';
+    perform pg_advisory_xact_lock(0) from merge where id = new.merge_id and incoming like 'beta%';
     return new;
   end $$
   """
@@ -289,6 +289,37 @@ test "whatever an owner sends during their merge, however often, no other worksp
         },
       )
     })
+  })
+}
+
+test "an owner who accepts many offers at once doesn't hold up another workspace, or its merge" {
+  with_server_after([pause, pause_at_work], () => {
+    (ann, cy) = (sign_up("ann"), found_workspace("core", "cy"))
+    expect try_create_workspace(cy, "dyne", "cy").status() == 201
+    for i in 0..flood {
+      for name in ["acme-{i}", "beta-{i}"] {
+        expect try_create_workspace(ann, name, "ann").status() == 201
+      }
+
+      _ = create_channel(ann, "beta-{i}", "general")
+      expect offer(ann, "beta-{i}", "acme-{i}").status() == 204
+    }
+
+    (statuses, _, _) = tasks.all(
+      () => tasks.map_index(flood, i => {
+        wait(1s)
+        accept_offer(ann, "acme-{i}", "beta-{i}").status()
+      }),
+      () => {
+        wait(2s)
+        expect at_once(() => offer(cy, "dyne", "core")).status() == 204
+        expect at_once(() => accept_offer(cy, "core", "dyne")).status() == 200
+      },
+      () => hold_up(20s),
+    )
+
+    expect statuses.all(status => status is 200 | 503)
+    expect statuses.count(status => status == 200) > 1
   })
 }
 
