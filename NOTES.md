@@ -1,7 +1,10 @@
 # Notes
 
 ## Open questions
-None.
+- **How many merges may run at once?** Each keeps one of a server's 16 database connections, so rule
+  10 needs a limit, and we chose four for each person who accepts. Four owners who each ran that many
+  long merges together could still hold everyone up. A limit for the whole service would prevent that,
+  but one company's merge could then be refused because of another's.
 
 ## Rules that must always hold
 1. My workspace is merged only if I, its owner, and the other owner have both agreed.
@@ -16,6 +19,11 @@ None.
 7. A merge happens completely or not at all.
 8. A merge changes nothing in a message's text but the handles in its mentions.
 9. After a merge the host's owner stays the owner, and the other becomes an admin.
+10. Whatever an owner sends while their merge runs, and however often, no request about another
+    workspace waits for that merge.
+11. Once I'm told that I've signed out, my token does nothing new.
+12. Signing out never waits for a merge, and never stops or undoes one that's under way. Only the
+    person who accepted a running merge may be refused for it.
 
 ## Other rules
 - An account needs a mailed code, and its address can't change. Addresses ignore ASCII case. Someone
@@ -43,7 +51,7 @@ None.
   offers to it, and the host's own offer.
 - Merges don't queue. Accepting an offer gets 503 while either of its workspaces is being merged.
   Other workspaces can still withdraw or decline an offer then.
-- If the owner who accepted an offer signs out of that session, that waits until the merge is over.
+- An acceptance gets 503 if its sender is signing out at that moment, even from another session.
 - After a merge the incoming workspace's paths get 404, and its name is never reused. They aren't
   forwarded, since an `@sam` that was meant for there could name someone else.
 - A merge can't be undone. Its report shows things as they were just after it, and only to those who

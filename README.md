@@ -95,10 +95,15 @@ workspace safe to retry, send an `Idempotency-Key` header. A report has the call
 
 **Limits.** A workspace holds 20,000 members, 20,000 invitations, 5,000 channels and 200,000 places in
 channels, and a merge that would pass a limit gets 409. One person creates up to 100 workspaces, and
-makes 10 writes a second in them, in bursts of 1,000. A message has up to 4,000 characters.
+makes 10 writes a second in them, in bursts of 1,000. A message has up to 4,000 characters. Up to four
+merges that one person accepted run at once, and their next acceptance gets 503 with a Retry-After.
 
 During a merge, writes and offers to either workspace get 503 with a Retry-After, and reads go on.
 With 20,000 members and two million messages, a merge took 25 s on four cores.
+
+**Signing out** never waits for a merge, and never stops one. Whoever accepted a running merge gets
+503 with a Retry-After, with any of their tokens. The token is then still good, and they can sign out
+once the merge is over. Everyone else gets 204 as usual, and after a 204 the token is dead.
 
 ## What's sure
 A proof sees the values that go to and from the database, but never what a statement does. So each
@@ -163,7 +168,8 @@ them in. That the record is complete, and all else that a report says, are only 
 | Everyone's text, mentions, pins and reports match a plain model, through three merges of random workspaces | src/scenes/histories.tests |
 | No reply to an outsider depends on a private channel's text, pins or readers, in one scene that ends in a merge | src/scenes/secrets.tests |
 | A merge is all or nothing through races, crashes and lost replies | src/scenes/races.tests |
-| Writes to workspaces and offers don't wait for a long merge | src/scenes/long_merges.tests |
+| Writes and sign-outs don't wait for a long merge, and nothing that its owner sends holds up another workspace | src/scenes/long_merges.tests |
+| No write is saved after its sender is told that they've signed out | src/scenes/long_merges.tests |
 | The run-time checks catch what they should | src/scenes/: read_back and constraints |
 | What may come before and after a mention, for every letter, punctuation mark and symbol | src/mentions.tests |
 | The built server works at its limits | test/largest_merge.py |

@@ -8,3 +8,7 @@ limits src/main.stet
   // One file says which rows a statement can reach. Plain SQL can reach any.
   only src/access may use server/tables
   nobody may use db.unchecked
+
+  // No write is saved after its sender has signed out, and `members.log_out` would wait for a merge.
+  only src/accounts may use db.skip_caller_check
+  nobody may use members.log_out

@@ -159,6 +159,29 @@ fn being_merged() -> error.Error {
   error.with_retry_after(error.unavailable("the workspace is being merged", code: "merging"), 1s)
 }
 
+// Each person has a few slots, which are advisory locks. A merge that they've accepted holds one
+// alone, and a sign-out shares them all. Neither waits for a slot.
+fn take_merge_slot(edit tx: Tx, person: Str) {
+  for slot in 0..limits.running_merges_per_person {
+    is_free = row.required(
+      tx.one<Bool>("select pg_try_advisory_xact_lock(hashtextextended({person}, {slot}))")
+    )
+    if is_free { return }
+  }
+
+  fail being_merged()
+}
+
+// Fails if a merge that they accepted is running. Otherwise none can begin until the commit.
+pub fn hold_off_own_merges(edit tx: Tx, me: auth.Owner) {
+  for slot in 0..limits.running_merges_per_person {
+    is_free = row.required(
+      tx.one<Bool>("select pg_try_advisory_xact_lock_shared(hashtextextended({me.id}, {slot}))")
+    )
+    if not is_free { fail being_merged() }
+  }
+}
+
 // An owner who holds no lock yet, because a merge has to take two in order.
 pub check Owner { viewer: Viewer, workspace: Text }
 
@@ -535,13 +558,15 @@ pub check Agreement { pub readonly host_id: Int, pub readonly incoming_id: Int }
 pub fn accept_offer(edit tx: Tx, owner: Owner, incoming: Str) -> Agreement {
   // The offer, and the caller's role, are read once both workspaces are locked.
   claim if succeeds {
-    last lock_for_merge(_, host_id, incoming_id) returned _
+    last lock_for_merge(_, _, host_id, incoming_id) returned _
       and host_id == result.host_id
       and incoming_id == result.incoming_id
   }
 
   claim if succeeds {
-    after lock_for_merge(_, _, _) returned _ { offered_host returned _ and find_viewer returned _ }
+    after lock_for_merge(_, _, _, _) returned _ {
+      offered_host returned _ and find_viewer returned _
+    }
   }
 
   // The incoming workspace is on offer to the host, and the caller owns the host.
@@ -560,7 +585,7 @@ pub fn accept_offer(edit tx: Tx, owner: Owner, incoming: Str) -> Agreement {
 
   (host_id, incoming_id) = (owner.viewer.workspace_id, find_workspace(edit tx, incoming))
   if offered_host(edit tx, incoming_id) != host_id { fail error.not_found() }
-  lock_for_merge(edit tx, host_id, incoming_id)
+  lock_for_merge(edit tx, owner, host_id, incoming_id)
 
   // Before that, the offer may have ended, or the host may have been folded into another.
   viewer = find_viewer(edit tx, owner.viewer.person, owner.workspace)
@@ -587,7 +612,7 @@ fn offered_host(edit tx: Tx, incoming_id: Int) -> Int? {
 }
 
 // The order is the same for every merge, so that two can't each turn the other away.
-fn lock_for_merge(edit tx: Tx, host_id: Int, incoming_id: Int) {
+fn lock_for_merge(edit tx: Tx, owner: Owner, host_id: Int, incoming_id: Int) {
   ids = [min(host_id, incoming_id), max(host_id, incoming_id)]
   for id in ids {
     is_free =
@@ -595,6 +620,8 @@ fn lock_for_merge(edit tx: Tx, host_id: Int, incoming_id: Int) {
     if not is_free { fail being_merged() }
   }
 
+  // This comes before any wait, or a sign-out could be waiting for this transaction meanwhile.
+  take_merge_slot(edit tx, owner.viewer.person)
   for id in ids {
     _ = tx.one<Text>("select pg_advisory_xact_lock({merge_lock}::int, {id}::int)::text")
   }

@@ -6,12 +6,14 @@ import json { Json }
 import smtp
 import server/account
 import server/auth
+import server/db
 import server/email_codes
 import server/http { Anyone, NoLimit, Request, Response, SignedIn }
 import server/jobs
 import server/mail
 import server/members
 import server/members_sql
+import server/rules
 import server/verbs { Verbs }
 import ./access
 
@@ -74,8 +76,19 @@ fn signed_in_as(person: Str) -> Response {
   http.json(201, json.object().put("person", person).finish())
 }
 
-fn log_out(caller: SignedIn<Text>, request: Request) -> Response {
-  members.log_out(request, caller, accounts)
+// Ending a session waits for all of that person's writes, so that none is saved afterward. A merge
+// is one of those, and mustn't be waited for, so this can't be the library's `members.log_out`.
+fn log_out(caller: SignedIn<Text>, request: Request) {
+  me = caller.owner()
+  sessions = members_sql.list_sessions(request, rules.caller(caller), accounts)
+  current = sessions.first_where(session => session.is_current)
+    else fail error.new(401, "sign in to do this")
+
+  // With the check, this would count as one of those writes, and two would wait for each other.
+  db.skip_caller_check(() => db.transaction(tx => {
+    access.hold_off_own_merges(edit tx, me)
+    members.end_session(edit tx, me.id, current.id, accounts)
+  }))
 }
 
 // Runs until the server stops.

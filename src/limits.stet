@@ -7,6 +7,9 @@ pub const invitations_per_workspace = 20_000
 pub const channels_per_workspace = 5_000
 pub const listings_per_workspace = 200_000  // one for each person who is added to each channel
 
+// Each keeps one of the server's 16 database connections, and one owner mustn't take them all.
+pub const running_merges_per_person = 4
+
 // Fails unless one more fits.
 pub fn check_room(used: Int, limit: Int, what: Literal) {
   if used >= limit {

@@ -109,9 +109,11 @@ def check_merge(ann, bo, cy):
                   " and classid = 1 and objsubid = 2 and granted") != "2":
             assert not merging.done(), merging.result()
 
-        # Meanwhile its writes are turned away, and reads and other workspaces go on.
+        # Meanwhile its writes and ann's sign-outs are turned away, and reads and other workspaces go on.
         assert expect(503, ann, "POST", ours, {"text": "now?"})["code"] == "merging"
         assert expect(503, ann, "POST", accept)["code"] == "merging"
+        with ThreadPoolExecutor(100) as impatient:
+            assert set(impatient.map(lambda _: call(ann, "DELETE", "/session")[0], range(100))) == {503}
         expect(200, ann, "GET", ours)
         expect(201, cy, "POST", "/workspaces/core/channels", {"name": "general", "is_private": False})
         merged = merging.result()
@@ -153,6 +155,8 @@ def check_full_workspace(ann, cy):
     expect(201, ann, "POST", f"{acme}/channels", {"name": "last", "is_private": False})
     assert expect(409, ann, "POST", f"{acme}/channels", {"name": "over", "is_private": False})["code"] == "full"
     expect(204, ann, "DELETE", f"{acme}/members/p1-beta")
+    expect(204, ann, "DELETE", "/session")
+    expect(401, ann, "GET", "/workspaces")
 
 
 def main():

@@ -30,11 +30,11 @@ const pause_at_commit: Sql = """
   for each row execute function pause()
   """
 
-fn hold_up(time: Duration) {
+fn hold_up(time: Duration, lock: Int = 0) {
   var nothing = ()
   with db.Pool = db.new_pool(), db.Db = test_db.of_scene() {
     db.long_snapshot(edit nothing, (tx, _) => {
-      _ = tx.one<Text>("select pg_advisory_xact_lock(0)::text")
+      _ = tx.one<Text>("select pg_advisory_xact_lock({lock})::text")
       _ = tasks.sleep(time)
     })
   }
@@ -319,7 +319,41 @@ test "an owner who accepts many offers at once doesn't hold up another workspace
     )
 
     expect statuses.all(status => status is 200 | 503)
-    expect statuses.count(status => status == 200) > 1
+    expect statuses.count(status => status == 200) == 4
+  })
+}
+
+const pause_by_id: Sql = """
+  create function pause() returns trigger language plpgsql as $$ begin
+    perform pg_advisory_xact_lock(new.merge_id);
+    return new;
+  end $$
+  """
+
+test "an owner can't sign out until the last of their merges is over" {
+  with_server_after([pause_by_id, pause_at_work], () => {
+    ((ann, _), cy) = (agree_to_merge(), found_workspace("dyne", "cy"))
+    expect try_create_workspace(ann, "core", "ann").status() == 201
+    _ = create_channel(cy, "dyne", "general")
+    expect offer(cy, "dyne", "core").status() == 204
+    _ = tasks.map_index(5, i => match i {
+      0 => hold_up(5s, lock: 1)
+      1 => hold_up(20s, lock: 2)
+      2 => {
+        wait(1s)
+        expect accept_offer(ann, "acme", "beta").status() == 200
+      }
+      3 => {
+        wait(2s)
+        expect accept_offer(ann, "core", "dyne").status() == 200
+      }
+      else => {
+        wait(10s)
+        expect count_merges() == 1 and at_once(() => ann.delete("/session")).status() == 503
+      }
+    })
+
+    expect_to_sign_out(ann)
   })
 }
 
