@@ -306,13 +306,20 @@ test "whatever an owner sends during their merge, however often, no other worksp
     (cy, general) = (hire(ann, "core", "cy"), create_channel(ann, "core", "general"))
     expect (general, post(cy, "core", general, "hello")) == (2, 1)
     (phone, laptop) = (log_in("ann"), log_in("ann"))
+    senders = [ann, phone].flat_map(sender => [copy sender, with_key(sender, "k")])
 
-    during_merge(ann, () => {
+    during_merge(with_key(ann, "k"), () => {
       _ = tasks.all(
         () => tasks.map_index(2 * flood, i => {
-          sender = if i % 4 < 2 { ann } else { phone }
-          workspace = if i % 2 == 0 { "/workspaces/acme" } else { "/workspaces/core" }
-          sender.call(method, path.replace("~", workspace), body)
+          workspace = if i < flood { "/workspaces/acme" } else { "/workspaces/core" }
+          (sender, target) = (senders[i % senders.size], path.replace("~", workspace))
+
+          // Only a repeat of the acceptance may wait for it.
+          if target == "/workspaces/acme/merge-offers/beta/accept" {
+            sender.call(method, target, body)
+          } else {
+            at_once(() => sender.call(method, target, body))
+          }
         }),
         () => {
           wait(500ms)
