@@ -51,6 +51,8 @@
   offers to it, and the host's own offer.
 - Merges don't queue. Accepting an offer gets 503 while either of its workspaces is being merged.
   Other workspaces can still withdraw or decline an offer then.
+- A repeat of an acceptance under its idempotency key waits up to ten seconds for the first reply. Any
+  other write that its sender makes under that key gets 503 at once, and 409 after the merge.
 - An acceptance gets 503 if its sender is signing out at that moment, even from another session.
 - After a merge the incoming workspace's paths get 404, and its name is never reused. They aren't
   forwarded, since an `@sam` that was meant for there could name someone else.

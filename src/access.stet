@@ -14,6 +14,7 @@ import server/row_ids
 import server/tables
 import server/verbs
 import ./limits
+import ./merge_keys
 import ./names { Name }
 import ./roles { Role, may_read }
 
@@ -100,6 +101,19 @@ MergeChannels is tables.Shared { name = "merge_channel" }
 // Anyone who isn't in the path's workspace gets 404, as if it didn't exist.
 
 data InWorkspace { workspace: Text }
+data WriteTo { workspace: Text, request: http.Request }
+data Write { request: http.Request }
+
+// Anyone who's signed in, for a write that has no workspace in its path.
+pub check Newcomer { pub readonly me: auth.Owner }
+
+pub Newcomer is verbs.Caller<Text> {
+  checks = []
+  fn admit(take by: SignedIn<Text>, given: Write, edit tx: Tx) -> Newcomer {
+    merge_keys.refuse_reuse(edit tx, by.id, given.request)
+    Newcomer { me: by.owner() }
+  }
+}
 
 // A member who only reads.
 pub check Viewer {
@@ -129,7 +143,8 @@ pub Writer is verbs.Caller<Text> {
 
   // It looks before it locks, so that a stranger can't hold a workspace up, and again afterward,
   // since the caller may have been removed during the wait.
-  fn admit(take by: SignedIn<Text>, given: InWorkspace, edit tx: Tx) -> Writer {
+  fn admit(take by: SignedIn<Text>, given: WriteTo, edit tx: Tx) -> Writer {
+    merge_keys.refuse_reuse(edit tx, by.id, given.request)
     lock_workspace(edit tx, find_viewer(edit tx, by.id, given.workspace).workspace_id)
     Writer { viewer: find_viewer(edit tx, by.id, given.workspace) }
   }
@@ -183,14 +198,15 @@ pub fn hold_off_own_merges(edit tx: Tx, me: auth.Owner) {
 }
 
 // An owner who holds no lock yet, because a merge has to take two in order.
-pub check Owner { viewer: Viewer, workspace: Text }
+pub check Owner { pub readonly viewer: Viewer, workspace: Text }
 
 pub Owner is verbs.Caller<Text> {
   checks = ["member", "owner"]
 
   fn enter(by: SignedIn<Text>, _request: http.Request) { rate.enforce(write_rate, by.id) }
 
-  fn admit(take by: SignedIn<Text>, given: InWorkspace, edit tx: Tx) -> Owner {
+  fn admit(take by: SignedIn<Text>, given: WriteTo, edit tx: Tx) -> Owner {
+    merge_keys.refuse_reuse(edit tx, by.id, given.request)
     viewer = find_viewer(edit tx, by.id, given.workspace)
     viewer.require_role(:owner)
     Owner { viewer, workspace: given.workspace }

@@ -7,7 +7,7 @@ import server/http { Created, SignedIn }
 import server/owned
 import server/row
 import server/verbs { Verbs }
-import ./access { OwnWorkspace, ReceivedInvitation, Viewer, Writer }
+import ./access { Newcomer, OwnWorkspace, ReceivedInvitation, Viewer, Writer }
 import ./accounts { Email }
 import ./limits
 import ./names { Name }
@@ -57,8 +57,8 @@ fn list_received(caller: SignedIn<Text>, edit tx: Tx, paging: Paging) -> Page<Re
 
 data Joining is Json { handle: Name }
 
-fn accept(caller: SignedIn<Text>, edit tx: Tx, id: Int, joining: Joining) -> Created<OwnWorkspace> {
-  invitee = access.take_invitation(edit tx, caller.owner(), id)
+fn accept(caller: Newcomer, edit tx: Tx, id: Int, joining: Joining) -> Created<OwnWorkspace> {
+  invitee = access.take_invitation(edit tx, caller.me, id)
   members = access.members_to_join(invitee)
   holder = tx.one<Text>("select person_id from {members} where handle = {joining.handle}")
   if holder is some(person) and person != invitee.person {
@@ -82,6 +82,6 @@ fn accept(caller: SignedIn<Text>, edit tx: Tx, id: Int, joining: Joining) -> Cre
   }
 
   Created(
-    error.found(tx.find<OwnWorkspace>(access.own_workspaces(caller.owner()), invitee.workspace_id))
+    error.found(tx.find<OwnWorkspace>(access.own_workspaces(caller.me), invitee.workspace_id))
   )
 }

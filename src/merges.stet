@@ -9,6 +9,7 @@ import ./access { Owner }
 import ./changes
 import ./limits
 import ./merge { Workspace }
+import ./merge_keys
 import ./merge_rows
 
 pub fn add_routes(edit router: http.Router<Text>) {
@@ -20,8 +21,9 @@ pub fn add_routes(edit router: http.Router<Text>) {
 data Counts is Json { host: Int, incoming: Int, merged: Int }
 data Merged is Json { id: Int, messages: Counts }
 
-fn accept(owner: Owner, edit tx: Tx, incoming: Str) -> Merged {
+fn accept(owner: Owner, edit tx: Tx, incoming: Str, request: http.Request) -> Merged {
   agreement = access.accept_offer(edit tx, owner, incoming)
+  merge_keys.mark(edit tx, owner.viewer.person, request)
   ours = merge_rows.load(edit tx, agreement, agreement.host_id)
   theirs = merge_rows.load(edit tx, agreement, agreement.incoming_id)
   plan = merge.plan(ours, theirs, incoming)

@@ -5,7 +5,7 @@ import server/db { Page, Tx }
 import server/http { Created, SignedIn }
 import server/owned
 import server/verbs { Verbs }
-import ./access { DirectoryEntry, OwnWorkspace, Viewer, Writer }
+import ./access { DirectoryEntry, Newcomer, OwnWorkspace, Viewer, Writer }
 import ./names { Name }
 import ./roles { Role }
 
@@ -21,10 +21,10 @@ type Paging = owned.Wanted<200>
 
 data NewWorkspace is Json { name: Name, handle: Name }
 
-fn create(caller: SignedIn<Text>, edit tx: Tx, new: NewWorkspace) -> Created<OwnWorkspace> {
-  id = access.create_workspace(edit tx, caller.owner(), new.name, new.handle)
+fn create(caller: Newcomer, edit tx: Tx, new: NewWorkspace) -> Created<OwnWorkspace> {
+  id = access.create_workspace(edit tx, caller.me, new.name, new.handle)
     else fail error.conflict(code: "name_taken")
-  Created(error.found(tx.find<OwnWorkspace>(access.own_workspaces(caller.owner()), id)))
+  Created(error.found(tx.find<OwnWorkspace>(access.own_workspaces(caller.me), id)))
 }
 
 fn list_own(caller: SignedIn<Text>, edit tx: Tx, paging: Paging) -> Page<OwnWorkspace> {
