@@ -1,10 +1,7 @@
 # Notes
 
 ## Open questions
-- **How many merges may run at once?** Each keeps one of a server's 16 database connections, so rule
-  10 needs a limit, and we chose four for each person who accepts. Four owners who each ran that many
-  long merges together could still hold everyone up. A limit for the whole service would prevent that,
-  but one company's merge could then be refused because of another's.
+None.
 
 ## Rules that must always hold
 1. My workspace is merged only if I, its owner, and the other owner have both agreed.
@@ -24,6 +21,10 @@
 11. Once I'm told that I've signed out, my token does nothing new.
 12. Signing out never waits for a merge, and never stops or undoes one that's under way. Only the
     person who accepted a running merge may be refused for it.
+13. A reviewed merge gives exactly the handles, roles, names and joins that both owners saw and agreed
+    to, whatever races with it.
+14. No terms can join a private channel, show a guest anything new, or make a mention name someone else.
+15. A preview never shows who is in a private channel, or what's said there.
 
 ## Other rules
 - An account needs a mailed code, and its address can't change. Addresses ignore ASCII case. Someone
@@ -33,12 +34,13 @@
 - Nothing of the host's is renamed, even if its channel is private and the incoming one is public.
 - Channel names are unique across public and private ones. So a full member can learn that a
   private name is in use by a 409, and even a guest by a renaming, but not who is in that channel or
-  what they say.
+  what they say. The other owner can learn the same from a preview, or by choosing that name.
 - That a handle is in use is no secret from a guest. The list of members, with their addresses and
   roles, is closed to guests.
 - A separate accent or vowel sign is part of its letter, both before an `@` and after a handle.
 - The count of messages includes private ones, and ids are given out in order. So those show how much
-  private talk there is.
+  private talk there is. The limit on places in channels counts private ones too, so `full` shows
+  when there are that many.
 - A workspace has one owner, who can't leave or be replaced except by a merge.
 - Someone who is removed becomes `former`. They lose all their channels, and their handle stays
   reserved. If they're in the other workspace, a merge lets them in with the role that they have
@@ -51,6 +53,8 @@
   offers to it, and the host's own offer.
 - Merges don't queue. Accepting an offer gets 503 while either of its workspaces is being merged.
   Other workspaces can still withdraw or decline an offer then.
+- Each person runs up to four merges at once, and there's no limit for the whole service. So no merge
+  is refused because of another company's, though several owners together could hold a server up.
 - A repeat of an acceptance under its idempotency key waits up to ten seconds for the first reply. Any
   other write that its sender makes under that key gets 503 at once, and 409 after the merge.
 - An acceptance gets 503 if its sender is signing out at that moment, even from another session.
@@ -58,3 +62,16 @@
   forwarded, since an `@sam` that was meant for there could name someone else.
 - A merge can't be undone. Its report shows things as they were just after it, and only to those who
   were members then and still are.
+- Making an offer shows the host's owner my members and public channels. I see theirs only once they've
+  set terms. Someone who owns both workspaces acts for the one in the path.
+- A preview lists former members too, and their handles can be chosen or be in the way like any other.
+- A choice may keep a person's or a channel's own name, unless the host has it. A name that the merge
+  frees is still another's, so two can't be swapped.
+- Terms with several faults get 400 first, then 404, then the 409 of the first bad choice. Terms aren't
+  refused because the merge would be `full`.
+- A choice that has gone bad stays in `terms`, reserves no name, and counts again if it comes good.
+- A version depends only on what the preview shows. So if a change is undone, the old version is
+  current again, and so is its approval.
+- Setting terms, approving and taking that back get 503 while either workspace is being merged, and
+  previews go on. An offer's terms outlast its host's taking in another workspace.
+- An acceptance with a body that it can't read gets 400, so that a misspelled `version` isn't ignored.
