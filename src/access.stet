@@ -565,11 +565,51 @@ pub fn offers(viewer: Viewer) -> Rows<Offer> {
     """
 }
 
+// ## Reviewing an offer
+
+// An offer, for one of its two owners. It reads both workspaces' rows, but no messages.
+pub check Review { pub readonly host_id: Int, pub readonly incoming_id: Int }
+
+// Anyone can make an offer, so that doesn't show its maker the host.
+pub fn open_review(edit tx: Tx, viewer: Viewer, incoming: Str) -> Review {
+  viewer.require_role(:owner)
+  incoming_id = find_workspace(edit tx, incoming)
+  host_id = error.found(offered_host(edit tx, incoming_id))
+  if viewer.workspace_id == incoming_id {
+    fail error.conflict("The host's owner hasn't set terms yet.", code: "not_opened")
+  }
+
+  if viewer.workspace_id != host_id { fail error.not_found() }
+  Review { host_id, incoming_id }
+}
+
+pub fn Review.workspaces(self) -> Rows<Workspaces> {
+  Workspaces.rows().where("id in ({@host_id}, {@incoming_id})").read_only()
+}
+
+pub fn Review.members(self) -> Rows<Members> {
+  Members.rows().where("workspace_id in ({@host_id}, {@incoming_id})").read_only()
+}
+
+pub fn Review.people(self) -> Rows<People> {
+  People.rows().where("id in (select person_id from {@members()})").read_only()
+}
+
+pub fn Review.channels(self) -> Rows<Channels> {
+  Channels.rows().where("workspace_id in ({@host_id}, {@incoming_id})").read_only()
+}
+
+pub fn Review.listings(self) -> Rows<Listings> {
+  Listings.rows().where("channel_id in (select id from {@channels()})").read_only()
+}
+
 // ## Merging
 
 // Both owners have agreed, and nothing else can write to either workspace until the commit. It's
-// the only way to reach two workspaces' rows.
+// the only way to change two workspaces' rows.
 pub check Agreement { pub readonly host_id: Int, pub readonly incoming_id: Int }
+
+pub fn Agreement.review(self) -> Review { Review { host_id: @host_id, incoming_id: @incoming_id } }
 
 pub fn accept_offer(edit tx: Tx, owner: Owner, incoming: Str) -> Agreement {
   // The offer, and the caller's role, are read once both workspaces are locked.

@@ -156,7 +156,7 @@ fn list(caller: SignedIn<Text>, edit tx: Tx, paging: owned.Wanted<200>) -> Page<
   tx.page<Merge>(access.own_merges(caller.owner()), "id desc", paging.page())
 }
 
-data FormerSeat is Json { workspace: Text, handle: Text, role: Role }
+pub data FormerSeat is Json { workspace: Text, handle: Text, role: Role }
 data FormerChannel is Json { workspace: Text, id: Int, name: Text }
 type Outcome = unchanged | renamed | joined | gained
 

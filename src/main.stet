@@ -20,6 +20,7 @@ import ./merge_rows
 import ./merges
 import ./messages
 import ./offers
+import ./reviews
 import ./workspaces
 
 // A merge needs both owners, whichever route makes it. An offer is only saved for a caller who was
@@ -53,6 +54,7 @@ fn add_routes(edit router: http.Router<Text>) {
   channels.add_routes(edit router)
   messages.add_routes(edit router)
   offers.add_routes(edit router)
+  reviews.add_routes(edit router)
   merges.add_routes(edit router)
   changes.add_routes(edit router)
   router.health("/healthz", () => true)

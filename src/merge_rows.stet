@@ -1,25 +1,34 @@
-// Reads a workspace from the database for a merge, and saves the plan that was made from it.
+// Reads a workspace from the database for a merge or a preview, and saves a merge's plan.
 import sql { Row }
 import server/db { Tx }
-import ./access { Agreement }
+import ./access { Agreement, Review }
 import ./merge { Channel, ChannelId, Member, Plan, Workspace }
 import ./names { Name }
 import ./roles { Role }
 
 data MemberRow is Row { workspace_id: Int, person_id: Text, handle: Name, role: Role }
-data ChannelRow is Row { id: Int, name: Name, is_private: Bool, listed: Set<Text>, messages: Int }
+data ChannelRow is Row { id: Int, name: Name, is_private: Bool, listed: Set<Text> }
+data CountRow is Row { id: Int, messages: Int }
 
 pub fn load(edit tx: Tx, agreement: Agreement, id: Int) -> Workspace {
+  var workspace = load_without_messages(edit tx, agreement.review(), id)
+  counts = tx.all<CountRow>("""
+    select id, (select count(*) from {agreement.messages()} where channel_id = channel.id) as messages
+    from {agreement.channels()} where workspace_id = {id}
+    """)
+  for row in counts { workspace.channels[row.id].messages = row.messages }
+  workspace
+}
+
+pub fn load_without_messages(edit tx: Tx, review: Review, id: Int) -> Workspace {
   // The order decides who gets which new name, so it's fixed.
-  members = tx.all<MemberRow>(
-    "select * from {agreement.members()} where workspace_id = {id} order by handle"
-  )
   channels = tx.all<ChannelRow>("""
     select id, name, is_private,
-      array(select person_id from {agreement.listings()} where channel_id = channel.id) as listed,
-      (select count(*) from {agreement.messages()} where channel_id = channel.id) as messages
-    from {agreement.channels()} where workspace_id = {id} order by id
+      array(select person_id from {review.listings()} where channel_id = channel.id) as listed
+    from {review.channels()} where workspace_id = {id} order by id
     """)
+  members =
+    tx.all<MemberRow>("select * from {review.members()} where workspace_id = {id} order by handle")
 
   Workspace {
     members: Map.of(
@@ -29,12 +38,7 @@ pub fn load(edit tx: Tx, agreement: Agreement, id: Int) -> Workspace {
     channels: Map.of(channels, row => {
       (
         row.id,
-        Channel {
-          name: row.name,
-          is_private: row.is_private,
-          listed: row.listed,
-          messages: row.messages,
-        },
+        Channel { name: row.name, is_private: row.is_private, listed: row.listed, messages: 0 },
       )
     }),
   }

@@ -287,6 +287,7 @@ const requests: List<(Text, Text, Text)> = [
   ("PUT", "~/merge-offer", `{"host":"beta"}`),
   ("DELETE", "~/merge-offer", ""),
   ("GET", "~/merge-offers", ""),
+  ("GET", "~/merge-offers/beta/preview", ""),
   ("POST", "~/merge-offers/beta/accept", ""),
   ("DELETE", "~/merge-offers/beta", ""),
   ("GET", "/merges", ""),

@@ -1,0 +1,82 @@
+// The two companies that the scenes about reviews start from, and the steps of a review.
+import json
+import server/scenarios { Reply, TestClient }
+import ./steps { add_member, column, create_channel, found_workspace, hire, offer, post, sign_up }
+
+// Beta is on offer to acme. Each has a sam, a `general` and a private `leads`.
+pub data Companies {
+  ann: TestClient,  // acme's owner
+  bo: TestClient,   // beta's owner
+  sam: TestClient,  // beta's
+  gil: TestClient,  // a guest in beta's `general`
+  gus: TestClient,  // acme's guest, and beta's member
+  dee: TestClient,  // removed from acme, and beta's admin as deedee
+  our_general: Int,
+  engineering: Int,
+  our_leads: Int,
+  general: Int,
+  eng: Int,
+  leads: Int,
+}
+
+pub fn set_up() -> Companies {
+  (ann, bo) = (found_workspace("acme", "ann"), found_workspace("beta", "bo"))
+  (our_sam, sam) = (hire(ann, "acme", "sam"), sign_up("sam2"))
+  (gus, dee) = (hire(ann, "acme", "gus", "guest"), hire(ann, "acme", "dee"))
+  expect ann.delete("/workspaces/acme/members/dee").status() == 204
+  add_member(bo, "beta", sam, "sam", "member")
+  add_member(bo, "beta", gus, "gus", "member")
+  add_member(bo, "beta", dee, "deedee", "admin")
+  gil = hire(bo, "beta", "gil", "guest")
+
+  companies = Companies {
+    ann,
+    bo,
+    sam,
+    gil,
+    gus,
+    dee,
+    our_general: create_channel(ann, "acme", "general"),
+    engineering: create_channel(ann, "acme", "engineering"),
+    our_leads: create_channel(our_sam, "acme", "leads", true),
+    general: create_channel(bo, "beta", "general", adding: ["gil"]),
+    eng: create_channel(bo, "beta", "eng"),
+    leads: create_channel(sam, "beta", "leads", true),
+  }
+
+  _ = post(bo, "beta", companies.eng, "ask @sam")
+  expect offer(bo, "beta", "acme").status() == 204
+  companies
+}
+
+// Returns the id of one of beta's people.
+pub fn Companies.person(self, handle: Str) -> Text {
+  page = @bo.get("/workspaces/beta/members")
+  column(page, "person")[column(page, "handle").find(handle) else panic("beta has no {handle}")]
+}
+
+// Beta's offer, under the caller's own workspace.
+pub fn preview(owner: TestClient, own: Str) -> Reply {
+  owner.get("/workspaces/{own}/merge-offers/beta/preview")
+}
+
+pub fn refusal(reply: Reply) -> Text { "{reply.status()} {reply.text_at("code")}" }
+
+// Each is like "dee@example.com dee admin renamed returns".
+pub fn members_shown(preview: Reply) -> List<Text> {
+  json.parse(preview.body).at("members").items().map(member => {
+    words = ["email", "handle", "role"].map(field => Text(member.at(field).text()))
+    (words + member.at("flags").items().map(flag => Text(flag.text()))).join(" ")
+  })
+}
+
+// Each is like "beta/general general-beta guests_differ", or "beta/eng engineering joins 2".
+pub fn channels_shown(preview: Reply) -> List<Text> {
+  json.parse(preview.body).at("channels").items().map(channel => {
+    var line = "{channel.at("workspace").text()}/{channel.at("name").text()}"
+    line.add(" {channel.at("new_name").text()}")
+    if channel.at("joins").opt_int() is some(id) { line.add(" joins {id}") }
+    if channel.at("reason").opt_text() is some(reason) { line.add(" {reason}") }
+    line
+  })
+}
