@@ -2,6 +2,7 @@
 // Nothing here touches the database.
 import ./names { Name, Namer }
 import ./roles { Role, may_read, merged_role }
+import ./terms { Terms, fit, handles_fit, names_fit }
 
 // An account's id. Each stands for one verified email address, so members match if this does.
 pub type Person = Text
@@ -35,17 +36,26 @@ spec fn has_distinct_names(channels: Channels) -> Bool {
   }
 }
 
-spec fn has_handle(members: Members, handle: Text) -> Bool {
+pub spec fn has_handle(members: Members, handle: Text) -> Bool {
   any _, member in members { member.handle == handle }
 }
 
-spec fn has_name(channels: Channels, name: Text) -> Bool {
+pub spec fn has_name(channels: Channels, name: Text) -> Bool {
   any _, channel in channels { channel.name == name }
 }
 
-// A newcomer keeps their handle unless the host has it. A new one was nobody's on either side.
-spec fn settles_handle(host: Members, incoming: Members, before: Text, after: Text) -> Bool {
-  if has_handle(host, before) {
+// A newcomer gets the handle that was chosen for them, or else keeps theirs unless the host has it.
+// A new one was nobody's on either side.
+spec fn settles_handle(
+  host: Members,
+  incoming: Members,
+  chosen: Name?,
+  before: Text,
+  after: Text,
+) -> Bool {
+  if chosen is some(handle) {
+    after == handle
+  } else if has_handle(host, before) {
     not has_handle(host, after) and not has_handle(incoming, after)
   } else {
     after == before
@@ -53,8 +63,16 @@ spec fn settles_handle(host: Members, incoming: Members, before: Text, after: Te
 }
 
 // The same goes for the name of an incoming channel that isn't joined.
-spec fn settles_name(host: Channels, incoming: Channels, before: Text, after: Text) -> Bool {
-  if has_name(host, before) {
+spec fn settles_name(
+  host: Channels,
+  incoming: Channels,
+  chosen: Name?,
+  before: Text,
+  after: Text,
+) -> Bool {
+  if chosen is some(name) {
+    after == name
+  } else if has_name(host, before) {
     not has_name(host, after) and not has_name(incoming, after)
   } else {
     after == before
@@ -96,6 +114,10 @@ spec fn belong_together(ours: Channel, theirs: Channel, merged: Members) -> Bool
     }
 }
 
+spec fn is_automatic(chosen: Terms, id: ChannelId) -> Bool {
+  not chosen.names.has(id) and not chosen.joins.has(id)
+}
+
 pub fn Workspace.lists_only_members(self) -> Bool {
   every _, channel in @channels {
     channel.listed.all(person => role_in(@members, person) is some(role) and role != :former)
@@ -110,7 +132,8 @@ spec fn message_count(channels: Channels) -> Int {
 }
 
 // `suffix` goes after a handle or a channel's name that clashes.
-pub fn plan(host: Workspace, incoming: Workspace, suffix: Str) -> Plan {
+pub fn plan(host: Workspace, incoming: Workspace, chosen: Terms, suffix: Str) -> Plan {
+  proved require fit(chosen, host, incoming)
   require host.lists_only_members() and incoming.lists_only_members()
   require every id, _ in incoming.channels { not host.channels.has(id) }
 
@@ -133,15 +156,20 @@ pub fn plan(host: Workspace, incoming: Workspace, suffix: Str) -> Plan {
     not incoming.channels[id].is_private and not host.channels[into].is_private
   }
 
-  // Two channels are joined exactly when they belong together.
+  // Two channels are joined exactly when that was chosen, or nothing was and they belong together.
+  claim every id, into in chosen.joins { result.joined.get(id) == some(into) }
   claim every id, into in result.joined {
-    belong_together(host.channels[into], incoming.channels[id], result.merged.members)
+    chosen.joins.has(id)
+      or (not chosen.names.has(id)
+        and belong_together(host.channels[into], incoming.channels[id], result.merged.members))
   }
 
   claim if has_distinct_names(host.channels) {
     every id, theirs in incoming.channels {
       every into, ours in host.channels {
-        if belong_together(ours, theirs, result.merged.members) { result.destination(id) == into }
+        if is_automatic(chosen, id) and belong_together(ours, theirs, result.merged.members) {
+          result.destination(id) == into
+        }
       }
     }
   }
@@ -150,7 +178,7 @@ pub fn plan(host: Workspace, incoming: Workspace, suffix: Str) -> Plan {
     == message_count(host.channels) + message_count(incoming.channels)
   claim if has_distinct_names(host.channels) { has_distinct_names(result.merged.channels) }
 
-  // Nothing of the host's is renamed, and nothing else is unless it clashes.
+  // Nothing of the host's is renamed, and nothing else is unless it clashes or that was chosen.
   claim every id, channel in host.channels { result.merged.channels[id].name == channel.name }
   claim if has_distinct_names(incoming.channels) {
     every id, channel in incoming.channels {
@@ -158,6 +186,7 @@ pub fn plan(host: Workspace, incoming: Workspace, suffix: Str) -> Plan {
         or settles_name(
           host.channels,
           incoming.channels,
+          chosen.names.get(id),
           channel.name,
           result.merged.channels[id].name,
         )
@@ -170,6 +199,7 @@ pub fn plan(host: Workspace, incoming: Workspace, suffix: Str) -> Plan {
         or settles_handle(
           host.members,
           incoming.members,
+          chosen.handles.get(person),
           member.handle,
           result.merged.members[person].handle,
         )
@@ -187,11 +217,11 @@ pub fn plan(host: Workspace, incoming: Workspace, suffix: Str) -> Plan {
     }
   }
 
-  claim result.merged.members == merge_members(host.members, incoming.members, suffix)
+  claim result.merged.members == merge_members(host.members, incoming.members, chosen.handles, suffix)
 
-  members = merge_members(host.members, incoming.members, suffix)
-  joined = find_joins(host.channels, incoming.channels, members)
-  channels = merge_channels(host.channels, incoming.channels, joined, suffix)
+  members = merge_members(host.members, incoming.members, chosen.handles, suffix)
+  joined = find_joins(host.channels, incoming.channels, chosen, members)
+  channels = merge_channels(host.channels, incoming.channels, joined, chosen.names, suffix)
   Plan { merged: Workspace { members, channels }, joined }
 }
 
@@ -213,15 +243,27 @@ fn has_guests_of(channel: Channel, other: Channel, members: Members) -> Bool {
   )
 }
 
-fn find_joins(host: Channels, incoming: Channels, members: Members) -> Map<ChannelId, ChannelId> {
+fn find_joins(
+  host: Channels,
+  incoming: Channels,
+  chosen: Terms,
+  members: Members,
+) -> Map<ChannelId, ChannelId> {
+  claim every id, into in chosen.joins { result.get(id) == some(into) }
   claim every id, into in result {
-    incoming.has(id) and host.has(into) and belong_together(host[into], incoming[id], members)
+    chosen.joins.has(id)
+      or (not chosen.names.has(id)
+        and incoming.has(id)
+        and host.has(into)
+        and belong_together(host[into], incoming[id], members))
   }
 
   claim if has_distinct_names(host) {
     every id, theirs in incoming {
       every into, ours in host {
-        if belong_together(ours, theirs, members) { result.get(id) == some(into) }
+        if is_automatic(chosen, id) and belong_together(ours, theirs, members) {
+          result.get(id) == some(into)
+        }
       }
     }
   }
@@ -235,18 +277,19 @@ fn find_joins(host: Channels, incoming: Channels, members: Members) -> Map<Chann
     by_name[channel.name] = id
   }
 
-  var joined = Map<ChannelId, ChannelId>()
+  var joined = copy chosen.joins
   for id, channel in incoming {
     invariant if has_distinct_names(host) {
       every other, theirs in incoming {
         every into, ours in host {
-          if not _rest.has(other) and belong_together(ours, theirs, members) {
+          if not _rest.has(other) and is_automatic(chosen, other) and belong_together(ours, theirs, members) {
             joined.get(other) == some(into)
           }
         }
       }
     }
 
+    if chosen.names.has(id) or chosen.joins.has(id) { continue }
     namesake = by_name.get(channel.name) else continue
     if can_join(host[namesake], channel, members) { joined[id] = namesake }
   }
@@ -258,8 +301,10 @@ fn merge_channels(
   host: Channels,
   incoming: Channels,
   joined: Map<ChannelId, ChannelId>,
+  chosen: Map<ChannelId, Name>,
   suffix: Str,
 ) -> Channels {
+  proved require names_fit(chosen, host, incoming)
   proved require every id, _ in incoming { not host.has(id) }
   proved require every _, into in joined { host.has(into) }
 
@@ -276,12 +321,12 @@ fn merge_channels(
   claim if has_distinct_names(host) { has_distinct_names(result) }
   claim if has_distinct_names(incoming) {
     every id, before in incoming {
-      joined.has(id) or settles_name(host, incoming, before.name, result[id].name)
+      joined.has(id) or settles_name(host, incoming, chosen.get(id), before.name, result[id].name)
     }
   }
 
   var merged = copy host
-  var namer = Namer(names_of(host), names_of(incoming), suffix)
+  var namer = Namer(names_of(host), names_of(incoming).union(Set.of(chosen.values())), suffix)
   for id, channel in incoming {
     invariant every _, placed in merged { namer.taken.has(placed.name) }
     invariant if has_distinct_names(host) { has_distinct_names(merged) }
@@ -306,7 +351,7 @@ fn merge_channels(
         if _rest.has(other) {
           namer.taken.has(before.name) == has_name(host, before.name)
         } else {
-          joined.has(other) or settles_name(host, incoming, before.name, merged[other].name)
+          joined.has(other) or settles_name(host, incoming, chosen.get(other), before.name, merged[other].name)
         }
       }
     }
@@ -317,7 +362,7 @@ fn merge_channels(
     if joined.get(id) is some(into) {
       merged[into].messages += channel.messages
     } else {
-      merged[id] = Channel { ..channel, name: namer.assign(channel.name) }
+      merged[id] = Channel { ..channel, name: namer.assign(chosen.get(id) else channel.name) }
     }
   }
 
@@ -328,7 +373,7 @@ spec fn has_same_access(a: Channel, b: Channel) -> Bool {
   a.is_private == b.is_private and identical(a.listed, b.listed)
 }
 
-fn names_of(channels: Channels) -> Set<Text> {
+pub fn names_of(channels: Channels) -> Set<Text> {
   claim every _, channel in channels { result.has(channel.name) }
   claim every name in result { has_name(channels, name) }
 
@@ -337,7 +382,9 @@ fn names_of(channels: Channels) -> Set<Text> {
   taken
 }
 
-fn merge_members(host: Members, incoming: Members, suffix: Str) -> Members {
+fn merge_members(host: Members, incoming: Members, chosen: Map<Person, Name>, suffix: Str) -> Members {
+  proved require handles_fit(chosen, host, incoming)
+
   // Everyone is still there, and nobody else is.
   claim every person: Person {
     result.has(person) == (host.has(person) or incoming.has(person))
@@ -352,12 +399,12 @@ fn merge_members(host: Members, incoming: Members, suffix: Str) -> Members {
   claim if has_distinct_handles(host) { has_distinct_handles(result) }
   claim if has_distinct_handles(incoming) {
     every person, member in incoming {
-      host.has(person) or settles_handle(host, incoming, member.handle, result[person].handle)
+      host.has(person) or settles_handle(host, incoming, chosen.get(person), member.handle, result[person].handle)
     }
   }
 
   var merged = copy host
-  var namer = Namer(handles_of(host), handles_of(incoming), suffix)
+  var namer = Namer(handles_of(host), handles_of(incoming).union(Set.of(chosen.values())), suffix)
   for person, member in incoming {
     invariant every _, placed in merged { namer.taken.has(placed.handle) }
     invariant every known, before in host {
@@ -381,7 +428,7 @@ fn merge_members(host: Members, incoming: Members, suffix: Str) -> Members {
         if _rest.has(other) {
           namer.taken.has(before.handle) == has_handle(host, before.handle)
         } else {
-          host.has(other) or settles_handle(host, incoming, before.handle, merged[other].handle)
+          host.has(other) or settles_handle(host, incoming, chosen.get(other), before.handle, merged[other].handle)
         }
       }
     }
@@ -389,7 +436,7 @@ fn merge_members(host: Members, incoming: Members, suffix: Str) -> Members {
     handle = if host.get(person) is some(known) {
       copy known.handle
     } else {
-      namer.assign(member.handle)
+      namer.assign(chosen.get(person) else member.handle)
     }
 
     merged[person] = Member { handle, role: merged_role(role_in(host, person), member.role) }
@@ -398,7 +445,7 @@ fn merge_members(host: Members, incoming: Members, suffix: Str) -> Members {
   merged
 }
 
-fn handles_of(members: Members) -> Set<Text> {
+pub fn handles_of(members: Members) -> Set<Text> {
   claim every _, member in members { result.has(member.handle) }
   claim every handle in result { has_handle(members, handle) }
 

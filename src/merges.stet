@@ -11,6 +11,7 @@ import ./limits
 import ./merge { Workspace }
 import ./merge_keys
 import ./merge_rows
+import ./terms { Terms }
 
 pub fn add_routes(edit router: http.Router<Text>) {
   router.with(http.Options { time_limit: 20m, cpu: 5s }, group => {
@@ -26,7 +27,7 @@ fn accept(owner: Owner, edit tx: Tx, incoming: Str, request: http.Request) -> Me
   merge_keys.mark(edit tx, owner.viewer.person, request)
   ours = merge_rows.load(edit tx, agreement, agreement.host_id)
   theirs = merge_rows.load(edit tx, agreement, agreement.incoming_id)
-  plan = merge.plan(ours, theirs, incoming)
+  plan = merge.plan(ours, theirs, Terms {}, incoming)
   if not is_within_limits(plan.merged) {
     fail error.conflict("The merged workspace would be over a limit.", code: "full")
   }

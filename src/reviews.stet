@@ -8,6 +8,7 @@ import ./access { Review, Viewer }
 import ./merge
 import ./merge_rows
 import ./previews { Draft, Preview }
+import ./terms { Terms }
 
 pub fn add_routes(edit router: http.Router<Text>) {
   router.with(http.Options { time_limit: 30s, cpu: 5s }, group => {
@@ -21,7 +22,7 @@ fn show(viewer: Viewer, edit tx: Tx, incoming: Str) -> Preview {
     row.required(tx.one<Text>("select name from {review.workspaces()} where id = {review.host_id}"))
   ours = merge_rows.load_without_messages(edit tx, review, review.host_id)
   theirs = merge_rows.load_without_messages(edit tx, review, review.incoming_id)
-  plan = merge.plan(ours, theirs, incoming)
+  plan = merge.plan(ours, theirs, Terms {}, incoming)
   draft = Draft { host_name, incoming_name: incoming, host: ours, incoming: theirs, plan }
   draft.preview(emails(edit tx, review))
 }

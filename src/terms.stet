@@ -1,0 +1,167 @@
+// What the owners have chosen for a merge, and which of those choices can be followed.
+import json { Json }
+import ./merge {
+  Channel, ChannelId, Channels, Members, Person, Workspace, handles_of, has_handle, has_name,
+  names_of, role_in,
+}
+import ./names { Name }
+import ./roles { merged_role }
+
+// Each key is one of the incoming workspace's people or channels.
+pub data Terms {
+  handles: Map<Person, Name> = Map(),
+  names: Map<ChannelId, Name> = Map(),
+  joins: Map<ChannelId, ChannelId> = Map(),
+}
+
+pub type Code = not_found | host_member | name_taken | guests_differ | full
+
+// It has the person or the channel whose choice can't be followed, unless it's `full`.
+pub data Problem is Json { code: Code, person: Person? = none, channel: ChannelId? = none }
+
+// ## The rules for a choice
+
+spec fn may_have_handle(host: Members, incoming: Members, person: Person, handle: Text) -> Bool {
+  incoming.get(person) is some(member)
+    and not host.has(person)
+    and not has_handle(host, handle)
+    and (member.handle == handle or not has_handle(incoming, handle))
+}
+
+spec fn may_have_name(host: Channels, incoming: Channels, id: ChannelId, name: Text) -> Bool {
+  incoming.get(id) is some(channel)
+    and not channel.is_private
+    and not has_name(host, name)
+    and (channel.name == name or not has_name(incoming, name))
+}
+
+spec fn may_join(host: Workspace, incoming: Workspace, id: ChannelId, into: ChannelId) -> Bool {
+  incoming.channels.get(id) is some(theirs)
+    and host.channels.get(into) is some(ours)
+    and not theirs.is_private
+    and not ours.is_private
+    and every person: Person {
+      if merged_role(role_in(host.members, person), role_in(incoming.members, person)) == :guest {
+        ours.listed.has(person) == theirs.listed.has(person)
+      }
+    }
+}
+
+pub spec fn handles_fit(handles: Map<Person, Name>, host: Members, incoming: Members) -> Bool {
+  every person, handle in handles {
+    may_have_handle(host, incoming, person, handle)
+      and every other, chosen in handles { other == person or chosen != handle }
+  }
+}
+
+pub spec fn names_fit(names: Map<ChannelId, Name>, host: Channels, incoming: Channels) -> Bool {
+  every id, name in names {
+    may_have_name(host, incoming, id, name)
+      and every other, chosen in names { other == id or chosen != name }
+  }
+}
+
+pub spec fn fit(terms: Terms, host: Workspace, incoming: Workspace) -> Bool {
+  handles_fit(terms.handles, host.members, incoming.members)
+    and names_fit(terms.names, host.channels, incoming.channels)
+    and every id, into in terms.joins { may_join(host, incoming, id, into) }
+}
+
+// ## Applying them
+
+// Returns the choices that can be followed, and a problem for each of the rest.
+pub fn Terms.sift(self, host: Workspace, incoming: Workspace) -> (Terms, List<Problem>) {
+  claim fit(result.0, host, incoming)
+
+  var problems = List<Problem>()
+  handles = sift_handles(@handles, host.members, incoming.members, edit problems)
+  names = sift_names(@names, host.channels, incoming.channels, edit problems)
+  joins = sift_joins(@joins, host, incoming, edit problems)
+  (Terms { handles, names, joins }, problems)
+}
+
+fn sift_handles(
+  wanted: Map<Person, Name>,
+  host: Members,
+  incoming: Members,
+  edit problems: List<Problem>,
+) -> Map<Person, Name> {
+  (ours, theirs) = (handles_of(host), handles_of(incoming))
+  var kept = Map<Person, Name>(), chosen = Set<Text>()
+  for person, handle in wanted {
+    if host.has(person) {
+      problems.push(Problem { code: :host_member, person })
+    } else if not incoming.has(person) {
+      problems.push(Problem { code: :not_found, person })
+    } else if chosen.has(handle) or is_anothers(handle, incoming[person].handle, ours, theirs) {
+      problems.push(Problem { code: :name_taken, person })
+    } else {
+      kept[person] = handle
+      chosen.add(handle)
+    }
+  }
+
+  kept
+}
+
+fn sift_names(
+  wanted: Map<ChannelId, Name>,
+  host: Channels,
+  incoming: Channels,
+  edit problems: List<Problem>,
+) -> Map<ChannelId, Name> {
+  (ours, theirs) = (names_of(host), names_of(incoming))
+  var kept = Map<ChannelId, Name>(), chosen = Set<Text>()
+  for id, name in wanted {
+    if not is_public(incoming, id) {
+      problems.push(Problem { code: :not_found, channel: id })
+    } else if chosen.has(name) or is_anothers(name, incoming[id].name, ours, theirs) {
+      problems.push(Problem { code: :name_taken, channel: id })
+    } else {
+      kept[id] = name
+      chosen.add(name)
+    }
+  }
+
+  kept
+}
+
+fn is_anothers(name: Str, own: Str, ours: Set<Text>, theirs: Set<Text>) -> Bool {
+  ours.has(name) or (name != own and theirs.has(name))
+}
+
+// A private channel counts as unknown.
+fn is_public(channels: Channels, id: ChannelId) -> Bool {
+  channels.get(id) is some(channel) and not channel.is_private
+}
+
+fn sift_joins(
+  wanted: Map<ChannelId, ChannelId>,
+  host: Workspace,
+  incoming: Workspace,
+  edit problems: List<Problem>,
+) -> Map<ChannelId, ChannelId> {
+  var kept = Map<ChannelId, ChannelId>()
+  for id, into in wanted {
+    if not is_public(incoming.channels, id) or not is_public(host.channels, into) {
+      problems.push(Problem { code: :not_found, channel: id })
+    } else if not have_same_guests(host.channels[into], incoming.channels[id], host, incoming) {
+      problems.push(Problem { code: :guests_differ, channel: id })
+    } else {
+      kept[id] = into
+    }
+  }
+
+  kept
+}
+
+fn have_same_guests(ours: Channel, theirs: Channel, host: Workspace, incoming: Workspace) -> Bool {
+  ours.listed.all(person => theirs.listed.has(person) or not stays_guest(person, host, incoming))
+    and theirs.listed.all(
+      person => ours.listed.has(person) or not stays_guest(person, host, incoming)
+    )
+}
+
+fn stays_guest(person: Str, host: Workspace, incoming: Workspace) -> Bool {
+  merged_role(role_in(host.members, person), role_in(incoming.members, person)) == :guest
+}

@@ -1,0 +1,106 @@
+import ./merge { Member, Plan }
+import ./roles { Role }
+
+fn side(members: [(Str, Str, Role)], channels: [(Int, Str, Bool, List<Text>)]) -> Workspace {
+  Workspace {
+    members: Map.of(
+      members,
+      ((person, handle, role)) => (Text(person), Member { handle: Text(handle), role }),
+    ),
+    channels: Map.of(channels, ((id, name, is_private, listed)) => {
+      (id, Channel { name: Text(name), is_private, listed: Set.of(listed), messages: 1 })
+    }),
+  }
+}
+
+fn acme() -> Workspace {
+  side(
+    [
+      ("ann", "ann", :owner),
+      ("sam1", "sam", :member),
+      ("gus", "gus", :guest),
+      ("dee", "dee", :former),
+    ],
+    [(1, "general", false, []), (2, "engineering", false, ["gus"]), (3, "leads", true, ["sam1"])],
+  )
+}
+
+fn beta() -> Workspace {
+  side(
+    [
+      ("bo", "bo", :owner),
+      ("sam2", "sam", :member),
+      ("gil", "gil", :guest),
+      ("gus", "gussie", :member),
+    ],
+    [
+      (4, "general", false, []),
+      (5, "eng", false, []),
+      (6, "leads", true, []),
+      (7, "help", false, ["gil"]),
+    ],
+  )
+}
+
+fn handles(pairs: [(Text, Name)]) -> Terms { Terms { handles: Map.of_pairs(pairs) } }
+fn names(pairs: [(Int, Name)]) -> Terms { Terms { names: Map.of_pairs(pairs) } }
+fn joins(pairs: [(Int, Int)]) -> Terms { Terms { joins: Map.of_pairs(pairs) } }
+
+fn Terms.codes(self) -> List<Code> { @sift(acme(), beta()).1.map(problem => problem.code) }
+
+fn Terms.plan(self) -> Plan {
+  (host, incoming) = (acme(), beta())
+  merge.plan(host, incoming, @sift(host, incoming).0, "beta")
+}
+
+fn Plan.channel_names(self) -> List<Text> {
+  @merged.channels.map((_, channel) => Text(channel.name))
+}
+
+test "a handle can be chosen for a newcomer, unless it's another's or is chosen twice" {
+  expect handles([("sam2", "sam-k"), ("gil", "gil")]).codes().is_empty()
+  expect handles([("sam2", each("sam", "ann", "dee", "bo", "gussie"))]).codes() == [:name_taken]
+  expect handles([("sam2", "kim"), ("gil", "kim")]).codes() == [:name_taken]
+  expect handles([("bo", "gil"), ("gil", "bo")]).codes() == [:name_taken, :name_taken]
+}
+
+test "no handle can be chosen for someone whom the host has had, or for a stranger" {
+  expect handles([(each("ann", "gus", "dee"), "kim")]).codes() == [:host_member]
+  expect handles([("cy", "kim")]).codes() == [:not_found]
+}
+
+test "a name can be chosen for a public incoming channel, on the same conditions" {
+  expect names([(4, "lobby"), (5, "eng")]).codes().is_empty()
+  expect names([(4, each("general", "engineering", "leads", "eng"))]).codes() == [:name_taken]
+  expect names([(4, "lobby"), (5, "lobby")]).codes() == [:name_taken]
+}
+
+test "a private channel, or one on the wrong side, is as unknown as one that doesn't exist" {
+  expect names([(each(1, 3, 6, 99), "lobby")]).codes() == [:not_found]
+  expect joins([each((5, 3), (6, 1), (6, 3), (5, 4), (2, 1), (5, 99), (99, 1))]).codes()
+    == [:not_found]
+}
+
+test "a join goes by who will be a guest afterward" {
+  expect joins([(5, 2)]).codes().is_empty()
+  expect joins([(7, 1)]).codes() == [:guests_differ]
+}
+
+test "automatic handles and names avoid those chosen, even for a private channel" {
+  members = handles([("gil", "sam-beta")]).plan().merged.members
+  expect (members["gil"].handle, members["sam2"].handle) == ("sam-beta", "sam-beta-2")
+  expect names([(7, "leads-beta")]).plan().channel_names()[3..]
+    == ["eng", "leads-beta-2", "leads-beta"]
+}
+
+test "a chosen name keeps a channel apart, and a chosen join comes before its namesake" {
+  expect names([(4, "lobby")]).plan().channel_names()[3] == "lobby"
+  made = joins([(4, 2), (5, 2)]).plan()
+  expect made.channel_names() == ["general", "engineering", "leads", "leads-beta", "help"]
+  expect made.merged.channels[2].messages == 3 and made.merged.channels[1].messages == 1
+}
+
+test "a bad choice is as if it weren't made, and reserves nothing" {
+  expect each(handles([("gus", "sam-beta")]), names([(6, "leads-beta")]), joins([(4, 3)])).plan()
+    == Terms {}.plan()
+}
