@@ -17,6 +17,7 @@ import ./limits
 import ./merge_keys
 import ./names { Name }
 import ./roles { Role, may_read }
+import ./terms { Terms }
 
 // ## Tables
 
@@ -197,7 +198,7 @@ pub fn hold_off_own_merges(edit tx: Tx, me: auth.Owner) {
   }
 }
 
-// An owner who holds no lock yet, because a merge has to take two in order.
+// An owner who holds no lock yet, because a merge or a review has to take two.
 pub check Owner { pub readonly viewer: Viewer, workspace: Text }
 
 pub Owner is verbs.Caller<Text> {
@@ -515,7 +516,7 @@ fn find_workspace(edit tx: Tx, name: Str) -> Int {
     """))
 }
 
-// This replaces any earlier offer.
+// This replaces any earlier offer, and discards its terms.
 pub fn make_offer(edit tx: Tx, writer: Writer, host: Str) {
   writer.viewer.require_role(:owner)
   (incoming_id, host_id) = (writer.viewer.workspace_id, find_workspace(edit tx, host))
@@ -531,7 +532,7 @@ pub fn make_offer(edit tx: Tx, writer: Writer, host: Str) {
 fn save_offer(edit tx: Tx, incoming_id: Int, host_id: Int) {
   tx.execute("""
     insert into {Offers.rows()} (incoming_id, host_id) values ({incoming_id}, {host_id})
-    on conflict (incoming_id) do update set host_id = excluded.host_id
+    on conflict (incoming_id) do update set host_id = excluded.host_id, terms = null
     """)
 }
 
@@ -570,18 +571,43 @@ pub fn offers(viewer: Viewer) -> Rows<Offer> {
 // An offer, for one of its two owners. It reads both workspaces' rows, but no messages.
 pub check Review { pub readonly host_id: Int, pub readonly incoming_id: Int }
 
-// Anyone can make an offer, so that doesn't show its maker the host.
+// Anyone can make an offer, so its maker isn't shown the host until the host's owner has set terms.
 pub fn open_review(edit tx: Tx, viewer: Viewer, incoming: Str) -> Review {
   viewer.require_role(:owner)
   incoming_id = find_workspace(edit tx, incoming)
-  host_id = error.found(offered_host(edit tx, incoming_id))
-  if viewer.workspace_id == incoming_id {
+  review = Review { host_id: error.found(offered_host(edit tx, incoming_id)), incoming_id }
+  if viewer.workspace_id == review.host_id { return review }
+  if viewer.workspace_id != incoming_id { fail error.not_found() }
+  if not error.found(tx.one<Bool>("select terms is not null from {review.offer()}")) {
     fail error.conflict("The host's owner hasn't set terms yet.", code: "not_opened")
   }
 
-  if viewer.workspace_id != host_id { fail error.not_found() }
-  Review { host_id, incoming_id }
+  review
 }
+
+// Until the commit, neither workspace can be merged and nobody else can change the offer. Their
+// other writes go on, so that neither owner can hold up the other's company.
+pub check HeldReview { pub readonly review: Review }
+
+pub fn hold_review(edit tx: Tx, owner: Owner, incoming: Str) -> HeldReview {
+  review = open_review(edit tx, owner.viewer, incoming)
+  hold_off_merges(edit tx, review.host_id)
+  hold_off_merges(edit tx, review.incoming_id)
+  _ = error.found(tx.one<Int>("select incoming_id from {review.offer_row()} for update"))
+
+  // Before that, the offer may have been made afresh.
+  HeldReview { review: open_review(edit tx, owner.viewer, incoming) }
+}
+
+pub fn HeldReview.set_terms(self, edit tx: Tx, terms: json.AsText<Terms>) {
+  tx.must_change("update {@review.offer_row()} set terms = {terms}")
+}
+
+fn Review.offer_row(self) -> Writable<Offers, Everyone> {
+  Offers.rows().where("incoming_id = {@incoming_id} and host_id = {@host_id}")
+}
+
+pub fn Review.offer(self) -> Rows<Offers> { @offer_row().read_only() }
 
 pub fn Review.workspaces(self) -> Rows<Workspaces> {
   Workspaces.rows().where("id in ({@host_id}, {@incoming_id})").read_only()

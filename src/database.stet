@@ -140,5 +140,15 @@ pub Migrations is db.Schema {
     ),
     db_rules.on_delete("mention_is_kept", "mention", "false").ignorable(),
     db_rules.on_delete("message_is_kept", "message", "false").ignorable(),
+    // An older build would merge a reviewed offer without its terms or its approval.
+    db.step(
+      "add_review",
+      """
+        alter table offer
+          add wants_review boolean not null default false,
+          add terms text,
+          add approved_version text
+        """,
+    ).block_rollback(),
   ]
 }

@@ -20,7 +20,16 @@ pub fn load(edit tx: Tx, agreement: Agreement, id: Int) -> Workspace {
   workspace
 }
 
-pub fn load_without_messages(edit tx: Tx, review: Review, id: Int) -> Workspace {
+// The workspace isn't locked, so someone may be removed after its channels are read and before its
+// members are. They've lost those channels by then.
+pub fn load_for_review(edit tx: Tx, review: Review, id: Int) -> Workspace {
+  var workspace = load_without_messages(edit tx, review, id)
+  removed = workspace.members.filter((_, member) => member.role == :former)
+  for _, edit channel in workspace.channels { channel.listed.retain(person => not removed.has(person)) }
+  workspace
+}
+
+fn load_without_messages(edit tx: Tx, review: Review, id: Int) -> Workspace {
   // The order decides who gets which new name, so it's fixed.
   channels = tx.all<ChannelRow>("""
     select id, name, is_private,

@@ -7,7 +7,7 @@ import server/http
 import server/verbs { Verbs }
 import ./access { Owner }
 import ./changes
-import ./limits
+import ./previews
 import ./merge { Workspace }
 import ./merge_keys
 import ./merge_rows
@@ -28,7 +28,7 @@ fn accept(owner: Owner, edit tx: Tx, incoming: Str, request: http.Request) -> Me
   ours = merge_rows.load(edit tx, agreement, agreement.host_id)
   theirs = merge_rows.load(edit tx, agreement, agreement.incoming_id)
   plan = merge.plan(ours, theirs, Terms {}, incoming)
-  if not is_within_limits(plan.merged) {
+  if not previews.is_within_limits(plan.merged) {
     fail error.conflict("The merged workspace would be over a limit.", code: "full")
   }
 
@@ -47,11 +47,4 @@ fn accept(owner: Owner, edit tx: Tx, incoming: Str, request: http.Request) -> Me
 
 fn messages(workspace: Workspace) -> Int {
   workspace.channels.map((_, channel) => channel.messages).sum()
-}
-
-fn is_within_limits(workspace: Workspace) -> Bool {
-  listings = workspace.channels.map((_, channel) => channel.listed.size).sum()
-  workspace.members.size <= limits.members_per_workspace
-    and workspace.channels.size <= limits.channels_per_workspace
-    and listings <= limits.listings_per_workspace
 }

@@ -1,29 +1,66 @@
 // What both owners are shown of a merge before they agree to it. Nothing here touches the database.
+import codec
 import json { Json }
+import sha256
 import ./changes { FormerSeat }
+import ./limits
 import ./merge { Channel, ChannelId, Member, Members, Person, Plan, Workspace, role_in }
 import ./roles { Role }
+import ./terms { Problem, Terms, Written }
 
-// A merge that could be made.
+// An offer as it stands. It has no terms until the host's owner has set some.
+pub data Proposal { host: Text, incoming: Text, terms: Terms? }
+
+// The merge that a proposal would make of two workspaces as they are now.
 pub data Draft {
-  host_name: Text,
-  incoming_name: Text,
+  proposal: Proposal,
   host: Workspace,
   incoming: Workspace,
+  followed: Terms,
+  problems: List<Problem>,
   plan: Plan,
 }
 
-pub data Preview is Json { members: List<ShownMember>, channels: List<ShownChannel> }
+pub fn draft(take proposal: Proposal, take host: Workspace, take incoming: Workspace) -> Draft {
+  (followed, bad_choices) = (proposal.terms else Terms {}).sift(host, incoming)
+  plan = merge.plan(host, incoming, followed, proposal.incoming)
+  var problems = bad_choices
+  if not is_within_limits(plan.merged) { problems.push(Problem { code: :full }) }
+  Draft { proposal, host, incoming, followed, problems, plan }
+}
+
+pub fn is_within_limits(workspace: Workspace) -> Bool {
+  listings = workspace.channels.map((_, channel) => channel.listed.size).sum()
+  workspace.members.size <= limits.members_per_workspace
+    and workspace.channels.size <= limits.channels_per_workspace
+    and listings <= limits.listings_per_workspace
+}
+
+pub data Preview {
+  members: List<ShownMember>,
+  channels: List<ShownChannel>,
+  terms: Written?,
+  problems: List<Problem>,
+  version: Text,
+}
+
+pub Preview is Json { writes_null = true }
 
 pub fn Draft.preview(self, emails: Map<Person, Text>) -> Preview {
-  Preview { members: @members(emails), channels: @host_channels() + @incoming_channels() }
+  members = @members(emails)
+  channels = @host_channels() + @incoming_channels()
+  written = @proposal.terms.map(chosen => chosen.written())
+
+  // The version is a hash of just what's shown, so it gives away nothing more.
+  version = codec.hex(sha256.sha256(json.encode((members, channels, written, @problems))))
+  Preview { members, channels, terms: written, problems: @problems, version }
 }
 
 // ## Members
 
 pub type Flag = renamed | returns | guest_promoted
 
-pub data ShownMember {
+pub data ShownMember is Json {
   person: Person,
   email: Text,
   was: List<FormerSeat>,
@@ -52,11 +89,11 @@ fn Draft.members(self, emails: Map<Person, Text>) -> List<ShownMember> {
 fn Draft.seats(self, person: Str) -> List<FormerSeat> {
   var seats = List<FormerSeat>()
   if @host.members.get(person) is some(member) {
-    seats.push(FormerSeat { workspace: @host_name, handle: member.handle, role: member.role })
+    seats.push(FormerSeat { workspace: @proposal.host, handle: member.handle, role: member.role })
   }
 
   if @incoming.members.get(person) is some(member) {
-    seats.push(FormerSeat { workspace: @incoming_name, handle: member.handle, role: member.role })
+    seats.push(FormerSeat { workspace: @proposal.incoming, handle: member.handle, role: member.role })
   }
 
   seats
@@ -73,7 +110,7 @@ fn Flag.applies(self, seat: FormerSeat, after: Member) -> Bool {
 // ## Channels
 
 // Why an incoming channel joins nothing, though the host has one of its name.
-pub type Reason = name_taken | guests_differ
+pub type Reason = chosen | name_taken | guests_differ
 
 pub data ShownChannel {
   id: ChannelId,
@@ -88,16 +125,18 @@ pub data ShownChannel {
 pub ShownChannel is Json { writes_null = true }
 
 fn Draft.host_channels(self) -> List<ShownChannel> {
-  @host.channels.filter_map((id, channel) => @show(@host_name, id, channel))
+  @host.channels.filter_map((id, channel) => @show(@proposal.host, id, channel))
 }
 
 fn Draft.incoming_channels(self) -> List<ShownChannel> {
   by_name = Map.of_pairs(@host.channels.map((id, channel) => (Text(channel.name), id)))
   @incoming.channels.filter_map((id, channel) => {
-    var shown = try @show(@incoming_name, id, channel)
+    var shown = try @show(@proposal.incoming, id, channel)
     if shown.joins is none and by_name.get(channel.name) is some(namesake_id) {
       namesake = @host.channels[namesake_id]
-      if namesake.is_private {
+      if @followed.names.has(id) {
+        shown.reason = some(:chosen)
+      } else if namesake.is_private {
         shown.reason = some(:name_taken)
       } else {
         shown.reason = some(:guests_differ)

@@ -1,30 +1,57 @@
-// Between an offer and its acceptance, the two owners can look at what the merge would do.
+// Between an offer and its acceptance, the two owners can look at what the merge would do, and set
+// its terms.
+import json
 import sql { Row }
 import server/db { Tx }
 import server/http
 import server/row
 import server/verbs { Verbs }
-import ./access { Review, Viewer }
-import ./merge
+import ./access { Owner, Review, Viewer }
 import ./merge_rows
-import ./previews { Draft, Preview }
-import ./terms { Terms }
+import ./previews { Preview, Proposal }
+import ./terms { Terms, Written }
 
 pub fn add_routes(edit router: http.Router<Text>) {
   router.with(http.Options { time_limit: 30s, cpu: 5s }, group => {
     group.query("GET /workspaces/:workspace/merge-offers/:incoming/preview", show)
+
+    // There's room to choose the longest name for every member and every channel.
+    group.with(http.Options { max_body: 4 << 20 }, large => {
+      large.change("PUT /workspaces/:workspace/merge-offers/:incoming/terms", set_terms)
+    })
   })
 }
 
 fn show(viewer: Viewer, edit tx: Tx, incoming: Str) -> Preview {
-  review = access.open_review(edit tx, viewer, incoming)
-  host_name =
-    row.required(tx.one<Text>("select name from {review.workspaces()} where id = {review.host_id}"))
-  ours = merge_rows.load_without_messages(edit tx, review, review.host_id)
-  theirs = merge_rows.load_without_messages(edit tx, review, review.incoming_id)
-  plan = merge.plan(ours, theirs, Terms {}, incoming)
-  draft = Draft { host_name, incoming_name: incoming, host: ours, incoming: theirs, plan }
-  draft.preview(emails(edit tx, review))
+  current_preview(edit tx, access.open_review(edit tx, viewer, incoming))
+}
+
+fn set_terms(owner: Owner, edit tx: Tx, incoming: Str, written: http.Later<Written>) {
+  held = access.hold_review(edit tx, owner, incoming)
+  wanted = written.read().terms()
+  ours = merge_rows.load_for_review(edit tx, held.review, held.review.host_id)
+  theirs = merge_rows.load_for_review(edit tx, held.review, held.review.incoming_id)
+  (_, problems) = wanted.sift(ours, theirs)
+  if problems.min_by(problem => problem.code != :not_found) is some(first) { fail first.refusal() }
+  held.set_terms(edit tx, json.AsText(wanted))
+}
+
+fn current_preview(edit tx: Tx, review: Review) -> Preview {
+  ours = merge_rows.load_for_review(edit tx, review, review.host_id)
+  theirs = merge_rows.load_for_review(edit tx, review, review.incoming_id)
+  previews.draft(proposal(edit tx, review), ours, theirs).preview(emails(edit tx, review))
+}
+
+data OfferRow is Row { host: Text, incoming: Text, terms: json.AsText<Terms>? }
+
+fn proposal(edit tx: Tx, review: Review) -> Proposal {
+  offer = row.required(tx.one<OfferRow>("""
+    select host.name as host, incoming.name as incoming, terms
+    from {review.offer()}
+      join {review.workspaces()} host on host.id = host_id
+      join {review.workspaces()} incoming on incoming.id = incoming_id
+    """))
+  Proposal { host: offer.host, incoming: offer.incoming, terms: offer.terms?.value }
 }
 
 data Address is Row { id: Text, email: Text }

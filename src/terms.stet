@@ -1,4 +1,5 @@
 // What the owners have chosen for a merge, and which of those choices can be followed.
+import error
 import json { Json }
 import ./merge {
   Channel, ChannelId, Channels, Members, Person, Workspace, handles_of, has_handle, has_name,
@@ -14,10 +15,54 @@ pub data Terms {
   joins: Map<ChannelId, ChannelId> = Map(),
 }
 
+pub Terms is Json { is_saved = true }
+
 pub type Code = not_found | host_member | name_taken | guests_differ | full
 
 // It has the person or the channel whose choice can't be followed, unless it's `full`.
 pub data Problem is Json { code: Code, person: Person? = none, channel: ChannelId? = none }
+
+pub fn Problem.refusal(self) -> error.Error {
+  match @code {
+    :not_found => error.not_found()
+    :host_member => error.conflict("The host has had that person.", code: "host_member")
+    :name_taken => error.conflict("That handle or name is another's.", code: "name_taken")
+    :guests_differ => error.conflict("Those channels' guests differ.", code: "guests_differ")
+    :full => error.conflict("The merged workspace would be over a limit.", code: "full")
+  }
+}
+
+// ## As a client writes them
+
+// A JSON object's keys are text, even if they're channels' ids.
+pub data Written is Json {
+  handles: Map<Person, Name> = Map(),
+  names: Map<Text, Name> = Map(),
+  joins: Map<Text, ChannelId> = Map(),
+}
+
+// The result is sorted, so that the order of the keys doesn't change a preview's version.
+pub fn Written.terms(self) -> Terms {
+  error.check(@names.all((id, _) => not @joins.has(id)), "A channel can't be both named and joined.")
+  Terms {
+    handles: Map.of_pairs(@handles.map((person, handle) => (copy person, copy handle)).sorted()),
+    names: Map.of_pairs(@names.map((id, name) => (channel_id(id), copy name)).sorted()),
+    joins: Map.of_pairs(@joins.map((id, into) => (channel_id(id), into)).sorted()),
+  }
+}
+
+// An id has one spelling, so "04" can't make a second choice for channel 4.
+fn channel_id(key: Str) -> ChannelId {
+  if key.to_int() is some(id) and "{id}" == key { id } else { fail error.not_found() }
+}
+
+pub fn Terms.written(self) -> Written {
+  Written {
+    handles: @handles,
+    names: Map.of_pairs(@names.map((id, name) => (Text("{id}"), copy name))),
+    joins: Map.of_pairs(@joins.map((id, into) => (Text("{id}"), into))),
+  }
+}
 
 // ## The rules for a choice
 

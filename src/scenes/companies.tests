@@ -60,6 +60,30 @@ pub fn preview(owner: TestClient, own: Str) -> Reply {
   owner.get("/workspaces/{own}/merge-offers/beta/preview")
 }
 
+pub fn set_terms(owner: TestClient, own: Str, terms: Str) -> Reply {
+  owner.put("/workspaces/{own}/merge-offers/beta/terms", terms)
+}
+
+pub const no_terms: Str = `{}`
+
+// Returns terms with one choice.
+pub fn choose(part: Str, key: Str, name: Str) -> Text {
+  json.object().object(part, json.object().put(key, name)).finish()
+}
+
+pub fn join(id: Int, into: Int) -> Text { "\{\"joins\":\{\"{id}\":{into}}}" }
+
+// Beta's sam is sam-k, its `general` is `beta-general`, and `eng` joins `engineering`.
+pub fn Companies.usual_terms(self) -> Text {
+  json.object()
+    .object("handles", json.object().put(@person("sam"), "sam-k"))
+    .object("names", json.object().put("{@general}", "beta-general"))
+    .object("joins", json.object().put("{@eng}", @engineering))
+    .finish()
+}
+
+pub fn Companies.version(self) -> Text { preview(@ann, "acme").text_at("version") }
+
 pub fn refusal(reply: Reply) -> Text { "{reply.status()} {reply.text_at("code")}" }
 
 // Each is like "dee@example.com dee admin renamed returns".

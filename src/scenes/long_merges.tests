@@ -288,6 +288,7 @@ const requests: List<(Text, Text, Text)> = [
   ("DELETE", "~/merge-offer", ""),
   ("GET", "~/merge-offers", ""),
   ("GET", "~/merge-offers/beta/preview", ""),
+  ("PUT", "~/merge-offers/beta/terms", "\{}"),
   ("POST", "~/merge-offers/beta/accept", ""),
   ("DELETE", "~/merge-offers/beta", ""),
   ("GET", "/merges", ""),
