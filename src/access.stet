@@ -516,8 +516,8 @@ fn find_workspace(edit tx: Tx, name: Str) -> Int {
     """))
 }
 
-// This replaces any earlier offer, and discards its terms.
-pub fn make_offer(edit tx: Tx, writer: Writer, host: Str) {
+// This replaces any earlier offer, and discards its terms and its approval.
+pub fn make_offer(edit tx: Tx, writer: Writer, host: Str, wants_review: Bool) {
   writer.viewer.require_role(:owner)
   (incoming_id, host_id) = (writer.viewer.workspace_id, find_workspace(edit tx, host))
   error.check(host_id != incoming_id, "A workspace can't be merged into itself.")
@@ -525,14 +525,16 @@ pub fn make_offer(edit tx: Tx, writer: Writer, host: Str) {
   // A merge ends the offers to a workspace that it folds in, but wouldn't see one saved meanwhile.
   hold_off_merges(edit tx, host_id)
   if find_workspace(edit tx, host) != host_id { fail error.not_found() }
-  save_offer(edit tx, incoming_id, host_id)
+  save_offer(edit tx, incoming_id, host_id, wants_review)
 }
 
 // Every offer has to be saved here, where the claims in main.stet about making one apply.
-fn save_offer(edit tx: Tx, incoming_id: Int, host_id: Int) {
+fn save_offer(edit tx: Tx, incoming_id: Int, host_id: Int, wants_review: Bool) {
   tx.execute("""
-    insert into {Offers.rows()} (incoming_id, host_id) values ({incoming_id}, {host_id})
-    on conflict (incoming_id) do update set host_id = excluded.host_id, terms = null
+    insert into {Offers.rows()} (incoming_id, host_id, wants_review)
+    values ({incoming_id}, {host_id}, {wants_review})
+    on conflict (incoming_id) do update set host_id = excluded.host_id,
+      wants_review = excluded.wants_review, terms = null, approved_version = null
     """)
 }
 
@@ -601,6 +603,21 @@ pub fn hold_review(edit tx: Tx, owner: Owner, incoming: Str) -> HeldReview {
 
 pub fn HeldReview.set_terms(self, edit tx: Tx, terms: json.AsText<Terms>) {
   tx.must_change("update {@review.offer_row()} set terms = {terms}")
+}
+
+// A held review whose caller is the incoming owner.
+pub check Approver { pub readonly review: Review }
+
+pub fn hold_for_approval(edit tx: Tx, owner: Owner, incoming: Str) -> Approver {
+  claim if succeeds { result.review.incoming_id == owner.viewer.workspace_id }
+
+  review = hold_review(edit tx, owner, incoming).review
+  if owner.viewer.workspace_id != review.incoming_id { fail error.forbidden() }
+  Approver { review }
+}
+
+pub fn Approver.set_approval(self, edit tx: Tx, version: Text?) {
+  tx.must_change("update {@review.offer_row()} set approved_version = {version}")
 }
 
 fn Review.offer_row(self) -> Writable<Offers, Everyone> {

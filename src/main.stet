@@ -25,7 +25,7 @@ import ./workspaces
 
 // A merge needs both owners, whichever route makes it. An offer is only saved for a caller who was
 // found, in the same transaction, to own the workspace that's offered.
-claim before access.save_offer(_, incoming_id, _) inside db.change {
+claim before access.save_offer(_, incoming_id, _, _) inside db.change {
   any access.find_viewer(_, _, _) returned viewer {
     viewer.workspace_id == incoming_id and viewer.role == :owner
   }
@@ -39,7 +39,7 @@ claim before merge_rows.save(_, agreement, _, _) inside db.change {
 }
 
 // No merge can miss an offer. Its host was found to be there once merges of it were held off.
-claim before access.save_offer(_, _, host_id) inside db.change {
+claim before access.save_offer(_, _, host_id, _) inside db.change {
   last access.hold_off_merges(_, id) returned _
     and id == host_id
     and after access.hold_off_merges(_, _) returned _ {

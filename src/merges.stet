@@ -5,13 +5,13 @@ import json { Json }
 import server/db { Tx }
 import server/http
 import server/verbs { Verbs }
-import ./access { Owner }
+import ./access { Agreement, Owner }
 import ./changes
-import ./previews
 import ./merge { Workspace }
 import ./merge_keys
 import ./merge_rows
-import ./terms { Terms }
+import ./previews { Draft }
+import ./reviews
 
 pub fn add_routes(edit router: http.Router<Text>) {
   router.with(http.Options { time_limit: 20m, cpu: 5s }, group => {
@@ -19,30 +19,53 @@ pub fn add_routes(edit router: http.Router<Text>) {
   })
 }
 
+data Acceptance is Json { version: Text? = none }
 data Counts is Json { host: Int, incoming: Int, merged: Int }
 data Merged is Json { id: Int, messages: Counts }
 
-fn accept(owner: Owner, edit tx: Tx, incoming: Str, request: http.Request) -> Merged {
+fn accept(
+  owner: Owner,
+  edit tx: Tx,
+  incoming: Str,
+  request: http.Request,
+  body: http.Body,
+  acceptance: http.Later<Acceptance>,
+) -> Merged {
+  version = if body.bytes.is_empty() { none } else { acceptance.read().version }
   agreement = access.accept_offer(edit tx, owner, incoming)
   merge_keys.mark(edit tx, owner.viewer.person, request)
-  ours = merge_rows.load(edit tx, agreement, agreement.host_id)
-  theirs = merge_rows.load(edit tx, agreement, agreement.incoming_id)
-  plan = merge.plan(ours, theirs, Terms {}, incoming)
-  if not previews.is_within_limits(plan.merged) {
-    fail error.conflict("The merged workspace would be over a limit.", code: "full")
-  }
-
-  merge_rows.save(edit tx, agreement, theirs, plan)
-  id = changes.record(edit tx, agreement, ours, theirs, plan)
+  draft = agreed_draft(edit tx, agreement, version)
+  merge_rows.save(edit tx, agreement, draft.incoming, draft.plan)
+  id = changes.record(edit tx, agreement, draft.host, draft.incoming, draft.plan)
   agreement.finish(edit tx)
   Merged {
     id,
     messages: Counts {
-      host: messages(ours),
-      incoming: messages(theirs),
-      merged: messages(plan.merged),
+      host: messages(draft.host),
+      incoming: messages(draft.incoming),
+      merged: messages(draft.plan.merged),
     },
   }
+}
+
+// The version is checked under the merge's locks, and against the very draft that's then saved.
+fn agreed_draft(edit tx: Tx, agreement: Agreement, version: Text?) -> Draft {
+  proposal = reviews.proposal(edit tx, agreement.review())
+  error.check(version is not none or not proposal.is_reviewed(), "This offer needs a version.")
+  ours = merge_rows.load(edit tx, agreement, agreement.host_id)
+  theirs = merge_rows.load(edit tx, agreement, agreement.incoming_id)
+  draft = previews.draft(proposal, ours, theirs)
+  if version is some(seen) {
+    preview = draft.preview(reviews.emails(edit tx, agreement.review()))
+    preview.check_agreeable(seen)
+    if draft.proposal.is_reviewed() and not preview.approved {
+      fail error.conflict("The other owner hasn't approved this version.", code: "not_approved")
+    }
+  } else if draft.problems.first() is some(problem) {
+    fail problem.refusal()
+  }
+
+  draft
 }
 
 fn messages(workspace: Workspace) -> Int {

@@ -1,5 +1,6 @@
 // What both owners are shown of a merge before they agree to it. Nothing here touches the database.
 import codec
+import error
 import json { Json }
 import sha256
 import ./changes { FormerSeat }
@@ -9,7 +10,15 @@ import ./roles { Role }
 import ./terms { Problem, Terms, Written }
 
 // An offer as it stands. It has no terms until the host's owner has set some.
-pub data Proposal { host: Text, incoming: Text, terms: Terms? }
+pub data Proposal {
+  host: Text,
+  incoming: Text,
+  wants_review: Bool,
+  terms: Terms?,
+  approved_version: Text?,
+}
+
+pub fn Proposal.is_reviewed(self) -> Bool { @wants_review or @terms is not none }
 
 // The merge that a proposal would make of two workspaces as they are now.
 pub data Draft {
@@ -29,7 +38,7 @@ pub fn draft(take proposal: Proposal, take host: Workspace, take incoming: Works
   Draft { proposal, host, incoming, followed, problems, plan }
 }
 
-pub fn is_within_limits(workspace: Workspace) -> Bool {
+fn is_within_limits(workspace: Workspace) -> Bool {
   listings = workspace.channels.map((_, channel) => channel.listed.size).sum()
   workspace.members.size <= limits.members_per_workspace
     and workspace.channels.size <= limits.channels_per_workspace
@@ -41,6 +50,7 @@ pub data Preview {
   channels: List<ShownChannel>,
   terms: Written?,
   problems: List<Problem>,
+  approved: Bool,
   version: Text,
 }
 
@@ -53,7 +63,16 @@ pub fn Draft.preview(self, emails: Map<Person, Text>) -> Preview {
 
   // The version is a hash of just what's shown, so it gives away nothing more.
   version = codec.hex(sha256.sha256(json.encode((members, channels, written, @problems))))
-  Preview { members, channels, terms: written, problems: @problems, version }
+  approved = @proposal.approved_version == some(version)
+  Preview { members, channels, terms: written, problems: @problems, approved, version }
+}
+
+// Fails unless an owner who was shown `version` may agree to this.
+pub fn Preview.check_agreeable(self, version: Str) {
+  claim succeeds == (version == @version and @problems.is_empty())
+
+  if version != @version { fail error.conflict("The preview has changed.", code: "stale") }
+  if not @problems.is_empty() { fail error.conflict("The preview has problems.", code: "problems") }
 }
 
 // ## Members

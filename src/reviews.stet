@@ -1,6 +1,6 @@
-// Between an offer and its acceptance, the two owners can look at what the merge would do, and set
-// its terms.
-import json
+// Between an offer and its acceptance, the two owners can look at what the merge would do and set
+// its terms, and the incoming owner can approve it.
+import json { Json }
 import sql { Row }
 import server/db { Tx }
 import server/http
@@ -14,6 +14,8 @@ import ./terms { Terms, Written }
 pub fn add_routes(edit router: http.Router<Text>) {
   router.with(http.Options { time_limit: 30s, cpu: 5s }, group => {
     group.query("GET /workspaces/:workspace/merge-offers/:incoming/preview", show)
+    group.change("PUT /workspaces/:workspace/merge-offers/:incoming/approval", approve)
+    group.change("DELETE /workspaces/:workspace/merge-offers/:incoming/approval", take_back)
 
     // There's room to choose the longest name for every member and every channel.
     group.with(http.Options { max_body: 4 << 20 }, large => {
@@ -36,27 +38,40 @@ fn set_terms(owner: Owner, edit tx: Tx, incoming: Str, written: http.Later<Writt
   held.set_terms(edit tx, json.AsText(wanted))
 }
 
+data Approval is Json { version: Text }
+
+fn approve(owner: Owner, edit tx: Tx, incoming: Str, approval: http.Later<Approval>) {
+  approver = access.hold_for_approval(edit tx, owner, incoming)
+  version = approval.read().version
+  current_preview(edit tx, approver.review).check_agreeable(version)
+  approver.set_approval(edit tx, version)
+}
+
+fn take_back(owner: Owner, edit tx: Tx, incoming: Str) {
+  access.hold_for_approval(edit tx, owner, incoming).set_approval(edit tx, none)
+}
+
 fn current_preview(edit tx: Tx, review: Review) -> Preview {
   ours = merge_rows.load_for_review(edit tx, review, review.host_id)
   theirs = merge_rows.load_for_review(edit tx, review, review.incoming_id)
   previews.draft(proposal(edit tx, review), ours, theirs).preview(emails(edit tx, review))
 }
 
-data OfferRow is Row { host: Text, incoming: Text, terms: json.AsText<Terms>? }
+data OfferRow is Row { host: Text, incoming: Text, wants_review: Bool, terms: json.AsText<Terms>?, approved_version: Text? }
 
-fn proposal(edit tx: Tx, review: Review) -> Proposal {
+pub fn proposal(edit tx: Tx, review: Review) -> Proposal {
   offer = row.required(tx.one<OfferRow>("""
-    select host.name as host, incoming.name as incoming, terms
+    select host.name as host, incoming.name as incoming, wants_review, terms, approved_version
     from {review.offer()}
       join {review.workspaces()} host on host.id = host_id
       join {review.workspaces()} incoming on incoming.id = incoming_id
     """))
-  Proposal { host: offer.host, incoming: offer.incoming, terms: offer.terms?.value }
+  Proposal { host: offer.host, incoming: offer.incoming, wants_review: offer.wants_review, terms: offer.terms?.value, approved_version: offer.approved_version }
 }
 
 data Address is Row { id: Text, email: Text }
 
-fn emails(edit tx: Tx, review: Review) -> Map<Text, Text> {
+pub fn emails(edit tx: Tx, review: Review) -> Map<Text, Text> {
   addresses = tx.all<Address>("select id, email from {review.people()}")
   Map.of(addresses, address => (copy address.id, copy address.email))
 }

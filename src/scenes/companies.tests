@@ -84,6 +84,30 @@ pub fn Companies.usual_terms(self) -> Text {
 
 pub fn Companies.version(self) -> Text { preview(@ann, "acme").text_at("version") }
 
+fn with_version(version: Str) -> Text { json.object().put("version", version).finish() }
+
+pub fn approve(owner: TestClient, own: Str, version: Str) -> Reply {
+  owner.put("/workspaces/{own}/merge-offers/beta/approval", with_version(version))
+}
+
+pub fn take_back(owner: TestClient, own: Str) -> Reply {
+  owner.delete("/workspaces/{own}/merge-offers/beta/approval")
+}
+
+pub fn accept_version(ann: TestClient, version: Str) -> Reply {
+  ann.post("/workspaces/acme/merge-offers/beta/accept", with_version(version))
+}
+
+// Ann sets the terms, and Bo approves them. Returns that version.
+pub fn Companies.agree_on(self, terms: Str) -> Text {
+  expect set_terms(@ann, "acme", terms).status() == 204
+  version = preview(@bo, "beta").text_at("version")
+  expect approve(@bo, "beta", version).status() == 204
+  version
+}
+
+pub fn Companies.is_approved(self) -> Bool { preview(@ann, "acme").json_at("approved") == "true" }
+
 pub fn refusal(reply: Reply) -> Text { "{reply.status()} {reply.text_at("code")}" }
 
 // Each is like "dee@example.com dee admin renamed returns".

@@ -289,6 +289,8 @@ const requests: List<(Text, Text, Text)> = [
   ("GET", "~/merge-offers", ""),
   ("GET", "~/merge-offers/beta/preview", ""),
   ("PUT", "~/merge-offers/beta/terms", "\{}"),
+  ("PUT", "~/merge-offers/beta/approval", `{"version":"x"}`),
+  ("DELETE", "~/merge-offers/beta/approval", ""),
   ("POST", "~/merge-offers/beta/accept", ""),
   ("DELETE", "~/merge-offers/beta", ""),
   ("GET", "/merges", ""),
