@@ -30,7 +30,8 @@ data MemberRecord is Row {
   listed_in: List<Int>,  // before the merge, on either side
 }
 
-// A channel of the merged workspace. If it's from both sides, it was joined.
+// A channel of the merged workspace. If it's from both sides, it was joined, and it has one of
+// these for each incoming channel that joined it.
 data ChannelRecord is Row {
   merge_id: Int,
   id: Int,
@@ -136,16 +137,25 @@ fn channel_records(
       and saved.name == channel.name
   }
 
-  sources = Map.of_pairs(incoming.channels.map((id, _) => (plan.destination(id), id)))
-  plan.merged.channels.map((id, channel) => ChannelRecord {
-    merge_id,
-    id,
-    name: channel.name,
-    is_private: channel.is_private,
-    is_from_host: host.channels.has(id),
-    incoming_id: sources.get(id),
-    incoming_name: sources.get(id).map(source => Text(incoming.channels[source].name)),
-  })
+  var sources = Map<Int, List<Int?>>()
+  for id, _ in incoming.channels { sources.get_or_insert(plan.destination(id), []).push(id) }
+
+  var records = List<ChannelRecord>()
+  for id, channel in plan.merged.channels {
+    for source in sources.get(id) else [none] {
+      records.push(ChannelRecord {
+        merge_id,
+        id,
+        name: channel.name,
+        is_private: channel.is_private,
+        is_from_host: host.channels.has(id),
+        incoming_id: source,
+        incoming_name: source.map(old_id => Text(incoming.channels[old_id].name)),
+      })
+    }
+  }
+
+  records
 }
 
 // ## Reporting
@@ -184,7 +194,7 @@ fn report(caller: SignedIn<Text>, edit tx: Tx, id: Int) -> Report {
     tx.one<MemberRecord>("select * from {access.own_merge_members(me)} where merge_id = {id}")
   )
   channels = tx.all<ChannelRecord>(
-    "select * from {access.channels_of_own_merges(me)} where merge_id = {id} order by name"
+    "select * from {access.channels_of_own_merges(me)} where merge_id = {id} order by name, incoming_id"
   )
 
   listed_in = Set.of(member.listed_in)
@@ -193,7 +203,7 @@ fn report(caller: SignedIn<Text>, edit tx: Tx, id: Int) -> Report {
     handle: member.handle,
     role: member.role,
     was: former_seats(found, member),
-    channels: channels.filter_map(channel => describe(found, member, listed_in, channel)),
+    channels: channels.chunks_by(channel => channel.id).filter_map(records => describe(found, member, listed_in, records[0], records)),
   }
 }
 
@@ -210,12 +220,14 @@ fn former_seats(names: Merge, member: MemberRecord) -> List<FormerSeat> {
   seats
 }
 
-// Returns none for a channel that the member couldn't read after the merge.
+// Returns none for a channel that the member couldn't read after the merge. `records` is all of
+// that channel's.
 fn describe(
   names: Merge,
   member: MemberRecord,
   listed_in: Set<Int>,
   channel: ChannelRecord,
+  records: [ChannelRecord],
 ) -> ChannelChange? {
   // A report never gives away so much as the name of someone else's channel.
   claim if (channel.is_private or member.role == :guest) and not listed_in.has(channel.id) {
@@ -230,10 +242,12 @@ fn describe(
     was.push(FormerChannel { workspace: names.host, id, name })
   }
 
-  if channel.incoming_id is some(old_id)
-      and channel.incoming_name is some(old_name)
-      and may_read(member.incoming_role, is_private, listed_in.has(old_id)) {
-    was.push(FormerChannel { workspace: names.incoming, id: old_id, name: old_name })
+  for source in records {
+    if source.incoming_id is some(old_id)
+        and source.incoming_name is some(old_name)
+        and may_read(member.incoming_role, is_private, listed_in.has(old_id)) {
+      was.push(FormerChannel { workspace: names.incoming, id: old_id, name: old_name })
+    }
   }
 
   ChannelChange { id, name, is_private, change: outcome(channel, was), was }

@@ -150,5 +150,13 @@ pub Migrations is db.Schema {
           add approved_version text
         """,
     ).block_rollback(),
+    db.step(
+      "record_each_joined_channel",
+      """
+        alter table merge_channel
+          drop constraint merge_channel_pkey,
+          add unique (merge_id, id, incoming_id)
+        """,
+    ),
   ]
 }

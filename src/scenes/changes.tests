@@ -1,6 +1,8 @@
 import server/scenarios { Reply, TestClient }
+import ./companies { accept_version, set_up }
 import ./steps {
-  add_member, column, create_channel, found_workspace, hire, merge, sign_up, with_server,
+  add_member, column, create_channel, found_workspace, hire, history, merge, post, sign_up,
+  with_server,
 }
 
 with scenarios
@@ -55,5 +57,26 @@ test "reports outlast a second merge, and are only for those who were there and 
     expect sam.get(first).status() == 200 and cy.get(first).status() == 404
     expect cy.delete("/workspaces/core/members/sam").status() == 204
     expect sam.get(first).status() == 404
+  })
+}
+
+test "a report lists each of several channels that joined one" {
+  with_server(() => {
+    both = set_up()
+    _ = post(both.bo, "beta", create_channel(both.bo, "beta", "engineering"), "two")
+    _ = post(both.bo, "beta", create_channel(both.bo, "beta", "devs"), "three")
+    version = both.agree_on(`{"joins":{"8":2,"5":2}}`)
+    expect accept_version(both.ann, version).status() == 200
+    expect history(both.ann, "acme", both.engineering)
+      == ["bo: ask @sam-beta", "bo: two", "bo: three"]
+
+    report = latest_report(both.sam)
+    expect channel_changes(report)
+      == ["engineering joined", "general gained", "general-beta renamed", "leads-beta renamed"]
+    expect report.json_at("channels.0.was")
+      == `[{"workspace":"beta","id":5,"name":"eng"},{"workspace":"beta","id":7,"name":"engineering"},`
+        + `{"workspace":"beta","id":8,"name":"devs"}]`
+    expect latest_report(both.ann).json_at("channels.0.was")
+      == `[{"workspace":"acme","id":2,"name":"engineering"}]`
   })
 }
