@@ -1,5 +1,5 @@
 #!/usr/bin/env python3
-"""Runs the built server, merges two workspaces into one that's at every limit, and reads it.
+"""Runs the built server, reviews and merges two workspaces into one that's at every limit, and reads it.
 
 MESSAGES sets how many messages each has. The bulk of the rows are put in by psql.
 """
@@ -91,8 +91,57 @@ def channel_id(workspace, name):
                    where workspace.name = '{workspace}' and channel.name = '{name}'""")
 
 
-def check_merge(ann, bo, cy):
-    accept = "/workspaces/acme/merge-offers/beta/accept"
+OURS, THEIRS = "/workspaces/acme/merge-offers/beta", "/workspaces/beta/merge-offers/beta"
+
+
+def while_posting(ann, bo, send):
+    """Returns what `send` does. Posts in both workspaces have to go on meanwhile."""
+    posts = [(ann, "acme"), (bo, "beta")]
+    posts = [(token, f"/workspaces/{name}/channels/{channel_id(name, 'c2')}/messages") for token, name in posts]
+    began, slowest = time.monotonic(), 0
+    with ThreadPoolExecutor() as pool:
+        sending = pool.submit(send)
+        while not sending.done():
+            for token, path in posts:
+                posted_at = time.monotonic()
+                assert call(token, "POST", path, {"text": "meanwhile"})[0] == 201
+                slowest = max(slowest, time.monotonic() - posted_at)
+            time.sleep(0.05)
+    print(f"{slowest:7.3f} s  the slowest post meanwhile")
+    assert time.monotonic() - began < 10
+    return sending.result()
+
+
+def check_review(ann, bo):
+    expect(204, bo, "PUT", "/workspaces/beta/merge-offer", {"host": "acme", "review": True})
+    preview = while_posting(ann, bo, lambda: expect(200, ann, "GET", f"{OURS}/preview"))
+    assert (len(preview["members"]), len(preview["channels"]), preview["problems"]) == (20_000, 3_000, [])
+
+    # The longest name for everyone who can be given one, and for each channel that isn't joined.
+    people = [member["person"] for member in preview["members"] if member["was"][0]["workspace"] == "beta"]
+    channels = [str(channel["id"]) for channel in preview["channels"] if channel["workspace"] == "beta"]
+    into = int(channel_id("acme", "c1"))
+    terms = {
+        "handles": {person: f"{n:064}" for n, person in enumerate(people)},
+        "names": {channel: f"{n:064}" for n, channel in enumerate(channels[:750])},
+        "joins": dict.fromkeys(channels[750:], into),
+    }
+    while_posting(ann, bo, lambda: expect(204, ann, "PUT", f"{OURS}/terms", terms))
+    preview = expect(200, bo, "GET", f"{THEIRS}/preview")
+    assert (preview["terms"], preview["problems"]) == (terms, [])
+    while_posting(ann, bo, lambda: expect(204, bo, "PUT", f"{THEIRS}/approval", {"version": preview["version"]}))
+
+    # With one member more, the merged workspace would be over its limit.
+    sql("""insert into member select workspace.id, person.id, 'cy', 'guest' from workspace, person
+           where name = 'beta' and email = 'cy@example.com'""")
+    preview = expect(200, ann, "GET", f"{OURS}/preview")
+    assert preview["problems"] == [{"code": "full"}]
+    assert expect(409, ann, "POST", f"{OURS}/accept", {"version": preview["version"]})["code"] == "problems"
+    sql("delete from member where handle = 'cy' and role = 'guest'")
+
+
+def check_merge(ann, bo, cy, each_side):
+    accept = f"{OURS}/accept"
     expect(204, bo, "PUT", "/workspaces/beta/merge-offer", {"host": "acme"})
 
     # One more place in a channel would put the merged workspace over its limit.
@@ -101,9 +150,13 @@ def check_merge(ann, bo, cy):
     assert expect(409, ann, "POST", accept)["code"] == "full"
     expect(204, bo, "DELETE", extra)
 
+    expect(204, ann, "PUT", f"{OURS}/terms", {})
+    agreed = {"version": expect(200, bo, "GET", f"{THEIRS}/preview")["version"]}
+    expect(204, bo, "PUT", f"{THEIRS}/approval", agreed)
+
     ours = f"/workspaces/acme/channels/{channel_id('acme', 'c1')}/messages"
     with ThreadPoolExecutor() as pool:
-        merging = pool.submit(expect, 200, ann, "POST", accept)
+        merging = pool.submit(expect, 200, ann, "POST", accept, agreed)
         while sql("select count(*) from pg_locks where locktype = 'advisory' and mode = 'ExclusiveLock'"
                   " and database = (select oid from pg_database where datname = current_database())"
                   " and classid = 1 and objsubid = 2 and granted") != "2":
@@ -118,16 +171,16 @@ def check_merge(ann, bo, cy):
         expect(201, cy, "POST", "/workspaces/core/channels", {"name": "general", "is_private": False})
         merged = merging.result()
 
-    assert merged["messages"] == {"host": MESSAGES, "incoming": MESSAGES, "merged": 2 * MESSAGES}
+    assert merged["messages"] == {"host": each_side, "incoming": each_side, "merged": 2 * each_side}
     assert expect(200, bo, "GET", ours)["items"][0]["text"].startswith("@p1-beta words")
     assert len(expect(200, bo, "GET", f"/merges/{merged['id']}")["channels"]) == 1510
 
 
-def check_full_workspace(ann, cy):
+def check_full_workspace(ann, cy, each_side):
     acme = "/workspaces/acme"
     general = f"{acme}/channels/{channel_id('acme', 'c1')}"
     private = f"{acme}/channels/{channel_id('acme', 'c1501')}"
-    assert expect(200, ann, "GET", f"{acme}/message-count") == {"messages": 2 * MESSAGES}
+    assert expect(200, ann, "GET", f"{acme}/message-count") == {"messages": 2 * each_side}
     for path in [f"{acme}/members", f"{acme}/channels", f"{private}/members", f"{general}/pins"]:
         assert expect(200, ann, "GET", path)["items"]
 
@@ -168,8 +221,10 @@ def main():
         ann, bo, cy = found_workspace("acme", "ann"), found_workspace("beta", "bo"), found_workspace("core", "cy")
         fill("acme")
         fill("beta")
-        check_merge(ann, bo, cy)
-        check_full_workspace(ann, cy)
+        check_review(ann, bo)
+        each_side = MESSAGES + int(sql("select count(*) from message where body = 'meanwhile'")) // 2
+        check_merge(ann, bo, cy, each_side)
+        check_full_workspace(ann, cy, each_side)
     finally:
         server.terminate()
         server.wait()
