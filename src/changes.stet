@@ -203,7 +203,9 @@ fn report(caller: SignedIn<Text>, edit tx: Tx, id: Int) -> Report {
     handle: member.handle,
     role: member.role,
     was: former_seats(found, member),
-    channels: channels.chunks_by(channel => channel.id).filter_map(records => describe(found, member, listed_in, records[0], records)),
+    channels: channels
+      .chunks_by(channel => channel.id)
+      .filter_map(records => describe(found, member, listed_in, records[0], records)),
   }
 }
 

@@ -38,6 +38,11 @@ claim before merge_rows.save(_, agreement, _, _) inside db.change {
   }
 }
 
+// The plan that's saved is the one whose version and approval were checked.
+claim before merge_rows.save(_, _, _, plan) inside db.change {
+  any merges.agreed_draft(_, _, _) returned draft { identical(draft.plan, plan) }
+}
+
 // No merge can miss an offer. Its host was found to be there once merges of it were held off.
 claim before access.save_offer(_, _, host_id, _) inside db.change {
   last access.hold_off_merges(_, id) returned _

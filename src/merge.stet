@@ -217,7 +217,8 @@ pub fn plan(host: Workspace, incoming: Workspace, chosen: Terms, suffix: Str) ->
     }
   }
 
-  claim result.merged.members == merge_members(host.members, incoming.members, chosen.handles, suffix)
+  claim result.merged.members
+    == merge_members(host.members, incoming.members, chosen.handles, suffix)
 
   members = merge_members(host.members, incoming.members, chosen.handles, suffix)
   joined = find_joins(host.channels, incoming.channels, chosen, members)
@@ -282,7 +283,9 @@ fn find_joins(
     invariant if has_distinct_names(host) {
       every other, theirs in incoming {
         every into, ours in host {
-          if not _rest.has(other) and is_automatic(chosen, other) and belong_together(ours, theirs, members) {
+          if not _rest.has(other)
+              and is_automatic(chosen, other)
+              and belong_together(ours, theirs, members) {
             joined.get(other) == some(into)
           }
         }
@@ -329,6 +332,7 @@ fn merge_channels(
   var namer = Namer(names_of(host), names_of(incoming).union(Set.of(chosen.values())), suffix)
   for id, channel in incoming {
     invariant every _, placed in merged { namer.taken.has(placed.name) }
+    invariant every _, name in chosen { namer.arriving.has(name) }
     invariant if has_distinct_names(host) { has_distinct_names(merged) }
     invariant every other, _ in merged {
       host.has(other) or (incoming.has(other) and not _rest.has(other) and not joined.has(other))
@@ -349,9 +353,11 @@ fn merge_channels(
     invariant if has_distinct_names(incoming) {
       every other, before in incoming {
         if _rest.has(other) {
-          namer.taken.has(before.name) == has_name(host, before.name)
+          namer.taken.has(chosen.get(other) else before.name)
+            == has_name(host, chosen.get(other) else before.name)
         } else {
-          joined.has(other) or settles_name(host, incoming, chosen.get(other), before.name, merged[other].name)
+          joined.has(other)
+            or settles_name(host, incoming, chosen.get(other), before.name, merged[other].name)
         }
       }
     }
@@ -382,7 +388,12 @@ pub fn names_of(channels: Channels) -> Set<Text> {
   taken
 }
 
-fn merge_members(host: Members, incoming: Members, chosen: Map<Person, Name>, suffix: Str) -> Members {
+fn merge_members(
+  host: Members,
+  incoming: Members,
+  chosen: Map<Person, Name>,
+  suffix: Str,
+) -> Members {
   proved require handles_fit(chosen, host, incoming)
 
   // Everyone is still there, and nobody else is.
@@ -399,7 +410,8 @@ fn merge_members(host: Members, incoming: Members, chosen: Map<Person, Name>, su
   claim if has_distinct_handles(host) { has_distinct_handles(result) }
   claim if has_distinct_handles(incoming) {
     every person, member in incoming {
-      host.has(person) or settles_handle(host, incoming, chosen.get(person), member.handle, result[person].handle)
+      host.has(person)
+        or settles_handle(host, incoming, chosen.get(person), member.handle, result[person].handle)
     }
   }
 
@@ -407,6 +419,7 @@ fn merge_members(host: Members, incoming: Members, chosen: Map<Person, Name>, su
   var namer = Namer(handles_of(host), handles_of(incoming).union(Set.of(chosen.values())), suffix)
   for person, member in incoming {
     invariant every _, placed in merged { namer.taken.has(placed.handle) }
+    invariant every _, handle in chosen { namer.arriving.has(handle) }
     invariant every known, before in host {
       merged.has(known) and merged[known].handle == before.handle
     }
@@ -426,9 +439,17 @@ fn merge_members(host: Members, incoming: Members, chosen: Map<Person, Name>, su
     invariant if has_distinct_handles(incoming) {
       every other, before in incoming {
         if _rest.has(other) {
-          namer.taken.has(before.handle) == has_handle(host, before.handle)
+          namer.taken.has(chosen.get(other) else before.handle)
+            == has_handle(host, chosen.get(other) else before.handle)
         } else {
-          host.has(other) or settles_handle(host, incoming, chosen.get(other), before.handle, merged[other].handle)
+          host.has(other)
+            or settles_handle(
+              host,
+              incoming,
+              chosen.get(other),
+              before.handle,
+              merged[other].handle,
+            )
         }
       }
     }

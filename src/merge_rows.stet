@@ -25,7 +25,10 @@ pub fn load(edit tx: Tx, agreement: Agreement, id: Int) -> Workspace {
 pub fn load_for_review(edit tx: Tx, review: Review, id: Int) -> Workspace {
   var workspace = load_without_messages(edit tx, review, id)
   removed = workspace.members.filter((_, member) => member.role == :former)
-  for _, edit channel in workspace.channels { channel.listed.retain(person => not removed.has(person)) }
+  for _, edit channel in workspace.channels {
+    channel.listed.retain(person => not removed.has(person))
+  }
+
   workspace
 }
 

@@ -50,6 +50,21 @@ fn accept(
 
 // The version is checked under the merge's locks, and against the very draft that's then saved.
 fn agreed_draft(edit tx: Tx, agreement: Agreement, version: Text?) -> Draft {
+  claim if succeeds {
+    last reviews.proposal(_, _) returned stored and identical(stored, result.proposal)
+  }
+
+  claim if succeeds { result.problems.is_empty() }
+  claim if succeeds and (result.proposal.wants_review or result.proposal.terms is not none) {
+    version is not none and result.proposal.approved_version == version
+  }
+
+  claim if succeeds and version is some(seen) {
+    last Draft.preview(previewed, _) returned shown
+      and identical(previewed, result)
+      and shown.version == seen
+  }
+
   proposal = reviews.proposal(edit tx, agreement.review())
   error.check(version is not none or not proposal.is_reviewed(), "This offer needs a version.")
   ours = merge_rows.load(edit tx, agreement, agreement.host_id)

@@ -16,7 +16,9 @@ pub fn add_routes(edit router: http.Router<Text>) {
 
 data NewOffer is Json { host: Name, review: Bool = false }
 
-fn make(writer: Writer, edit tx: Tx, new: NewOffer) { access.make_offer(edit tx, writer, new.host, new.review) }
+fn make(writer: Writer, edit tx: Tx, new: NewOffer) {
+  access.make_offer(edit tx, writer, new.host, new.review)
+}
 
 fn withdraw(writer: Writer, edit tx: Tx) { access.withdraw_offer(edit tx, writer) }
 

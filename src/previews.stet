@@ -7,7 +7,7 @@ import ./changes { FormerSeat }
 import ./limits
 import ./merge { Channel, ChannelId, Member, Members, Person, Plan, Workspace, role_in }
 import ./roles { Role }
-import ./terms { Problem, Terms, Written }
+import ./terms { Problem, Terms, Written, has_choices_of }
 
 // An offer as it stands. It has no terms until the host's owner has set some.
 pub data Proposal {
@@ -31,6 +31,14 @@ pub data Draft {
 }
 
 pub fn draft(take proposal: Proposal, take host: Workspace, take incoming: Workspace) -> Draft {
+  claim identical(result.proposal, old proposal)
+
+  // The plan follows only choices that were made, and all of them unless there's a problem.
+  claim has_choices_of(result.proposal.terms else Terms {}, result.followed)
+  claim if result.problems.is_empty() {
+    has_choices_of(result.followed, result.proposal.terms else Terms {})
+  }
+
   (followed, bad_choices) = (proposal.terms else Terms {}).sift(host, incoming)
   plan = merge.plan(host, incoming, followed, proposal.incoming)
   var problems = bad_choices
@@ -57,6 +65,15 @@ pub data Preview {
 pub Preview is Json { writes_null = true }
 
 pub fn Draft.preview(self, emails: Map<Person, Text>) -> Preview {
+  claim shows_members(result.members, @plan)
+  claim every shown in result.channels {
+    is_shown_right(shown, @host, @plan) or is_shown_right(shown, @incoming, @plan)
+  }
+
+  claim shows_public(result.channels, @host) and shows_public(result.channels, @incoming)
+  claim result.problems == @problems
+  claim result.approved == (@proposal.approved_version == some(result.version))
+
   members = @members(emails)
   channels = @host_channels() + @incoming_channels()
   written = @proposal.terms.map(chosen => chosen.written())
@@ -71,8 +88,13 @@ pub fn Draft.preview(self, emails: Map<Person, Text>) -> Preview {
 pub fn Preview.check_agreeable(self, version: Str) {
   claim succeeds == (version == @version and @problems.is_empty())
 
-  if version != @version { fail error.conflict("The preview has changed.", code: "stale") }
-  if not @problems.is_empty() { fail error.conflict("The preview has problems.", code: "problems") }
+  if version != @version {
+    fail error.conflict("The preview has changed.", code: "stale")
+  }
+
+  if not @problems.is_empty() {
+    fail error.conflict("The preview has problems.", code: "problems")
+  }
 }
 
 // ## Members
@@ -88,7 +110,21 @@ pub data ShownMember is Json {
   flags: List<Flag>,
 }
 
+// Everyone is shown, with the handle and the role that they're planned to have.
+spec fn shows_members(members: [ShownMember], plan: Plan) -> Bool {
+  (every shown in members {
+    plan.merged.members.get(shown.person) is some(planned)
+      and shown.handle == planned.handle
+      and shown.role == planned.role
+  })
+    and every person, _ in plan.merged.members {
+      any shown in members { shown.person == person }
+    }
+}
+
 fn Draft.members(self, emails: Map<Person, Text>) -> List<ShownMember> {
+  claim shows_members(result, @plan)
+
   var shown = @plan.merged.members.map((person, after) => {
     was = @seats(person)
     ShownMember {
@@ -112,7 +148,11 @@ fn Draft.seats(self, person: Str) -> List<FormerSeat> {
   }
 
   if @incoming.members.get(person) is some(member) {
-    seats.push(FormerSeat { workspace: @proposal.incoming, handle: member.handle, role: member.role })
+    seats.push(FormerSeat {
+      workspace: @proposal.incoming,
+      handle: member.handle,
+      role: member.role,
+    })
   }
 
   seats
@@ -143,11 +183,33 @@ pub data ShownChannel {
 
 pub ShownChannel is Json { writes_null = true }
 
+// It's a public channel of that side, with the name and the join that it's planned to have.
+spec fn is_shown_right(shown: ShownChannel, side: Workspace, plan: Plan) -> Bool {
+  side.channels.get(shown.id) is some(channel)
+    and not channel.is_private
+    and shown.name == channel.name
+    and shown.joins == plan.joined.get(shown.id)
+    and plan.merged.channels.get(shown.joins else shown.id) is some(planned)
+    and shown.new_name == planned.name
+}
+
+spec fn shows_public(channels: [ShownChannel], side: Workspace) -> Bool {
+  every id, channel in side.channels {
+    channel.is_private or any shown in channels { shown.id == id }
+  }
+}
+
 fn Draft.host_channels(self) -> List<ShownChannel> {
+  claim every shown in result { is_shown_right(shown, @host, @plan) }
+  claim shows_public(result, @host)
+
   @host.channels.filter_map((id, channel) => @show(@proposal.host, id, channel))
 }
 
 fn Draft.incoming_channels(self) -> List<ShownChannel> {
+  claim every shown in result { is_shown_right(shown, @incoming, @plan) }
+  claim shows_public(result, @incoming)
+
   by_name = Map.of_pairs(@host.channels.map((id, channel) => (Text(channel.name), id)))
   @incoming.channels.filter_map((id, channel) => {
     var shown = try @show(@proposal.incoming, id, channel)
@@ -180,6 +242,8 @@ fn Draft.show(self, workspace: Str, id: ChannelId, channel: Channel) -> ShownCha
 }
 
 fn guests_in_just_one(ours: Channel, theirs: Channel, merged: Members) -> List<Person> {
+  proved require not ours.is_private and not theirs.is_private
+
   ours.listed.union(theirs.listed)
     .filter(person => ours.listed.has(person) != theirs.listed.has(person))
     .filter(person => role_in(merged, person) is some(:guest))

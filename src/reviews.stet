@@ -57,7 +57,13 @@ fn current_preview(edit tx: Tx, review: Review) -> Preview {
   previews.draft(proposal(edit tx, review), ours, theirs).preview(emails(edit tx, review))
 }
 
-data OfferRow is Row { host: Text, incoming: Text, wants_review: Bool, terms: json.AsText<Terms>?, approved_version: Text? }
+data OfferRow is Row {
+  host: Text,
+  incoming: Text,
+  wants_review: Bool,
+  terms: json.AsText<Terms>?,
+  approved_version: Text?,
+}
 
 pub fn proposal(edit tx: Tx, review: Review) -> Proposal {
   offer = row.required(tx.one<OfferRow>("""
@@ -66,7 +72,13 @@ pub fn proposal(edit tx: Tx, review: Review) -> Proposal {
       join {review.workspaces()} host on host.id = host_id
       join {review.workspaces()} incoming on incoming.id = incoming_id
     """))
-  Proposal { host: offer.host, incoming: offer.incoming, wants_review: offer.wants_review, terms: offer.terms?.value, approved_version: offer.approved_version }
+  Proposal {
+    host: offer.host,
+    incoming: offer.incoming,
+    wants_review: offer.wants_review,
+    terms: offer.terms?.value,
+    approved_version: offer.approved_version,
+  }
 }
 
 data Address is Row { id: Text, email: Text }

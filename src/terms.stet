@@ -43,7 +43,10 @@ pub data Written is Json {
 
 // The result is sorted, so that the order of the keys doesn't change a preview's version.
 pub fn Written.terms(self) -> Terms {
-  error.check(@names.all((id, _) => not @joins.has(id)), "A channel can't be both named and joined.")
+  error.check(
+    @names.all((id, _) => not @joins.has(id)),
+    "A channel can't be both named and joined.",
+  )
   Terms {
     handles: Map.of_pairs(@handles.map((person, handle) => (copy person, copy handle)).sorted()),
     names: Map.of_pairs(@names.map((id, name) => (channel_id(id), copy name)).sorted()),
@@ -106,10 +109,20 @@ pub spec fn names_fit(names: Map<ChannelId, Name>, host: Channels, incoming: Cha
   }
 }
 
+spec fn joins_fit(joins: Map<ChannelId, ChannelId>, host: Workspace, incoming: Workspace) -> Bool {
+  every id, into in joins { may_join(host, incoming, id, into) }
+}
+
 pub spec fn fit(terms: Terms, host: Workspace, incoming: Workspace) -> Bool {
   handles_fit(terms.handles, host.members, incoming.members)
     and names_fit(terms.names, host.channels, incoming.channels)
-    and every id, into in terms.joins { may_join(host, incoming, id, into) }
+    and joins_fit(terms.joins, host, incoming)
+}
+
+pub spec fn has_choices_of(terms: Terms, other: Terms) -> Bool {
+  (every person, handle in other.handles { terms.handles.get(person) == some(handle) })
+    and (every id, name in other.names { terms.names.get(id) == some(name) })
+    and (every id, into in other.joins { terms.joins.get(id) == some(into) })
 }
 
 // ## Applying them
@@ -117,6 +130,11 @@ pub spec fn fit(terms: Terms, host: Workspace, incoming: Workspace) -> Bool {
 // Returns the choices that can be followed, and a problem for each of the rest.
 pub fn Terms.sift(self, host: Workspace, incoming: Workspace) -> (Terms, List<Problem>) {
   claim fit(result.0, host, incoming)
+
+  // Terms that keep the rules have no problems, and then no choice is dropped.
+  claim if fit(self, host, incoming) { result.1.is_empty() }
+  claim if result.1.is_empty() { has_choices_of(result.0, self) }
+  claim has_choices_of(self, result.0)
 
   var problems = List<Problem>()
   handles = sift_handles(@handles, host.members, incoming.members, edit problems)
@@ -131,9 +149,33 @@ fn sift_handles(
   incoming: Members,
   edit problems: List<Problem>,
 ) -> Map<Person, Name> {
+  claim handles_fit(result, host, incoming)
+  claim every person, handle in result { wanted.get(person) == some(handle) }
+  claim problems.size >= (old problems).size
+  claim if handles_fit(wanted, host, incoming) { problems.size == (old problems).size }
+  claim if problems.size == (old problems).size {
+    every person, _ in wanted { result.has(person) }
+  }
+
   (ours, theirs) = (handles_of(host), handles_of(incoming))
   var kept = Map<Person, Name>(), chosen = Set<Text>()
   for person, handle in wanted {
+    invariant handles_fit(kept, host, incoming)
+    invariant every other, choice in kept {
+      wanted.get(other) == some(choice) and not _rest.has(other)
+    }
+
+    invariant every _, choice in kept { chosen.has(choice) }
+    invariant every choice in chosen {
+      any other, made in wanted { made == choice and not _rest.has(other) }
+    }
+
+    invariant problems.size >= (old problems).size
+    invariant if handles_fit(wanted, host, incoming) { problems.size == (old problems).size }
+    invariant if problems.size == (old problems).size {
+      every other, _ in wanted { _rest.has(other) or kept.has(other) }
+    }
+
     if host.has(person) {
       problems.push(Problem { code: :host_member, person })
     } else if not incoming.has(person) {
@@ -155,9 +197,33 @@ fn sift_names(
   incoming: Channels,
   edit problems: List<Problem>,
 ) -> Map<ChannelId, Name> {
+  claim names_fit(result, host, incoming)
+  claim every id, name in result { wanted.get(id) == some(name) }
+  claim problems.size >= (old problems).size
+  claim if names_fit(wanted, host, incoming) { problems.size == (old problems).size }
+  claim if problems.size == (old problems).size {
+    every id, _ in wanted { result.has(id) }
+  }
+
   (ours, theirs) = (names_of(host), names_of(incoming))
   var kept = Map<ChannelId, Name>(), chosen = Set<Text>()
   for id, name in wanted {
+    invariant names_fit(kept, host, incoming)
+    invariant every other, choice in kept {
+      wanted.get(other) == some(choice) and not _rest.has(other)
+    }
+
+    invariant every _, choice in kept { chosen.has(choice) }
+    invariant every choice in chosen {
+      any other, made in wanted { made == choice and not _rest.has(other) }
+    }
+
+    invariant problems.size >= (old problems).size
+    invariant if names_fit(wanted, host, incoming) { problems.size == (old problems).size }
+    invariant if problems.size == (old problems).size {
+      every other, _ in wanted { _rest.has(other) or kept.has(other) }
+    }
+
     if not is_public(incoming, id) {
       problems.push(Problem { code: :not_found, channel: id })
     } else if chosen.has(name) or is_anothers(name, incoming[id].name, ours, theirs) {
@@ -186,8 +252,27 @@ fn sift_joins(
   incoming: Workspace,
   edit problems: List<Problem>,
 ) -> Map<ChannelId, ChannelId> {
+  claim joins_fit(result, host, incoming)
+  claim every id, into in result { wanted.get(id) == some(into) }
+  claim problems.size >= (old problems).size
+  claim if joins_fit(wanted, host, incoming) { problems.size == (old problems).size }
+  claim if problems.size == (old problems).size {
+    every id, _ in wanted { result.has(id) }
+  }
+
   var kept = Map<ChannelId, ChannelId>()
   for id, into in wanted {
+    invariant joins_fit(kept, host, incoming)
+    invariant every other, choice in kept {
+      wanted.get(other) == some(choice) and not _rest.has(other)
+    }
+
+    invariant problems.size >= (old problems).size
+    invariant if joins_fit(wanted, host, incoming) { problems.size == (old problems).size }
+    invariant if problems.size == (old problems).size {
+      every other, _ in wanted { _rest.has(other) or kept.has(other) }
+    }
+
     if not is_public(incoming.channels, id) or not is_public(host.channels, into) {
       problems.push(Problem { code: :not_found, channel: id })
     } else if not have_same_guests(host.channels[into], incoming.channels[id], host, incoming) {

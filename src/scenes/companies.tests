@@ -75,7 +75,8 @@ pub fn join(id: Int, into: Int) -> Text { "\{\"joins\":\{\"{id}\":{into}}}" }
 
 // Beta's sam is sam-k, its `general` is `beta-general`, and `eng` joins `engineering`.
 pub fn Companies.usual_terms(self) -> Text {
-  json.object()
+  json
+    .object()
     .object("handles", json.object().put(@person("sam"), "sam-k"))
     .object("names", json.object().put("{@general}", "beta-general"))
     .object("joins", json.object().put("{@eng}", @engineering))
