@@ -11,7 +11,8 @@ The incoming workspace's owner offers, and the host's owner accepts. Then, in on
   the incoming one is renamed in the same way.
 - **Messages** move with their pins and mentions, and are shown with everyone's new handles.
 
-Each member can then ask what changed for them. NOTES.md has the finer rules and the open questions.
+Before that, both owners can preview the merge, set its terms and agree to exactly that (see *A reviewed
+merge*). Each member can then ask what changed for them. NOTES.md has the finer rules and the open questions.
 
 ## Mentions
 An `@handle` is a mention wherever it stands, unless the `@` comes straight after a letter or a digit
@@ -60,8 +61,61 @@ Here one person owns both workspaces, and so agrees twice:
     api /workspaces/acme/channels/1/messages    # "ask @ann"
     api /merges/1
 
+## A reviewed merge
+Say that ann owns acme and bo owns beta, and that `ann` and `bo` are like `api` above, with their tokens.
+Each reaches the offer under their own workspace.
+
+1. Bo offers beta, and asks for a review. Ann can also start one by herself, by setting terms.
+
+       bo /workspaces/beta/merge-offer -X PUT --json '{"host": "acme", "review": true}'
+
+2. Ann looks at what the merge would do. Anyone can make an offer, so bo gets 409 `not_opened` until
+   she has set terms, even `{}`.
+
+       ann /workspaces/acme/merge-offers/beta/preview
+
+3. She picks a handle for beta's sam, by his `person` in the preview. She keeps beta's channel 4 apart
+   under a new name, and joins its channel 5 to her channel 2. Either owner can now replace the terms.
+
+       ann /workspaces/acme/merge-offers/beta/terms -X PUT --json \
+         '{"handles": {"'$SAM'": "sam-k"}, "names": {"4": "beta-general"}, "joins": {"5": 2}}'
+
+4. Bo sees the same preview as she does, and approves its `version`. `DELETE` takes that back.
+
+       bo /workspaces/beta/merge-offers/beta/preview
+       bo /workspaces/beta/merge-offers/beta/approval -X PUT --json '{"version": "'$VERSION'"}'
+
+5. Ann accepts that version. If the preview has changed since, nothing is merged, and they both look again.
+
+       ann /workspaces/acme/merge-offers/beta/accept --json '{"version": "'$VERSION'"}'
+
+| A preview has | |
+|-|-|
+| `members` | Everyone on either side, with `person`, `email`, `was`, their `handle` and `role` afterward, and `flags`: `renamed` if a handle of theirs goes, `returns` if one side removed them and they'll be in, and `guest_promoted` if either side's guest will be a full member |
+| `channels` | Every public channel, with `id`, `workspace`, `name`, `new_name`, and the id that it `joins`, or null. An incoming one that joins nothing despite a host namesake has a `reason`: `chosen`, `name_taken` if the namesake is private, or `guests_differ`, with the `person` of each guest who is in only one as `guests` |
+| `terms` | As they were set, or null until then |
+| `problems` | Each choice that has gone bad, as its `code` and its `person` or `channel`. It's previewed as if it weren't made. Passing a limit is the problem `full` |
+| `version` | A text that changes whenever those four do, and not for talk, pins or a private channel's readers |
+| `approved` | Whether the incoming owner has approved this version |
+
+**Terms.** Each part is optional, and whatever isn't chosen is decided as usual, avoiding the chosen names.
+Private channels never appear, and nothing can be chosen for them. Refused terms change nothing:
+
+| Terms get | For |
+|-|-|
+| 400 | A malformed name, or a channel in both `names` and `joins` |
+| 404 | An unknown person, or a channel that's unknown, private or on the wrong side |
+| 409 `host_member` | A handle for someone whom the host has or had |
+| 409 `name_taken` | A handle or a name that's another's on either side, or is chosen twice |
+| 409 `guests_differ` | A join of channels that wouldn't have the same guests. Several may join one |
+
+**Agreeing.** An approval, or an acceptance with a `version`, gets 409 `stale` if that isn't current, or
+else 409 `problems` if there are any. Once terms are set or a review was asked for, an acceptance needs a
+`version` (400) and its approval (409 `not_approved`). Replacing or ending an offer discards its terms and
+its approval.
+
 ## Routes
-`~` stands for `/workspaces/:workspace`. The roles are `guest`, `member`, `admin` and `owner`. Guests
+`~` stands for `/workspaces/:workspace`, and `O` for `~/merge-offers/:incoming`. The roles are `guest`, `member`, `admin` and `owner`. Guests
 read only the channels that they've been added to, and so does everyone if a channel is private.
 Whatever a caller can't see gets 404.
 
@@ -83,9 +137,11 @@ Whatever a caller can't see gets 404.
 | `GET ~/channels/:id/pins`, `PUT`, `DELETE ~/channels/:id/pins/:message` | | Its readers |
 | `GET ~/mentions` | | Everyone, for their own |
 | `GET ~/message-count` | | Admins |
-| `PUT`, `DELETE ~/merge-offer` | `host` | The incoming owner |
+| `PUT`, `DELETE ~/merge-offer` | `host`, `review` | The incoming owner |
 | `GET ~/merge-offers` | | Either owner |
-| `POST ~/merge-offers/:incoming/accept`, `DELETE ~/merge-offers/:incoming` | | The host's owner |
+| `GET O/preview`, `PUT O/terms` | `handles`, `names`, `joins` | Either owner |
+| `PUT`, `DELETE O/approval` | `version` | The incoming owner |
+| `POST O/accept`, `DELETE O` | `version` | The host's owner |
 | `GET /merges`, `GET /merges/:id` | | Everyone, for what changed for them |
 
 A list has `items` and takes `limit`. Pass its `next` as `after` for more. To make a write to a
@@ -99,7 +155,8 @@ makes 10 writes a second in them, in bursts of 1,000. A message has up to 4,000 
 merges that one person accepted run at once, and their next acceptance gets 503 with a Retry-After.
 
 During a merge, writes and offers to either workspace get 503 with a Retry-After, and reads go on.
-With 20,000 members and two million messages, a merge took 25 s on four cores.
+With 20,000 members and two million messages, a merge took 25 s on four cores. With 20,000 members
+and 5,000 channels, a preview takes about a second, and holds up no writes.
 
 **Signing out** never waits for a merge, and never stops one. Whoever accepted a running merge gets
 503 with a Retry-After, with any of their tokens. The token is then still good, and they can sign out
@@ -111,17 +168,29 @@ one here stops at the SQL. Except where it says "on every route", it's also only
 hands the proved code the right rows, and uses its answer.
 
 ### Proved
-**The plan that a merge follows** (src/merge.stet, src/roles.stet), for any two workspaces:
+**The plan that a merge follows** (src/merge.stet, src/roles.stet), for any two workspaces and any terms:
 - No private channel is joined, and each has exactly the same readers afterward.
 - Whoever is a guest afterward reads exactly the channels that they did, and nobody loses a channel.
-- Two channels are joined exactly if they have one name, are both public and have the same guests.
+- Two channels are joined exactly if the terms say so, or else they have one name, are both public and
+  have the same guests, and the terms don't name the incoming one.
 - The merged workspace has the sum of both message counts.
 - Everyone from either side is still there, and nobody else. Nobody ranks higher than they did on
   one of the sides, and only the host's owner is an owner. The incoming owner becomes an admin,
   unless they own the host too, and nobody else loses rank.
-- Nothing of the host's is renamed. A newcomer's handle, or an incoming channel's name, is kept
-  unless the host has it, and a new one is one that neither side had. No two members or channels
-  come to share a name. How a new name is spelled is only tested.
+- Nothing of the host's is renamed. A newcomer's handle, or the name of an incoming channel that
+  isn't joined, is the chosen one. With no choice, it's kept unless the host has it, and a new one is
+  one that neither side had. No two members or channels come to share a name. How a new name is spelled
+  is only tested.
+
+**Reviews** (src/terms.stet, src/previews.stet, src/merges.stet, src/main.stet):
+- A plan only follows choices that were made and that keep the rules for terms. If they all keep them,
+  none is dropped. Which code a bad choice gets, and the problem `full`, are only tested.
+- A preview has everyone and every public channel, each with the handle, role, name and join that the
+  plan gives them, and has no entry for a private channel. Its flags, reasons and `guests` are only tested.
+- On every route, the plan that's saved has no problems. If the offer was read as having terms or asking
+  for a review, the acceptance's version is the approved one, and is that of the same plan's preview.
+- It's only tested that the version changes when the preview does, that nothing else in a preview
+  depends on a private channel's readers, and that only the incoming owner's approval is stored.
 
 **Both owners agree** (src/main.stet, `accept_offer` in src/access.stet), on every route:
 - An offer is only saved for someone who was found, in that transaction, to own what's offered. Its
