@@ -1,10 +1,12 @@
 // Between an offer and its acceptance, the two owners can look at what the merge would do and set
 // its terms, and the incoming owner can approve it.
+import error
 import json { Json }
 import sql { Row }
 import server/db { Tx }
 import server/http
 import server/row
+import server/slots
 import server/verbs { Verbs }
 import ./access { Owner, Review, Viewer }
 import ./merge_rows
@@ -13,7 +15,7 @@ import ./terms { Terms, Written }
 
 pub fn add_routes(edit router: http.Router<Text>) {
   router.with(http.Options { time_limit: 30s, cpu: 5s }, group => {
-    group.query("GET /workspaces/:workspace/merge-offers/:incoming/preview", show)
+    group.read("GET /workspaces/:workspace/merge-offers/:incoming/preview", show)
     group.change("PUT /workspaces/:workspace/merge-offers/:incoming/approval", approve)
     group.change("DELETE /workspaces/:workspace/merge-offers/:incoming/approval", take_back)
 
@@ -24,8 +26,11 @@ pub fn add_routes(edit router: http.Router<Text>) {
   })
 }
 
-fn show(viewer: Viewer, edit tx: Tx, incoming: Str) -> Preview {
-  current_preview(edit tx, access.open_review(edit tx, viewer, incoming))
+// A large preview keeps a database connection for a second, so one person's take turns for it.
+fn show(viewer: Viewer, incoming: Str) -> Preview {
+  slots.run_when_free("previews for {viewer.person}", () => 1, 20s, () => {
+    db.snapshot(tx => current_preview(edit tx, access.open_review(edit tx, viewer, incoming)))
+  }) else fail error.with_retry_after(error.unavailable("too many previews are waiting"), 1s)
 }
 
 fn set_terms(owner: Owner, edit tx: Tx, incoming: Str, written: http.Later<Written>) {

@@ -10,7 +10,7 @@ import subprocess
 import time
 import urllib.error
 import urllib.request
-from concurrent.futures import ThreadPoolExecutor
+from concurrent.futures import ThreadPoolExecutor, as_completed
 
 MESSAGES = int(os.environ.get("MESSAGES", 50_000))
 
@@ -116,6 +116,14 @@ def check_review(ann, bo):
     expect(204, bo, "PUT", "/workspaces/beta/merge-offer", {"host": "acme", "review": True})
     preview = while_posting(ann, bo, lambda: expect(200, ann, "GET", f"{OURS}/preview"))
     assert (len(preview["members"]), len(preview["channels"]), preview["problems"]) == (20_000, 3_000, [])
+
+    # More previews than the server has database connections mustn't take them all.
+    with ThreadPoolExecutor(20) as pool:
+        flood = [pool.submit(call, ann, "GET", f"{OURS}/preview") for _ in range(20)]
+        next(as_completed(flood))
+        expect(200, bo, "GET", "/workspaces")
+        assert sum(request.done() for request in flood) < 4
+        assert all(request.result()[0] == 503 or request.result() == (200, preview) for request in flood)
 
     # The longest name for everyone who can be given one, and for each channel that isn't joined.
     people = [member["person"] for member in preview["members"] if member["was"][0]["workspace"] == "beta"]
