@@ -1,8 +1,10 @@
 // Random histories of four workspaces, which are merged until one is left. Each step is taken on
 // the server and in model.tests, and after each merge, all that everyone is shown has to agree.
+import json
 import random
 import server/scenarios { Reply, TestClient }
-import ./model { Merge, Note, Piece, Rank, Room, Seat, Space, Who }
+import ./companies { channels_shown, members_shown, refusal }
+import ./model { Choices, Merge, Note, Piece, Rank, Room, Seat, Space, Who }
 import ./steps {
   accept_offer, add_member, column, count_messages, create_channel, offer, post, sign_up,
   try_create_workspace, with_server,
@@ -144,20 +146,81 @@ fn Scene.take_steps(edit self, index: Int, count: Int) {
 }
 
 // Returns where the merged workspace is in `spaces`.
-fn Scene.merge_two(edit self) -> Int {
+fn Scene.merge_two(edit self, is_reviewed: Bool) -> Int {
   incoming = @spaces.remove(@rng.below(@spaces.size))
   at = @rng.below(@spaces.size)
   host = copy @spaces[at]
   expect offer(@people[incoming.owner()], incoming.name, host.name).status() == 204
-  reply = accept_offer(@people[host.owner()], host.name, incoming.name)
+  choices = if is_reviewed { @set_terms(host, incoming) } else { Choices {} }
+  made = model.merge(host, incoming, choices)
+  reply = if is_reviewed {
+    @agree(made, choices)
+  } else {
+    accept_offer(@people[host.owner()], host.name, incoming.name)
+  }
+
   (ours, theirs) = (note_count(host), note_count(incoming))
   expect reply.json_at("messages")
     == "\{\"host\":{ours},\"incoming\":{theirs},\"merged\":{ours + theirs}}"
 
-  made = model.merge(host, incoming)
   @spaces[at] = made.merged
   @merges[reply.int_at("id")] = made
   at
+}
+
+fn offer_path(own: Space, incoming: Space) -> Text {
+  "/workspaces/{own.name}/merge-offers/{incoming.name}"
+}
+
+// Adds one random choice at a time, and returns those that weren't refused.
+fn Scene.set_terms(edit self, host: Space, incoming: Space) -> Choices {
+  (owner, path) = (copy @people[host.owner()], offer_path(host, incoming))
+  expect owner.put("{path}/terms", `{}`).status() == 204
+  ids = json.parse(owner.get("{path}/preview").body)
+    .at("members")
+    .items()
+    .map(member => (Text(member.at("email").text()), Text(member.at("person").text())))
+  by_email = Map.of_pairs(ids)
+
+  var choices = Choices {}
+  for _ in 0..24 {
+    var wanted = copy choices
+    (theirs, ours) = (@pick(incoming.rooms)?.id else 0, @pick(host.rooms)?.id else 0)
+    match @rng.below(4) {
+      0 => wanted.handles[@rng.below(@people.size)] = @pick(handles_in(incoming.name)) else continue
+      1 => wanted.names[theirs] =
+        @pick(room_names_in(incoming.name) + ["help-{incoming.name}"]) else continue
+      else => wanted.joins[theirs] = ours
+    }
+
+    handles = Map.of_pairs(wanted.handles.map((who, handle) => {
+      (Text(by_email.get("{@people[who].name}@example.com") else "nobody"), copy handle)
+    }))
+
+    names = Map.of_pairs(wanted.names.map((id, name) => (Text("{id}"), copy name)))
+    joins = Map.of_pairs(wanted.joins.map((id, into) => (Text("{id}"), into)))
+    body = json.object().put("handles", handles).put("names", names).put("joins", joins).finish()
+    reply = owner.put("{path}/terms", body)
+    expect model.verdict(host, incoming, wanted)
+      == if reply.status() == 409 { refusal(reply) } else { "{reply.status()}" }
+    if reply.status() == 204 { choices = wanted }
+  }
+
+  choices
+}
+
+// The preview has to show what the model makes. Returns the reply to its acceptance.
+fn Scene.agree(self, made: Merge, choices: Choices) -> Reply {
+  (approver, path) = (@people[made.incoming.owner()], offer_path(made.incoming, made.incoming))
+  shown = approver.get("{path}/preview")
+  outlooks =
+    made.merged.seats.map((who, _) => Text("{@people[who].name}@example.com {made.outlook(who)}"))
+  expect members_shown(shown).sorted() == outlooks.sorted()
+  expect channels_shown(shown).sorted() == made.room_outlooks(choices).sorted()
+
+  body = json.object().put("version", shown.text_at("version")).finish()
+  expect approver.put("{path}/approval", body).status() == 204
+  @people[made.host.owner()].post("{offer_path(made.host, made.incoming)}/accept", body)
 }
 
 fn note_count(space: Space) -> Int { space.rooms.sum(room => room.notes.size) }
@@ -260,7 +323,7 @@ fn Scene.compare_reports(self, who: Who) {
   }
 }
 
-fn play(seed: Int) {
+fn play(seed: Int, is_reviewed: Bool = false) {
   with_server(() => {
     var scene = Scene { rng: random.new(seed), people: List.filled_by(6, i => sign_up("p{i}")) }
     for index, name in workspaces {
@@ -269,7 +332,7 @@ fn play(seed: Int) {
     }
 
     while scene.spaces.size > 1 {
-      at = scene.merge_two()
+      at = scene.merge_two(is_reviewed)
       scene.compare_members(scene.spaces[at])
       for who in scene.everyone() {
         scene.compare_reading(scene.spaces[at], who)
@@ -290,4 +353,9 @@ test "through three merges, everyone's messages and reports are as the model has
 test "and so they are from any seed" (seed: u32) {
   set_time_limit(5m)
   play(seed)
+}
+
+test "with random terms, refusals, previews and merges are as the model has them" {
+  set_time_limit(5m)
+  play(each(100..112), is_reviewed: true)
 }

@@ -71,12 +71,54 @@ pub data Merge {
   moved_to: Map<Int, Int>,
 }
 
-pub fn merge(host: Space, incoming: Space) -> Merge {
+pub data Choices {
+  handles: Map<Who, Text> = Map(),
+  names: Map<Int, Text> = Map(),
+  joins: Map<Int, Int> = Map(),
+}
+
+pub fn Space.public_room(self, id: Int) -> Room? {
+  @rooms.filter(room => room.id == id and not room.is_private).first().map(room => copy room)
+}
+
+// The status and the code that terms get, if at most one of their choices is bad.
+pub fn verdict(host: Space, incoming: Space, choices: Choices) -> Text {
+  if choices.names.any((id, _) => choices.joins.has(id)) { return "400" }
+  if choices.handles.any((who, _) => host.seats.has(who)) { return "409 host_member" }
+  if choices.handles.any((who, _) => not incoming.seats.has(who)) { return "404" }
+  for who, handle in choices.handles {
+    if [host, incoming].any(side => (side.holder(handle) else who) != who)
+        or choices.handles.count((_, other) => other == handle) > 1 {
+      return "409 name_taken"
+    }
+  }
+
+  if choices.names.any((id, _) => incoming.public_room(id) is none) { return "404" }
+  for id, name in choices.names {
+    if (host.rooms + incoming.rooms).any(room => room.name == name and room.id != id)
+        or choices.names.count((_, other) => other == name) > 1 {
+      return "409 name_taken"
+    }
+  }
+
+  merged = merge(host, incoming).merged
+  for id, into in choices.joins {
+    theirs = incoming.public_room(id) else return "404"
+    ours = host.public_room(into) else return "404"
+    if merged.guests_in(ours) != merged.guests_in(theirs) { return "409 guests_differ" }
+  }
+
+  "204"
+}
+
+pub fn merge(host: Space, incoming: Space, choices: Choices = Choices {}) -> Merge {
   var merged = copy host, moved_to = Map<Int, Int>()
   for who, seat in incoming.seats {
     rank = if seat.rank == :owner { Rank.admin } else { seat.rank }
     if not host.seats.has(who) {
-      handle = settle(seat.handle, host.handles(), incoming.handles(), incoming.name)
+      avoided = incoming.handles() + choices.handles.values()
+      handle =
+        choices.handles.get(who) else settle(seat.handle, host.handles(), avoided, incoming.name)
       merged.seats[who] = Seat { handle, rank }
     } else if not host.is_at_least(who, rank) {
       merged.seats[who].rank = rank
@@ -85,22 +127,66 @@ pub fn merge(host: Space, incoming: Space) -> Merge {
 
   for room in incoming.rooms {
     twin = host.rooms.find_where(ours => {
+      if choices.joins.get(room.id) is some(into) { return ours.id == into }
       ours.name == room.name
+        and not choices.names.has(room.id)
         and not (ours.is_private or room.is_private)
         and merged.guests_in(ours) == merged.guests_in(room)
     })
 
     if twin is some(at) {
-      merged.rooms[at].notes = (host.rooms[at].notes + room.notes).sorted_by(note => note.id)
+      merged.rooms[at].notes = (merged.rooms[at].notes + room.notes).sorted_by(note => note.id)
       moved_to[room.id] = host.rooms[at].id
     } else {
-      name = settle(room.name, host.names(), incoming.names(), incoming.name)
+      avoided = incoming.names() + choices.names.values()
+      name = choices.names.get(room.id) else settle(room.name, host.names(), avoided, incoming.name)
       merged.rooms.push(Room { ..room, name })
       moved_to[room.id] = room.id
     }
   }
 
   Merge { host, incoming, merged, moved_to }
+}
+
+// Someone's handle, role and flags in the preview.
+pub fn Merge.outlook(self, who: Who) -> Text {
+  (after, seats) = (
+    @merged.seats[who],
+    [@host, @incoming].filter_map(side => side.seats.get(who).map(seat => copy seat)),
+  )
+  var line = "{after.handle} {after.rank.name}"
+  if seats.any(seat => seat.handle != after.handle) { line.add(" renamed") }
+  if seats.any(seat => seat.rank == :former) and after.rank != :former { line.add(" returns") }
+  if seats.any(seat => seat.rank == :guest) and after.rank != :guest { line.add(" guest_promoted") }
+  line
+}
+
+// Each public room's names and its join or its reason, in the preview.
+pub fn Merge.room_outlooks(self, choices: Choices) -> List<Text> {
+  var lines = @host.rooms
+    .filter(room => not room.is_private)
+    .map(room => Text("{@host.name}/{room.name} {room.name}"))
+  for room in @incoming.rooms.filter(listed => not listed.is_private) {
+    after = @merged.public_room(@moved_to[room.id]) else panic("a public room stays public")
+    var line = "{@incoming.name}/{room.name} {after.name}"
+    if after.id != room.id {
+      line.add(" joins {after.id}")
+    } else if @host.rooms.first_where(ours => ours.name == room.name) is some(namesake) {
+      line.add(
+        if choices.names.has(room.id) {
+          " chosen"
+        } else if namesake.is_private {
+          " name_taken"
+        } else {
+          " guests_differ"
+        }
+      )
+    }
+
+    lines.push(line)
+  }
+
+  lines
 }
 
 // The `was` of someone's report, as JSON.
@@ -122,7 +208,7 @@ pub fn Merge.changes(self, who: Who) -> Text {
 fn Merge.change(self, who: Who, room: Room) -> Text {
   var sources = 0, was = List<Text>(), is_renamed = false
   for side in [@host, @incoming] {
-    for source in side.rooms {
+    for source in side.rooms.sorted_by(listed => listed.id) {
       if (@moved_to.get(source.id) else source.id) != room.id { continue }
       sources += 1
       if source.name != room.name { is_renamed = true }
@@ -134,7 +220,7 @@ fn Merge.change(self, who: Who, room: Room) -> Text {
 
   change = if was.is_empty() {
     "gained"
-  } else if sources == 2 {
+  } else if sources > 1 {
     "joined"
   } else if is_renamed {
     "renamed"
