@@ -1,7 +1,10 @@
 # Notes
 
 ## Open questions
-None.
+- **Should one owner's terms and approvals be rationed?** At the largest size each takes half a second,
+  and those that wait their turn keep a database connection. So an owner who sent dozens at once could
+  slow a whole server, though no request would be waiting for a merge. We set no limit beyond the usual
+  rate of writes, since it would have to refuse some that are sent together.
 
 ## Rules that must always hold
 1. My workspace is merged only if I, its owner, and the other owner have both agreed.
@@ -55,8 +58,9 @@ None.
   Other workspaces can still withdraw or decline an offer then.
 - Each person runs up to four merges at once, and there's no limit for the whole service. So no merge
   is refused because of another company's, though several owners together could hold a server up.
-- A repeat of an acceptance under its idempotency key waits up to ten seconds for the first reply. Any
-  other write that its sender makes under that key gets 503 at once, and 409 after the merge.
+- A repeat of an acceptance under its idempotency key, whatever its `version`, waits up to ten seconds
+  for the first reply. Any other write that its sender makes under that key gets 503 at once, and 409
+  after the merge.
 - An acceptance gets 503 if its sender is signing out at that moment, even from another session.
 - After a merge the incoming workspace's paths get 404, and its name is never reused. They aren't
   forwarded, since an `@sam` that was meant for there could name someone else.

@@ -235,8 +235,10 @@ them in. That the record is complete, and all else that a report says, are only 
 |-|-|
 | Addresses are verified, and routes let in only those who should read or write | src/scenes/: accounts, access, channels and others |
 | Everyone's text, mentions, pins and reports match a plain model, through three merges of random workspaces | src/scenes/histories.tests |
-| No reply to an outsider depends on a private channel's text, pins or readers, in one scene that ends in a merge | src/scenes/secrets.tests |
-| A merge is all or nothing through races, crashes and lost replies | src/scenes/races.tests |
+| So do the answers to random terms, the previews, and the merges that follow them | src/scenes/histories.tests |
+| Only an offer's two owners review it, and the version changes when it should | src/scenes/: previews, terms and approvals |
+| No reply to an outsider depends on a private channel's text, pins or readers, in one scene that has a preview and a merge | src/scenes/secrets.tests |
+| A merge is all or nothing through races, crashes and lost replies, and a reviewed one is just what was agreed | src/scenes/races.tests |
 | Writes and sign-outs don't wait for a long merge, and nothing that its owner sends holds up another workspace | src/scenes/long_merges.tests |
 | No write is saved after its sender is told that they've signed out | src/scenes/long_merges.tests |
 | The run-time checks catch what they should | src/scenes/: read_back and constraints |

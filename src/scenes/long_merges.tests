@@ -6,6 +6,7 @@ import tasks
 import server/db
 import server/scenarios { Reply, TestClient, wait }
 import server/test_db
+import ./companies { refusal }
 import ./steps {
   accept_offer, column, count_messages, create_channel, found_workspace, hire, invite, log_in,
   offer, post, sign_up, try_create_channel, try_create_workspace, try_post, with_server_after,
@@ -108,6 +109,24 @@ fn at_once(send: fn() -> Reply) -> Reply {
   reply = send()
   expect Clock.now() - began < 1s
   reply
+}
+
+test "while an offer's host is being merged, its previews go on and its terms can't change" {
+  with_server_after([pause, each(pause_at_work, pause_at_commit)], () => {
+    ((ann, _), cy) = (agree_to_merge(), found_workspace("core", "cy"))
+    expect offer(cy, "core", "acme").status() == 204
+    expect ann.put("/workspaces/acme/merge-offers/core/terms", `{}`).status() == 204
+    path = "/workspaces/core/merge-offers/core"
+    before = cy.get("{path}/preview")
+    during_merge(ann, () => {
+      expect at_once(() => cy.get("{path}/preview")).body == before.body
+      expect refusal(at_once(() => cy.put("{path}/terms", `{}`))) == "503 merging"
+      expect refusal(at_once(() => cy.put("{path}/approval", `{"version":"x"}`))) == "503 merging"
+      expect refusal(at_once(() => cy.delete("{path}/approval"))) == "503 merging"
+    })
+
+    expect cy.get("{path}/preview").int_at("members.size") == 3
+  })
 }
 
 fn expect_to_sign_out(person: TestClient) {

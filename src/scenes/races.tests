@@ -2,6 +2,7 @@
 import sim
 import tasks
 import server/scenarios { Reply, TestClient, wait }
+import ./companies { accept_version, approve, no_terms, preview, refusal, set_terms, take_back }
 import ./steps {
   accept_invitation, accept_offer, add_member, channel_names, column, count_messages,
   create_channel, found_workspace, hire, history, invite, offer, post, sign_up,
@@ -92,15 +93,24 @@ test "an offer that's withdrawn as it's accepted is one or the other" {
 }
 
 // Starts `second` that many milliseconds after `first`, or before it if that's negative.
+fn stagger(
+  lead: Int,
+  first: concurrent fn() -> Reply,
+  second: concurrent fn() -> Reply,
+) -> List<Reply> {
+  tasks.map_index(2, i => {
+    wait(Duration.from_ms(max(if i == 0 { -lead } else { lead }, 0)))
+    if i == 0 { first() } else { second() }
+  })
+}
+
+// The same, in many orders of the server's tasks.
 fn overlap(
   lead: Int,
   first: concurrent fn() -> Reply,
   second: concurrent fn() -> Reply,
 ) -> List<Reply> {
-  simulate(only: [], () => tasks.map_index(2, i => {
-    wait(Duration.from_ms(max(if i == 0 { -lead } else { lead }, 0)))
-    if i == 0 { first() } else { second() }
-  }))
+  simulate(only: [], () => stagger(lead, first, second))
 }
 
 test "an offer that goes to another host as it's accepted is one or the other" {
@@ -182,6 +192,85 @@ test "a merge doesn't undo a removal that it races" {
     is_removed = was_saved(replies[1], 204)
     expect column(sam.get("/workspaces"), "role") == [if is_removed { "guest" } else { "member" }]
     expect channel_names(sam, "acme") == if is_removed { [] } else { ["leads"] }
+  })
+}
+
+// Beta's `eng` will join `engineering`. Returns ann, bo and that version.
+fn approve_a_join() -> (TestClient, TestClient, Text) {
+  (ann, bo) = (found_workspace("acme", "ann"), found_workspace("beta", "bo"))
+  _ = hire(bo, "beta", "gil", "guest")
+  _ = (create_channel(ann, "acme", "engineering"), create_channel(bo, "beta", "eng"))
+  expect offer(bo, "beta", "acme").status() == 204
+  expect set_terms(ann, "acme", `{"joins":{"2":1}}`).status() == 204
+  version = preview(bo, "beta").text_at("version")
+  expect approve(bo, "beta", version).status() == 204
+  (ann, bo, version)
+}
+
+test "a reviewed merge that races a change is just what was agreed, or doesn't happen" {
+  set_time_limit(10m)
+  (lead, change) = (each(-30, -12, -8, -4, -2, 0, 2, 8), each(0..5))
+  with_server(() => {
+    (ann, bo, version) = approve_a_join()
+    replies = stagger(
+      lead,
+      () => accept_version(ann, version),
+      () => match change {
+        0 => set_terms(bo, "beta", no_terms)
+        1 => take_back(bo, "beta")
+        2 => bo.put("/workspaces/beta/channels/2/members/gil", "")
+        3 => bo.put("/workspaces/beta/members/gil/role", `{"role":"admin"}`)
+        else => offer(bo, "beta", "acme")
+      },
+    )
+
+    if was_saved(replies[1], 204) {
+      expect refusal(replies[0]) == if change == 1 { "409 not_approved" } else { "409 stale" }
+      expect column(bo.get("/workspaces"), "name") == ["beta"]
+    } else {
+      expect replies[0].status() == 200 and channel_names(ann, "acme") == ["engineering"]
+      expect column(ann.get("/workspaces/acme/members"), "role") == ["owner", "admin", "guest"]
+    }
+  })
+}
+
+test "an acceptance with no version can't slip past terms that are set as it's sent" {
+  set_time_limit(5m)
+  lead = each(-30, -3, 0, 3)
+  with_server(() => {
+    (ann, bo) = (found_workspace("acme", "ann"), found_workspace("beta", "bo"))
+    expect offer(bo, "beta", "acme").status() == 204
+    replies =
+      overlap(lead, () => accept_offer(ann, "acme", "beta"), () => set_terms(ann, "acme", no_terms))
+    expect replies[0].status() == if was_saved(replies[1], 204) { 400 } else { 200 }
+  })
+}
+
+test "the incoming owner can't open a new offer by setting terms as it's made" {
+  set_time_limit(5m)
+  lead = each(-6, -3, 0, 3, 6)
+  with_server(() => {
+    (_, bo, _) = approve_a_join()
+    replies = overlap(lead, () => set_terms(bo, "beta", no_terms), () => offer(bo, "beta", "acme"))
+    expect replies[0].status() == 204 or refusal(replies[0]) == "409 not_opened"
+    expect replies[1].status() == 204 and refusal(preview(bo, "beta")) == "409 not_opened"
+  })
+}
+
+test "an approval that races a removal is given or stale, and doesn't outlast it" {
+  set_time_limit(5m)
+  lead = each(-6..18)
+  with_server(() => {
+    (ann, bo, _) = approve_a_join()
+    _ = create_channel(bo, "beta", "leads", true, ["gil"])
+    version = preview(bo, "beta").text_at("version")
+    replies = stagger(
+      lead,
+      () => approve(bo, "beta", version),
+      () => bo.delete("/workspaces/beta/members/gil"),
+    )
+    expect replies[0].status() == 204 or refusal(replies[0]) == "409 stale"
+    expect replies[1].status() == 204 and preview(ann, "acme").json_at("approved") == "false"
   })
 }
 

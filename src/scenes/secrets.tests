@@ -3,8 +3,9 @@
 // bytes.
 import server/scenarios
 import server/two_worlds
+import ./companies { no_terms, preview, set_terms }
 import ./steps {
-  create_channel, found_workspace, hire, merge, try_create_workspace, try_post, with_server,
+  create_channel, found_workspace, hire, merge, offer, try_create_workspace, try_post, with_server,
 }
 
 with scenarios
@@ -33,6 +34,9 @@ test "the owner of both sides can't tell what's said or pinned in a private chan
       () => try_post(sam, "beta", leads, "lunch"),
     )
 
+    expect offer(bo, "beta", "acme").status() == 204
+    expect set_terms(bo, "acme", no_terms).status() == 204
+    expect preview(bo, "acme").body == preview(bo, "beta").body
     merge(bo, "beta", bo, "acme")
   })
 }
