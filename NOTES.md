@@ -68,7 +68,8 @@
   were members then and still are.
 - Making an offer shows the host's owner my members and public channels. I see theirs only once they've
   set terms. Someone who owns both workspaces acts for the one in the path.
-- One person's previews take turns on a server, and one that has waited 20 seconds gets 503.
+- A server makes two previews at a time for one person in one workspace. The rest wait, and get 503
+  after 20 seconds.
 - A preview lists former members too, and their handles can be chosen or be in the way like any other.
 - A choice may keep a person's or a channel's own name, unless the host has it. A name that the merge
   frees is still another's, so two can't be swapped.

@@ -26,9 +26,10 @@ pub fn add_routes(edit router: http.Router<Text>) {
   })
 }
 
-// A large preview keeps a database connection for a second, so one person's take turns for it.
+// A large preview keeps a database connection for a second, so a flood of them takes turns. Those
+// for another workspace don't wait behind it.
 fn show(viewer: Viewer, incoming: Str) -> Preview {
-  slots.run_when_free("previews for {viewer.person}", () => 1, 20s, () => {
+  slots.run_when_free("previews {viewer.workspace_id} {viewer.person}", () => 2, 20s, () => {
     db.snapshot(tx => current_preview(edit tx, access.open_review(edit tx, viewer, incoming)))
   }) else fail error.with_retry_after(error.unavailable("too many previews are waiting"), 1s)
 }
