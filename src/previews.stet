@@ -34,6 +34,10 @@ pub fn draft(take proposal: Proposal, take host: Workspace, take incoming: Works
   claim identical(result.proposal, old proposal)
 
   // The plan follows only choices that were made, and all of them unless there's a problem.
+  claim identical(
+    result.plan,
+    merge.plan(result.host, result.incoming, result.followed, result.proposal.incoming),
+  )
   claim has_choices_of(result.proposal.terms else Terms {}, result.followed)
   claim if result.problems.is_empty() {
     has_choices_of(result.followed, result.proposal.terms else Terms {})
