@@ -1,3 +1,4 @@
+import json
 import server/access_test { Customer }
 import server/scenarios
 import server/test_db
@@ -27,6 +28,13 @@ fn set_up_company(name: Str) -> Customer {
   expect owner.put("/workspaces/{name}/channels/{general}/pins/{message}", "").status() == 204
   expect invite(owner, name, "{name}-friend@example.com", "guest").status() == 201
   expect invite(owner, "{name}-other", "{name}-member@example.com", "guest").status() == 201
+
+  expect offer(owner, "{name}-other", name).status() == 204
+  expect owner.put("/workspaces/{name}/merge-offers/{name}-other/terms", `{}`).status() == 204
+  review = "/workspaces/{name}-other/merge-offers/{name}-other"
+  approval = json.object().put("version", owner.get("{review}/preview").text_at("version")).finish()
+  expect owner.put("{review}/approval", approval).status() == 204
+  expect owner.delete("{review}/approval").status() == 204
 
   Customer {
     people: [owner, spare, member, guest],
