@@ -1,17 +1,15 @@
 # Notes
 
 ## Open questions
-- **Should one owner's terms and approvals be rationed?** At the largest size each takes half a second,
-  and those that wait their turn keep a database connection. So an owner who sent dozens at once could
-  slow a whole server, though no request would be waiting for a merge. We set no limit beyond the usual
-  rate of writes, since it would have to refuse some that are sent together.
+None.
 
 ## Rules that must always hold
 1. My workspace is merged only if I, its owner, and the other owner have both agreed.
 2. A private channel is never joined with another, and exactly the same people read it afterward.
 3. A guest can read nothing after a merge that they couldn't read before it. So public namesakes
    stay apart if joining them would show a guest more. Someone who is a guest on either side, even the
-   host's, and a full member on the other is not a guest, and reads all public channels afterward.
+   host's, and a full member on the other is not a guest, and reads all public channels afterward,
+   unless the terms bring them in as one.
 4. A mention always names the person whom its author meant. Whatever punctuation, symbol or emoji I
    put before one outside a link, it names the same person after any number of merges.
 5. No message or pin is lost or doubled: the merged workspace has the sum of both message counts.
@@ -28,6 +26,8 @@
     to, whatever races with it.
 14. No terms can join a private channel, show a guest anything new, or make a mention name someone else.
 15. A preview never shows who is in a private channel, or what's said there.
+16. No terms raise anyone's role, or lower the one that they have in the host.
+17. I lose no channel because a role was chosen for me.
 
 ## Other rules
 - An account needs a mailed code, and its address can't change. Addresses ignore ASCII case. Someone
@@ -47,7 +47,7 @@
 - A workspace has one owner, who can't leave or be replaced except by a merge.
 - Someone who is removed becomes `former`. They lose all their channels, and their handle stays
   reserved. If they're in the other workspace, a merge lets them in with the role that they have
-  there, even admin, and doesn't restore the private channels that they lost.
+  there, even admin, unless the terms lower it. It doesn't restore the private channels that they lost.
 - Changing someone's role takes away the public channels that they were added to as a guest, and
   ends the invitations from them and to them. Invitations don't expire otherwise.
 - A private channel that everyone has left can't be read again. Its messages still count.
@@ -73,8 +73,13 @@
 - A preview lists former members too, and their handles can be chosen or be in the way like any other.
 - A choice may keep a person's or a channel's own name, unless the host has it. A name that the merge
   frees is still another's, so two can't be swapped.
-- Terms with several faults get 400 first, then 404, then the 409 of the first bad choice. Terms aren't
-  refused because the merge would be `full`.
+- Terms with several faults get 400 first, then 404, then `role_not_allowed`, then the 409 of the first
+  other bad choice. Terms aren't refused because the merge would be `full`.
+- Terms and approvals aren't rationed beyond the usual rate of writes, though dozens at once at the
+  largest size could slow a server.
+- Someone who is brought in as a guest counts as a guest of every public incoming channel. So each of
+  those joins only a channel that they're in already, and their new places count toward the limit.
+- No role can be chosen for someone who would stay removed, since any is above `former`.
 - A choice that has gone bad stays in `terms`, reserves no name, and counts again if it comes good.
 - A version depends only on what the preview shows. So if a change is undone, the old version is
   current again, and so is its approval.
