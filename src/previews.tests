@@ -1,0 +1,22 @@
+fn side(owner: Str, channel: ChannelId) -> Workspace {
+  Workspace {
+    members: Map.of_pairs([(Text(owner), Member { handle: Text(owner), role: :owner })]),
+    channels: Map.of_pairs([
+      (channel, Channel { name: "general", is_private: false, listed: Set(), messages: 0 }),
+    ]),
+  }
+}
+
+// The terms and the version are from a build that had no `roles`.
+test "terms that were saved and approved without roles are still approved" {
+  proposal = Proposal {
+    host: "acme",
+    incoming: "beta",
+    wants_review: false,
+    terms: json.decode<Terms>(`{"handles":{"bo":"bob"},"names":[[2,"lobby"]],"joins":[]}`),
+    approved_version: "aa72d25cee2827bea9c08a29a570537ea14d13a6204e85d1b89e82121675925f",
+  }
+
+  emails = Map.of(["ann", "bo"], person => (Text(person), Text("{person}@example.com")))
+  expect draft(proposal, side("ann", 1), side("bo", 2)).preview(emails).approved
+}
