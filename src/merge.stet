@@ -2,7 +2,7 @@
 // Nothing here touches the database.
 import ./names { Name, Namer }
 import ./roles { Role, may_read, merged_role }
-import ./terms { Terms, fit, handles_fit, names_fit }
+import ./terms { ChosenRole, Terms, fit, handles_fit, names_fit }
 
 // An account's id. Each stands for one verified email address, so members match if this does.
 pub type Person = Text
@@ -16,8 +16,14 @@ pub type Channels = Map<ChannelId, Channel>
 
 pub data Workspace { members: Members, channels: Channels }
 
+// A place for each of these people in each of these channels.
+pub data Places { people: Set<Person>, channels: Set<ChannelId> }
+
 pub data Plan {
+  // Its channels don't list the places in `added`, since terms can ask for too many to hold.
   merged: Workspace,
+  // What those who are brought in as guests need, to go on reading their public channels.
+  added: Places,
   // For each incoming channel that's joined, the host's channel that takes its messages.
   joined: Map<ChannelId, ChannelId>,
 }
@@ -103,14 +109,12 @@ spec fn keeps_access(side: Members, before: Channel, merged: Members, after: Cha
 
 // README.md's rule for joining. It's kept apart from `can_join`, so that a slip there can't change
 // it.
-spec fn belong_together(ours: Channel, theirs: Channel, merged: Members) -> Bool {
+spec fn belong_together(ours: Channel, theirs: Channel, guests: Guests) -> Bool {
   ours.name == theirs.name
     and not ours.is_private
     and not theirs.is_private
-    and every person: Person {
-      if role_in(merged, person) is some(:guest) {
-        ours.listed.has(person) == theirs.listed.has(person)
-      }
+    and every person in guests.all {
+      ours.listed.has(person) == (theirs.listed.has(person) or guests.lowered.has(person))
     }
 }
 
@@ -126,6 +130,24 @@ pub fn Workspace.lists_only_members(self) -> Bool {
 
 // Returns the id that a channel's messages are under after the merge.
 pub fn Plan.destination(self, id: ChannelId) -> ChannelId { @joined.get(id) else id }
+
+// Returns the workspace that's saved. Only call it for a plan that's within the limits.
+pub fn Plan.outcome(self) -> Workspace {
+  var outcome = copy @merged
+  for id in @added.channels { outcome.channels[id].listed.add_all(@added.people) }
+  outcome
+}
+
+// Counts the outcome's places in channels, without making it.
+pub fn Plan.place_count(self) -> Int {
+  @merged.channels
+    .map((id, channel) => if @added.channels.has(id) {
+      @added.people.size + channel.listed.count(person => not @added.people.has(person))
+    } else {
+      channel.listed.size
+    })
+    .sum()
+}
 
 spec fn message_count(channels: Channels) -> Int {
   channels.values().sum(channel => channel.messages)
@@ -156,18 +178,20 @@ pub fn plan(host: Workspace, incoming: Workspace, chosen: Terms, suffix: Str) ->
     not incoming.channels[id].is_private and not host.channels[into].is_private
   }
 
+  spec its_guests = Guests.after_merge(host.members, incoming.members, chosen.roles)
+
   // Two channels are joined exactly when that was chosen, or nothing was and they belong together.
   claim every id, into in chosen.joins { result.joined.get(id) == some(into) }
   claim every id, into in result.joined {
     chosen.joins.has(id)
       or (not chosen.names.has(id)
-        and belong_together(host.channels[into], incoming.channels[id], result.merged.members))
+        and belong_together(host.channels[into], incoming.channels[id], its_guests))
   }
 
   claim if has_distinct_names(host.channels) {
     every id, theirs in incoming.channels {
       every into, ours in host.channels {
-        if is_automatic(chosen, id) and belong_together(ours, theirs, result.merged.members) {
+        if is_automatic(chosen, id) and belong_together(ours, theirs, its_guests) {
           result.destination(id) == into
         }
       }
@@ -218,37 +242,70 @@ pub fn plan(host: Workspace, incoming: Workspace, chosen: Terms, suffix: Str) ->
   }
 
   claim result.merged.members
-    == merge_members(host.members, incoming.members, chosen.handles, suffix)
+    == merge_members(host.members, incoming.members, chosen.handles, chosen.roles, suffix)
 
-  members = merge_members(host.members, incoming.members, chosen.handles, suffix)
-  joined = find_joins(host.channels, incoming.channels, chosen, members)
+  members = merge_members(host.members, incoming.members, chosen.handles, chosen.roles, suffix)
+  guests = Guests.after_merge(host.members, incoming.members, chosen.roles)
+  joined = find_joins(host.channels, incoming.channels, chosen, guests)
   channels = merge_channels(host.channels, incoming.channels, joined, chosen.names, suffix)
-  Plan { merged: Workspace { members, channels }, joined }
+
+  // A channel is only joined to one that those guests are in already.
+  apart = Set.of(incoming.channels.keys())
+    .filter(id => not incoming.channels[id].is_private and not joined.has(id))
+  added = Places { people: guests.lowered, channels: apart }
+  Plan { merged: Workspace { members, channels }, added, joined }
+}
+
+fn role_after(
+  host: Members,
+  incoming: Members,
+  chosen: Map<Person, ChosenRole>,
+  person: Str,
+) -> Role {
+  if chosen.get(person) is some(role) { return role }
+  merged_role(role_in(host, person), role_in(incoming, person))
+}
+
+pub data Guests {
+  all: Set<Person>,
+  // Those who were full members of the incoming workspace, and so read all its public channels.
+  lowered: Set<Person>,
+}
+
+pub fn Guests.after_merge(
+  host: Members,
+  incoming: Members,
+  chosen: Map<Person, ChosenRole>,
+) -> Guests {
+  all = Set.of(host.keys())
+    .union(Set.of(incoming.keys()))
+    .filter(person => role_after(host, incoming, chosen, person) == :guest)
+  Guests { all, lowered: all.filter(person => may_read(role_in(incoming, person), false, false)) }
+}
+
+// Says whether each guest reads both of these public channels, or neither.
+pub fn Guests.are_same_in(self, ours: Channel, theirs: Channel) -> Bool {
+  ours.listed.has_all(@lowered)
+    and theirs.listed.all(person => ours.listed.has(person) or not @all.has(person))
+    and ours.listed.all(
+      person => theirs.listed.has(person) or @lowered.has(person) or not @all.has(person)
+    )
 }
 
 // Joining shows each channel's past to the other's readers. So both have to be public, and every
 // guest has to be in both or in neither.
-fn can_join(ours: Channel, theirs: Channel, members: Members) -> Bool {
-  claim result == belong_together(ours, theirs, members)
-
+fn can_join(ours: Channel, theirs: Channel, guests: Guests) -> Bool {
   ours.name == theirs.name
     and not ours.is_private
     and not theirs.is_private
-    and has_guests_of(ours, theirs, members)
-    and has_guests_of(theirs, ours, members)
-}
-
-fn has_guests_of(channel: Channel, other: Channel, members: Members) -> Bool {
-  other.listed.all(
-    person => channel.listed.has(person) or role_in(members, person) is not some(:guest)
-  )
+    and guests.are_same_in(ours, theirs)
 }
 
 fn find_joins(
   host: Channels,
   incoming: Channels,
   chosen: Terms,
-  members: Members,
+  guests: Guests,
 ) -> Map<ChannelId, ChannelId> {
   claim every id, into in chosen.joins { result.get(id) == some(into) }
   claim every id, into in result {
@@ -256,13 +313,13 @@ fn find_joins(
       or (not chosen.names.has(id)
         and incoming.has(id)
         and host.has(into)
-        and belong_together(host[into], incoming[id], members))
+        and belong_together(host[into], incoming[id], guests))
   }
 
   claim if has_distinct_names(host) {
     every id, theirs in incoming {
       every into, ours in host {
-        if is_automatic(chosen, id) and belong_together(ours, theirs, members) {
+        if is_automatic(chosen, id) and belong_together(ours, theirs, guests) {
           result.get(id) == some(into)
         }
       }
@@ -285,7 +342,7 @@ fn find_joins(
         every into, ours in host {
           if not _rest.has(other)
               and is_automatic(chosen, other)
-              and belong_together(ours, theirs, members) {
+              and belong_together(ours, theirs, guests) {
             joined.get(other) == some(into)
           }
         }
@@ -294,7 +351,7 @@ fn find_joins(
 
     if chosen.names.has(id) or chosen.joins.has(id) { continue }
     namesake = by_name.get(channel.name) else continue
-    if can_join(host[namesake], channel, members) { joined[id] = namesake }
+    if can_join(host[namesake], channel, guests) { joined[id] = namesake }
   }
 
   joined
@@ -392,6 +449,7 @@ fn merge_members(
   host: Members,
   incoming: Members,
   chosen: Map<Person, Name>,
+  roles: Map<Person, ChosenRole>,
   suffix: Str,
 ) -> Members {
   proved require handles_fit(chosen, host, incoming)
@@ -460,7 +518,7 @@ fn merge_members(
       namer.assign(chosen.get(person) else member.handle)
     }
 
-    merged[person] = Member { handle, role: merged_role(role_in(host, person), member.role) }
+    merged[person] = Member { handle, role: role_after(host, incoming, roles, person) }
   }
 
   merged

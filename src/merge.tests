@@ -5,7 +5,7 @@ fn members_of(listed: [(Str, Str, Role)]) -> Members {
 test "two people called sam both stay, and the newcomer gets a new handle" {
   host = members_of([("ann", "ann", :owner), ("sam1", "sam", :member)])
   incoming = members_of([("bo", "bo", :owner), ("sam2", "sam", :guest)])
-  expect merge_members(host, incoming, Map(), "beta") == members_of([
+  expect merge_members(host, incoming, Map(), Map(), "beta") == members_of([
     ("ann", "ann", :owner),
     ("sam1", "sam", :member),
     ("bo", "bo", :admin),
@@ -16,14 +16,14 @@ test "two people called sam both stay, and the newcomer gets a new handle" {
 test "one person in both has the host's handle and the higher role" {
   host = members_of([("kim", "kim", :guest), ("lee", "lee", :former)])
   incoming = members_of([("kim", "lee", :member), ("lee", "kim", :guest)])
-  expect merge_members(host, incoming, Map(), "beta")
+  expect merge_members(host, incoming, Map(), Map(), "beta")
     == members_of([("kim", "kim", :member), ("lee", "lee", :guest)])
 }
 
 test "a former member's handle isn't given to a newcomer" {
   (host, incoming) =
     (members_of([("sam1", "sam", :former)]), members_of([("sam2", "sam", :member)]))
-  expect merge_members(host, incoming, Map(), "beta")["sam2"].handle == "sam-beta"
+  expect merge_members(host, incoming, Map(), Map(), "beta")["sam2"].handle == "sam-beta"
 }
 
 fn channel(name: Name, listed: [Text] = [], is_private: Bool = false) -> Channel {

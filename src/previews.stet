@@ -46,15 +46,14 @@ pub fn draft(take proposal: Proposal, take host: Workspace, take incoming: Works
   (followed, bad_choices) = (proposal.terms else Terms {}).sift(host, incoming)
   plan = merge.plan(host, incoming, followed, proposal.incoming)
   var problems = bad_choices
-  if not is_within_limits(plan.merged) { problems.push(Problem { code: :full }) }
+  if not is_within_limits(plan) { problems.push(Problem { code: :full }) }
   Draft { proposal, host, incoming, followed, problems, plan }
 }
 
-fn is_within_limits(workspace: Workspace) -> Bool {
-  listings = workspace.channels.map((_, channel) => channel.listed.size).sum()
-  workspace.members.size <= limits.members_per_workspace
-    and workspace.channels.size <= limits.channels_per_workspace
-    and listings <= limits.listings_per_workspace
+fn is_within_limits(plan: Plan) -> Bool {
+  plan.merged.members.size <= limits.members_per_workspace
+    and plan.merged.channels.size <= limits.channels_per_workspace
+    and plan.place_count() <= limits.listings_per_workspace
 }
 
 pub data Preview {

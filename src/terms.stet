@@ -2,22 +2,25 @@
 import error
 import json { Json }
 import ./merge {
-  Channel, ChannelId, Channels, Members, Person, Workspace, handles_of, has_handle, has_name,
+  ChannelId, Channels, Guests, Members, Person, Workspace, handles_of, has_handle, has_name,
   names_of, role_in,
 }
 import ./names { Name }
-import ./roles { merged_role }
+import ./roles { Role, merged_role }
 
-// Each key is one of the incoming workspace's people or channels.
+pub type ChosenRole = Role where it is :guest | :member | :admin
+
+// Each key is one of the incoming workspace's people or channels, but a role's may be the host's.
 pub data Terms {
   handles: Map<Person, Name> = Map(),
   names: Map<ChannelId, Name> = Map(),
   joins: Map<ChannelId, ChannelId> = Map(),
+  roles: Map<Person, ChosenRole> = Map(),
 }
 
 pub Terms is Json { is_saved = true }
 
-pub type Code = not_found | host_member | name_taken | guests_differ | full
+pub type Code = not_found | role_not_allowed | host_member | name_taken | guests_differ | full
 
 // It has the person or the channel whose choice can't be followed, unless it's `full`.
 pub data Problem is Json { code: Code, person: Person? = none, channel: ChannelId? = none }
@@ -25,6 +28,8 @@ pub data Problem is Json { code: Code, person: Person? = none, channel: ChannelI
 pub fn Problem.refusal(self) -> error.Error {
   match @code {
     :not_found => error.not_found()
+    :role_not_allowed =>
+      error.conflict("That person can't have that role.", code: "role_not_allowed")
     :host_member => error.conflict("The host has had that person.", code: "host_member")
     :name_taken => error.conflict("That handle or name is another's.", code: "name_taken")
     :guests_differ => error.conflict("Those channels' guests differ.", code: "guests_differ")
@@ -137,10 +142,38 @@ pub fn Terms.sift(self, host: Workspace, incoming: Workspace) -> (Terms, List<Pr
   claim has_choices_of(self, result.0)
 
   var problems = List<Problem>()
+  roles = sift_roles(@roles, host.members, incoming.members, edit problems)
   handles = sift_handles(@handles, host.members, incoming.members, edit problems)
   names = sift_names(@names, host.channels, incoming.channels, edit problems)
-  joins = sift_joins(@joins, host, incoming, edit problems)
-  (Terms { handles, names, joins }, problems)
+  joins = sift_joins(@joins, roles, host, incoming, edit problems)
+  (Terms { handles, names, joins, roles }, problems)
+}
+
+fn sift_roles(
+  wanted: Map<Person, ChosenRole>,
+  host: Members,
+  incoming: Members,
+  edit problems: List<Problem>,
+) -> Map<Person, ChosenRole> {
+  var kept = Map<Person, ChosenRole>()
+  for person, role in wanted {
+    if not host.has(person) and not incoming.has(person) {
+      problems.push(Problem { code: :not_found, person })
+    } else if not is_allowed(role, role_in(host, person), role_in(incoming, person)) {
+      problems.push(Problem { code: :role_not_allowed, person })
+    } else {
+      kept[person] = role
+    }
+  }
+
+  kept
+}
+
+fn is_allowed(role: Role, in_host: Role?, in_incoming: Role?) -> Bool {
+  in_host is not some(:owner)
+    and in_incoming is not some(:owner)
+    and role.is_at_least(in_host else :former)
+    and merged_role(in_host, in_incoming).is_at_least(role)
 }
 
 fn sift_handles(
@@ -248,6 +281,7 @@ fn is_public(channels: Channels, id: ChannelId) -> Bool {
 
 fn sift_joins(
   wanted: Map<ChannelId, ChannelId>,
+  roles: Map<Person, ChosenRole>,
   host: Workspace,
   incoming: Workspace,
   edit problems: List<Problem>,
@@ -260,6 +294,7 @@ fn sift_joins(
     every id, _ in wanted { result.has(id) }
   }
 
+  guests = Guests.after_merge(host.members, incoming.members, roles)
   var kept = Map<ChannelId, ChannelId>()
   for id, into in wanted {
     invariant joins_fit(kept, host, incoming)
@@ -275,7 +310,7 @@ fn sift_joins(
 
     if not is_public(incoming.channels, id) or not is_public(host.channels, into) {
       problems.push(Problem { code: :not_found, channel: id })
-    } else if not have_same_guests(host.channels[into], incoming.channels[id], host, incoming) {
+    } else if not guests.are_same_in(host.channels[into], incoming.channels[id]) {
       problems.push(Problem { code: :guests_differ, channel: id })
     } else {
       kept[id] = into
@@ -283,15 +318,4 @@ fn sift_joins(
   }
 
   kept
-}
-
-fn have_same_guests(ours: Channel, theirs: Channel, host: Workspace, incoming: Workspace) -> Bool {
-  ours.listed.all(person => theirs.listed.has(person) or not stays_guest(person, host, incoming))
-    and theirs.listed.all(
-      person => ours.listed.has(person) or not stays_guest(person, host, incoming)
-    )
-}
-
-fn stays_guest(person: Str, host: Workspace, incoming: Workspace) -> Bool {
-  merged_role(role_in(host.members, person), role_in(incoming.members, person)) == :guest
 }

@@ -1,5 +1,4 @@
-import ./merge { Member, Plan }
-import ./roles { Role }
+import ./merge { Channel, Member, Plan }
 
 fn side(members: [(Str, Str, Role)], channels: [(Int, Str, Bool, List<Text>)]) -> Workspace {
   Workspace {
@@ -45,6 +44,7 @@ fn beta() -> Workspace {
 fn handles(pairs: [(Text, Name)]) -> Terms { Terms { handles: Map.of_pairs(pairs) } }
 fn names(pairs: [(Int, Name)]) -> Terms { Terms { names: Map.of_pairs(pairs) } }
 fn joins(pairs: [(Int, Int)]) -> Terms { Terms { joins: Map.of_pairs(pairs) } }
+fn ranks(pairs: [(Text, ChosenRole)]) -> Terms { Terms { roles: Map.of_pairs(pairs) } }
 
 fn Terms.codes(self) -> List<Code> { @sift(acme(), beta()).1.map(problem => problem.code) }
 
@@ -103,4 +103,33 @@ test "a chosen name keeps a channel apart, and a chosen join comes before its na
 test "a bad choice is as if it weren't made, and reserves nothing" {
   expect each(handles([("gus", "sam-beta")]), names([(6, "leads-beta")]), joins([(4, 3)])).plan()
     == Terms {}.plan()
+}
+
+test "a role can be chosen from the one in the host up to the one that the merge would give" {
+  expect ranks([(each("sam2", "gus"), each(Role.guest, Role.member))]).codes().is_empty()
+  expect ranks([("sam1", :member), ("gil", :guest)]).codes().is_empty()
+  expect ranks([("sam1", :member), ("gil", :guest)]).plan() == Terms {}.plan()
+  expect ranks([(each("sam1", "sam2", "gus", "gil"), :admin)]).codes() == [:role_not_allowed]
+  expect ranks([("sam1", :guest)]).codes() == [:role_not_allowed]
+}
+
+test "no role can be chosen for an owner, for someone who stays removed, or for a stranger" {
+  role = each(Role.guest, Role.member, Role.admin)
+  expect ranks([(each("ann", "bo", "dee"), role)]).codes() == [:role_not_allowed]
+  expect ranks([("cy", role)]).codes() == [:not_found]
+}
+
+test "someone who is brought in as a guest is added to just the public channels that they read" {
+  made = ranks([("sam2", :guest)]).plan()
+  expect made.merged.members["sam2"].role == :guest and made.joined.is_empty()
+  expect made.outcome().channels.filter((_, channel) => channel.listed.has("sam2")).keys()
+    == [4, 5, 7]
+  expect made.place_count() == 6
+}
+
+test "a channel of theirs joins only one that they're in already" {
+  lowered = ranks([("gus", :guest)])
+  expect Terms { ..lowered, joins: Map.of_pairs([(5, 1)]) }.codes() == [:guests_differ]
+  made = Terms { ..lowered, joins: Map.of_pairs([(5, 2)]) }.plan()
+  expect made.destination(5) == 2 and made.place_count() == 5
 }
