@@ -27,7 +27,7 @@ data MemberRecord is Row {
   host_role: Role?,
   incoming_handle: Text?,
   incoming_role: Role?,
-  listed_in: List<Int>,  // before the merge, on either side
+  listed_in: List<Int>,  // on either side before the merge, or by it
 }
 
 // A channel of the merged workspace. If it's from both sides, it was joined, and it has one of
@@ -79,8 +79,10 @@ fn member_records(
   var listed_in = Map<Text, List<Int>>()
   note_listings(edit listed_in, host)
   note_listings(edit listed_in, incoming)
+  added_to = plan.added.channels.keys()
   plan.merged.members.filter_map((person, member) => {
     if member.role == :former { return none }
+    before = listed_in.get(person) else []
     MemberRecord {
       merge_id,
       person_id: person,
@@ -89,7 +91,7 @@ fn member_records(
       host_role: role_in(host.members, person),
       incoming_handle: incoming.members.get(person)?.handle,
       incoming_role: role_in(incoming.members, person),
-      listed_in: listed_in.get(person) else [],
+      listed_in: if plan.added.people.has(person) { before + added_to } else { before },
     }
   })
 }

@@ -2,12 +2,13 @@
 import sql { Row }
 import server/db { Tx }
 import ./access { Agreement, Review }
-import ./merge { Channel, ChannelId, Member, Plan, Workspace }
+import ./merge { Channel, ChannelId, Member, Places, Plan, Workspace }
 import ./names { Name }
 import ./roles { Role }
 
 data MemberRow is Row { workspace_id: Int, person_id: Text, handle: Name, role: Role }
 data ChannelRow is Row { id: Int, name: Name, is_private: Bool, listed: Set<Text> }
+data ListingRow is Row { channel_id: Int, person_id: Text }
 data CountRow is Row { id: Int, messages: Int }
 
 pub fn load(edit tx: Tx, agreement: Agreement, id: Int) -> Workspace {
@@ -72,7 +73,9 @@ pub fn save(edit tx: Tx, agreement: Agreement, incoming: Workspace, plan: Plan) 
     }
   }
 
-  if load(edit tx, agreement, agreement.host_id) != plan.merged {
+  add_places(edit tx, agreement, plan.added)
+
+  if load(edit tx, agreement, agreement.host_id) != plan.outcome() {
     panic("the merged workspace isn't the one that was planned")
   }
 
@@ -124,6 +127,13 @@ fn move_members(edit tx: Tx, agreement: Agreement, incoming: Workspace, plan: Pl
     rows,
     on_conflict: "(workspace_id, person_id) do update set role = excluded.role",
   )
+}
+
+// Someone whom an earlier merge promoted may still have a place from when they were a guest.
+fn add_places(edit tx: Tx, agreement: Agreement, added: Places) {
+  rows = added.channels.keys()
+    .flat_map(channel_id => added.people.map(person_id => ListingRow { channel_id, person_id }))
+  _ = tx.insert_all(agreement.listings(), rows, on_conflict: "do nothing")
 }
 
 // A message keeps its id, so its pin and its mentions go with it, and the two histories interleave

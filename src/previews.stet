@@ -5,7 +5,7 @@ import json { Json }
 import sha256
 import ./changes { FormerSeat }
 import ./limits
-import ./merge { Channel, ChannelId, Member, Members, Person, Plan, Workspace, role_in }
+import ./merge { Channel, ChannelId, Member, Person, Plan, Workspace, role_in }
 import ./roles { Role }
 import ./terms { Problem, Terms, Written, has_choices_of }
 
@@ -81,8 +81,10 @@ pub fn Draft.preview(self, emails: Map<Person, Text>) -> Preview {
   channels = @host_channels() + @incoming_channels()
   written = @proposal.terms.map(chosen => chosen.written())
 
-  // The version is a hash of just what's shown, so it gives away nothing more.
-  version = codec.hex(sha256.sha256(json.encode((members, channels, written, @problems))))
+  // The version is a hash of just what's shown, so it gives away nothing more. Empty roles are left
+  // out, so that an approval from before terms had them is still current.
+  content = json.encode((members, channels, written, @problems)).replace(`,"roles":{}`, "")
+  version = codec.hex(sha256.sha256(content))
   approved = @proposal.approved_version == some(version)
   Preview { members, channels, terms: written, problems: @problems, approved, version }
 }
@@ -224,7 +226,7 @@ fn Draft.incoming_channels(self) -> List<ShownChannel> {
         shown.reason = some(:name_taken)
       } else {
         shown.reason = some(:guests_differ)
-        shown.guests = some(guests_in_just_one(namesake, channel, @plan.merged.members))
+        shown.guests = some(guests_in_just_one(namesake, channel, @plan))
       }
     }
 
@@ -244,12 +246,17 @@ fn Draft.show(self, workspace: Str, id: ChannelId, channel: Channel) -> ShownCha
   }
 }
 
-fn guests_in_just_one(ours: Channel, theirs: Channel, merged: Members) -> List<Person> {
+fn guests_in_just_one(ours: Channel, theirs: Channel, plan: Plan) -> List<Person> {
   proved require not ours.is_private and not theirs.is_private
 
-  ours.listed.union(theirs.listed)
-    .filter(person => ours.listed.has(person) != theirs.listed.has(person))
-    .filter(person => role_in(merged, person) is some(:guest))
+  ours.listed
+    .union(theirs.listed)
+    .union(plan.added.people)
+    .filter(
+      person => ours.listed.has(person)
+        != (theirs.listed.has(person) or plan.added.people.has(person))
+    )
+    .filter(person => role_in(plan.merged.members, person) is some(:guest))
     .keys()
     .sorted()
 }

@@ -44,6 +44,7 @@ pub data Written is Json {
   handles: Map<Person, Name> = Map(),
   names: Map<Text, Name> = Map(),
   joins: Map<Text, ChannelId> = Map(),
+  roles: Map<Person, ChosenRole> = Map(),
 }
 
 // The result is sorted, so that the order of the keys doesn't change a preview's version.
@@ -56,6 +57,7 @@ pub fn Written.terms(self) -> Terms {
     handles: Map.of_pairs(@handles.map((person, handle) => (copy person, copy handle)).sorted()),
     names: Map.of_pairs(@names.map((id, name) => (channel_id(id), copy name)).sorted()),
     joins: Map.of_pairs(@joins.map((id, into) => (channel_id(id), into)).sorted()),
+    roles: Map.of(@roles.keys().sorted(), person => (copy person, @roles[person])),
   }
 }
 
@@ -69,6 +71,7 @@ pub fn Terms.written(self) -> Written {
     handles: @handles,
     names: Map.of_pairs(@names.map((id, name) => (Text("{id}"), copy name))),
     joins: Map.of_pairs(@joins.map((id, into) => (Text("{id}"), into))),
+    roles: @roles,
   }
 }
 

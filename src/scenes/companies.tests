@@ -19,7 +19,8 @@ pub data Companies {
   leads: Int,
 }
 
-pub fn set_up() -> Companies {
+// `general` is the name of beta's channel that has gil.
+pub fn set_up(general: Str = "general") -> Companies {
   (ann, bo) = (found_workspace("acme", "ann"), found_workspace("beta", "bo"))
   (our_sam, sam) = (hire(ann, "acme", "sam"), sign_up("sam2"))
   (gus, dee) = (hire(ann, "acme", "gus", "guest"), hire(ann, "acme", "dee"))
@@ -39,7 +40,7 @@ pub fn set_up() -> Companies {
     our_general: create_channel(ann, "acme", "general"),
     engineering: create_channel(ann, "acme", "engineering"),
     our_leads: create_channel(our_sam, "acme", "leads", true),
-    general: create_channel(bo, "beta", "general", adding: ["gil"]),
+    general: create_channel(bo, "beta", general, adding: ["gil"]),
     eng: create_channel(bo, "beta", "eng"),
     leads: create_channel(sam, "beta", "leads", true),
   }
@@ -49,11 +50,13 @@ pub fn set_up() -> Companies {
   companies
 }
 
-// Returns the id of one of beta's people.
-pub fn Companies.person(self, handle: Str) -> Text {
-  page = @bo.get("/workspaces/beta/members")
-  column(page, "person")[column(page, "handle").find(handle) else panic("beta has no {handle}")]
+pub fn person_id(member: TestClient, workspace: Str, handle: Str) -> Text {
+  page = member.get("/workspaces/{workspace}/members")
+  column(page, "person")[column(page, "handle").find(handle) else panic("there's no {handle}")]
 }
+
+// Returns the id of one of beta's people.
+pub fn Companies.person(self, handle: Str) -> Text { person_id(@bo, "beta", handle) }
 
 // Beta's offer, under the caller's own workspace.
 pub fn preview(owner: TestClient, own: Str) -> Reply {
@@ -80,6 +83,7 @@ pub fn Companies.usual_terms(self) -> Text {
     .object("handles", json.object().put(@person("sam"), "sam-k"))
     .object("names", json.object().put("{@general}", "beta-general"))
     .object("joins", json.object().put("{@eng}", @engineering))
+    .object("roles", json.object())
     .finish()
 }
 

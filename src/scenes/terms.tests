@@ -23,7 +23,8 @@ test "the host's owner sets the first terms, and then both see the same and eith
       == ["beta/general beta-general chosen", "beta/eng engineering joins {both.engineering}"]
 
     expect set_terms(both.bo, "beta", no_terms).status() == 204
-    expect preview(both.ann, "acme").json_at("terms") == `{"handles":{},"names":{},"joins":{}}`
+    expect preview(both.ann, "acme").json_at("terms")
+      == `{"handles":{},"names":{},"joins":{},"roles":{}}`
     expect both.version() != shown.text_at("version")
   })
 }
