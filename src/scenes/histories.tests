@@ -181,25 +181,30 @@ fn Scene.set_terms(edit self, host: Space, incoming: Space) -> Choices {
     .items()
     .map(member => (Text(member.at("email").text()), Text(member.at("person").text())))
   by_email = Map.of_pairs(ids)
+  persons = @people.map(person => Text(by_email.get("{person.name}@example.com") else "nobody"))
 
   var choices = Choices {}
-  for _ in 0..24 {
+  for _ in 0..36 {
     var wanted = copy choices
     (theirs, ours) = (@pick(incoming.rooms)?.id else 0, @pick(host.rooms)?.id else 0)
-    match @rng.below(4) {
+    match @rng.below(6) {
       0 => wanted.handles[@rng.below(@people.size)] = @pick(handles_in(incoming.name)) else continue
       1 => wanted.names[theirs] =
         @pick(room_names_in(incoming.name) + ["help-{incoming.name}"]) else continue
+      2 | 3 => wanted.ranks[@rng.below(@people.size)] = @pick(ranks) else continue
       else => wanted.joins[theirs] = ours
     }
 
-    handles = Map.of_pairs(wanted.handles.map((who, handle) => {
-      (Text(by_email.get("{@people[who].name}@example.com") else "nobody"), copy handle)
-    }))
-
+    handles = Map.of_pairs(wanted.handles.map((who, handle) => (copy persons[who], copy handle)))
+    roles = Map.of_pairs(wanted.ranks.map((who, rank) => (copy persons[who], Text(rank.name))))
     names = Map.of_pairs(wanted.names.map((id, name) => (Text("{id}"), copy name)))
     joins = Map.of_pairs(wanted.joins.map((id, into) => (Text("{id}"), into)))
-    body = json.object().put("handles", handles).put("names", names).put("joins", joins).finish()
+    body = json.object()
+      .put("handles", handles)
+      .put("names", names)
+      .put("joins", joins)
+      .put("roles", roles)
+      .finish()
     reply = owner.put("{path}/terms", body)
     expect model.verdict(host, incoming, wanted)
       == if reply.status() == 409 { refusal(reply) } else { "{reply.status()}" }

@@ -59,8 +59,9 @@ fn settle(name: Str, ours: [Text], theirs: [Text], suffix: Str) -> Text {
 fn Space.handles(self) -> List<Text> { @seats.map((_, seat) => copy seat.handle) }
 fn Space.names(self) -> List<Text> { @rooms.map(room => copy room.name) }
 
-fn Space.guests_in(self, room: Room) -> List<Who> {
-  room.added.keys().filter(who => @rank(who) == :guest).sorted()
+// The merged workspace's guests who read that side's room.
+fn Space.guests_in(self, side: Space, room: Room) -> List<Who> {
+  @seats.keys().filter(who => @rank(who) == :guest and side.reads(who, room))
 }
 
 pub data Merge {
@@ -75,6 +76,7 @@ pub data Choices {
   handles: Map<Who, Text> = Map(),
   names: Map<Int, Text> = Map(),
   joins: Map<Int, Int> = Map(),
+  ranks: Map<Who, Rank> = Map(),
 }
 
 pub fn Space.public_room(self, id: Int) -> Room? {
@@ -84,6 +86,15 @@ pub fn Space.public_room(self, id: Int) -> Room? {
 // The status and the code that terms get, if at most one of their choices is bad.
 pub fn verdict(host: Space, incoming: Space, choices: Choices) -> Text {
   if choices.names.any((id, _) => choices.joins.has(id)) { return "400" }
+  usual = merge(host, incoming).merged
+  for who, rank in choices.ranks {
+    if not usual.seats.has(who) { return "404" }
+    if [host.owner(), incoming.owner()].has(who)
+        or not (Int(host.rank(who)) <= Int(rank) <= Int(usual.rank(who))) {
+      return "409 role_not_allowed"
+    }
+  }
+
   if choices.handles.any((who, _) => host.seats.has(who)) { return "409 host_member" }
   if choices.handles.any((who, _) => not incoming.seats.has(who)) { return "404" }
   for who, handle in choices.handles {
@@ -101,11 +112,11 @@ pub fn verdict(host: Space, incoming: Space, choices: Choices) -> Text {
     }
   }
 
-  merged = merge(host, incoming).merged
+  merged = merge(host, incoming, Choices { ranks: choices.ranks }).merged
   for id, into in choices.joins {
     theirs = incoming.public_room(id) else return "404"
     ours = host.public_room(into) else return "404"
-    if merged.guests_in(ours) != merged.guests_in(theirs) { return "409 guests_differ" }
+    if merged.guests_in(host, ours) != merged.guests_in(incoming, theirs) { return "409 guests_differ" }
   }
 
   "204"
@@ -125,13 +136,15 @@ pub fn merge(host: Space, incoming: Space, choices: Choices = Choices {}) -> Mer
     }
   }
 
+  for who, rank in choices.ranks { merged.seats[who].rank = rank }
+
   for room in incoming.rooms {
     twin = host.rooms.find_where(ours => {
       if choices.joins.get(room.id) is some(into) { return ours.id == into }
       ours.name == room.name
         and not choices.names.has(room.id)
         and not (ours.is_private or room.is_private)
-        and merged.guests_in(ours) == merged.guests_in(room)
+        and merged.guests_in(host, ours) == merged.guests_in(incoming, room)
     })
 
     if twin is some(at) {
@@ -140,7 +153,8 @@ pub fn merge(host: Space, incoming: Space, choices: Choices = Choices {}) -> Mer
     } else {
       avoided = incoming.names() + choices.names.values()
       name = choices.names.get(room.id) else settle(room.name, host.names(), avoided, incoming.name)
-      merged.rooms.push(Room { ..room, name })
+      added = Set.of(room.added.keys() + merged.guests_in(incoming, room))
+      merged.rooms.push(Room { ..room, name, added })
       moved_to[room.id] = room.id
     }
   }

@@ -2,10 +2,12 @@
 import sim
 import tasks
 import server/scenarios { Reply, TestClient, wait }
-import ./companies { accept_version, approve, no_terms, preview, refusal, set_terms, take_back }
+import ./companies {
+  accept_version, approve, choose, no_terms, preview, refusal, set_terms, set_up, take_back,
+}
 import ./steps {
   accept_invitation, accept_offer, add_member, channel_names, column, count_messages,
-  create_channel, found_workspace, hire, history, invite, offer, post, sign_up,
+  create_channel, found_workspace, hire, history, invite, offer, post, sign_up, try_create_channel,
   try_create_workspace, try_post, with_server,
 }
 
@@ -230,6 +232,31 @@ test "a reviewed merge that races a change is just what was agreed, or doesn't h
     } else {
       expect replies[0].status() == 200 and channel_names(ann, "acme") == ["engineering"]
       expect column(ann.get("/workspaces/acme/members"), "role") == ["owner", "admin", "guest"]
+    }
+  })
+}
+
+test "a merge that brings in a guest doesn't undo a promotion that it races, or lose a new channel" {
+  set_time_limit(10m)
+  (lead, is_promotion) = (each(-8, 0, 8, 12, 16, 24, 40, 200), each(true, false))
+  with_server(() => {
+    both = set_up("lobby")
+    version = both.agree_on(choose("roles", both.person("gus"), "guest"))
+    replies = stagger(
+      lead,
+      () => accept_version(both.ann, version),
+      () => if is_promotion {
+        both.ann.put("/workspaces/acme/members/gus/role", `{"role":"member"}`)
+      } else {
+        try_create_channel(both.bo, "beta", "news", false)
+      },
+    )
+
+    if was_saved(replies[1], if is_promotion { 204 } else { 201 }) {
+      expect refusal(replies[0]) == "409 stale"
+    } else {
+      expect replies[0].status() == 200 and column(both.gus.get("/workspaces"), "role") == ["guest"]
+      expect channel_names(both.gus, "acme") == ["eng", "lobby"]
     }
   })
 }
