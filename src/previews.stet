@@ -216,6 +216,7 @@ fn Draft.incoming_channels(self) -> List<ShownChannel> {
   claim shows_public(result, @incoming)
 
   by_name = Map.of_pairs(@host.channels.map((id, channel) => (Text(channel.name), id)))
+  new_guests = @new_guests_to_show(by_name)
   @incoming.channels.filter_map((id, channel) => {
     var shown = try @show(@proposal.incoming, id, channel)
     if shown.joins is none and by_name.get(channel.name) is some(namesake_id) {
@@ -226,7 +227,7 @@ fn Draft.incoming_channels(self) -> List<ShownChannel> {
         shown.reason = some(:name_taken)
       } else {
         shown.reason = some(:guests_differ)
-        shown.guests = some(guests_in_just_one(namesake, channel, @plan))
+        shown.guests = some(guests_in_just_one(namesake, channel, new_guests, @plan))
       }
     }
 
@@ -246,12 +247,24 @@ fn Draft.show(self, workspace: Str, id: ChannelId, channel: Channel) -> ShownCha
   }
 }
 
-fn guests_in_just_one(ours: Channel, theirs: Channel, plan: Plan) -> List<Person> {
+// Those who are brought in as guests are shown for every namesake that's kept apart. Some are left
+// out if that alone would pass the limit on places, since it could take gigabytes.
+fn Draft.new_guests_to_show(self, host_names: Map<Text, ChannelId>) -> Set<Person> {
+  namesakes = @plan.added.channels.count(id => host_names.has(@incoming.channels[id].name))
+  Set.of(@plan.added.people.keys().first_items(limits.listings_per_workspace / max(namesakes, 1)))
+}
+
+fn guests_in_just_one(
+  ours: Channel,
+  theirs: Channel,
+  new_guests: Set<Person>,
+  plan: Plan,
+) -> List<Person> {
   proved require not ours.is_private and not theirs.is_private
 
   ours.listed
     .union(theirs.listed)
-    .union(plan.added.people)
+    .union(new_guests)
     .filter(
       person => ours.listed.has(person)
         != (theirs.listed.has(person) or plan.added.people.has(person))

@@ -19,7 +19,7 @@ pub fn add_routes(edit router: http.Router<Text>) {
     group.change("PUT /workspaces/:workspace/merge-offers/:incoming/approval", approve)
     group.change("DELETE /workspaces/:workspace/merge-offers/:incoming/approval", take_back)
 
-    // There's room to choose the longest name for every member and every channel.
+    // There's room to choose every role, and the longest name for every member and every channel.
     group.with(http.Options { max_body: 4 << 20 }, large => {
       large.change("PUT /workspaces/:workspace/merge-offers/:incoming/terms", set_terms)
     })

@@ -133,7 +133,17 @@ def check_review(ann, bo):
         "handles": {person: f"{n:064}" for n, person in enumerate(people)},
         "names": {channel: f"{n:064}" for n, channel in enumerate(channels[:750])},
         "joins": dict.fromkeys(channels[750:], into),
+        "roles": {member["person"]: "member" for member in preview["members"] if member["role"] == "member"},
     }
+
+    # As guests, beta's staff would need 15 million places, and each would keep 1,500 namesakes apart.
+    guests = {person: "guest" for person in people if person in terms["roles"]}
+    expect(204, ann, "PUT", f"{OURS}/terms", {"roles": guests})
+    preview = while_posting(ann, bo, lambda: expect(200, bo, "GET", f"{THEIRS}/preview"))
+    assert preview["problems"] == [{"code": "full"}]
+    assert [len(channel["guests"]) for channel in preview["channels"][1500:]] == [200_000 // 1500] * 1500
+    assert expect(409, ann, "POST", f"{OURS}/accept", {"version": preview["version"]})["code"] == "problems"
+
     while_posting(ann, bo, lambda: expect(204, ann, "PUT", f"{OURS}/terms", terms))
     preview = expect(200, bo, "GET", f"{THEIRS}/preview")
     assert (preview["terms"], preview["problems"]) == (terms, [])
@@ -220,6 +230,33 @@ def check_full_workspace(ann, cy, each_side):
     expect(401, ann, "GET", "/workspaces")
 
 
+def check_new_guests(guests, channels):
+    """Brings in guests whose new places are just at the limit. It reuses the people that `fill` made."""
+    host, incoming = f"host{guests}", f"incoming{guests}"
+    di, ed = found_workspace(host, f"di{guests}"), found_workspace(incoming, f"ed{guests}")
+    sql(f"""
+        select id as workspace from workspace where name = '{incoming}' \\gset
+        insert into member select :workspace, md5('beta' || n), 'p' || n, 'member' from generate_series(1, {guests + 1}) n;
+        insert into channel (workspace_id, name, is_private)
+          select id, 'c' || n, false from workspace, generate_series(1, {channels}) n
+          where name in ('{host}', '{incoming}');
+        """)
+    ours, theirs = (f"/workspaces/{own}/merge-offers/{incoming}" for own in [host, incoming])
+    expect(204, ed, "PUT", f"/workspaces/{incoming}/merge-offer", {"host": host})
+    members = expect(200, di, "GET", f"{ours}/preview")["members"]
+    people = [member["person"] for member in members if member["role"] == "member"]
+    expect(204, di, "PUT", f"{ours}/terms", {"roles": dict.fromkeys(people, "guest")})
+    assert expect(200, ed, "GET", f"{theirs}/preview")["problems"] == [{"code": "full"}]
+
+    expect(204, di, "PUT", f"{ours}/terms", {"roles": dict.fromkeys(people[1:], "guest")})
+    preview = expect(200, ed, "GET", f"{theirs}/preview")
+    assert [channel["guests"] for channel in preview["channels"][channels:]] == [sorted(people[1:])] * channels
+    expect(204, ed, "PUT", f"{theirs}/approval", {"version": preview["version"]})
+    expect(200, di, "POST", f"{ours}/accept", {"version": preview["version"]})
+    assert sql(f"""select count(*) from listing join channel on channel.id = channel_id
+                   join workspace on workspace.id = workspace_id where workspace.name = '{host}'""") == "200000"
+
+
 def main():
     settings = dict(os.environ, SMTP="log", MAIL_FROM="chat@example.com")
     with open("server.log", "w") as log:
@@ -233,6 +270,8 @@ def main():
         each_side = MESSAGES + int(sql("select count(*) from message where body = 'meanwhile'")) // 2
         check_merge(ann, bo, cy, each_side)
         check_full_workspace(ann, cy, each_side)
+        check_new_guests(guests=80, channels=2500)
+        check_new_guests(guests=8000, channels=25)
     finally:
         server.terminate()
         server.wait()

@@ -116,7 +116,9 @@ pub fn verdict(host: Space, incoming: Space, choices: Choices) -> Text {
   for id, into in choices.joins {
     theirs = incoming.public_room(id) else return "404"
     ours = host.public_room(into) else return "404"
-    if merged.guests_in(host, ours) != merged.guests_in(incoming, theirs) { return "409 guests_differ" }
+    if merged.guests_in(host, ours) != merged.guests_in(incoming, theirs) {
+      return "409 guests_differ"
+    }
   }
 
   "204"
