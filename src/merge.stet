@@ -283,13 +283,19 @@ pub fn Guests.after_merge(
   Guests { all, lowered: all.filter(person => may_read(role_in(incoming, person), false, false)) }
 }
 
-// Says whether each guest reads both of these public channels, or neither.
-pub fn Guests.are_same_in(self, ours: Channel, theirs: Channel) -> Bool {
-  ours.listed.has_all(@lowered)
-    and theirs.listed.all(person => ours.listed.has(person) or not @all.has(person))
-    and ours.listed.all(
-      person => theirs.listed.has(person) or @lowered.has(person) or not @all.has(person)
-    )
+// Those of the guests who read a public channel. Two can be joined only if theirs are equal.
+pub data Audience { has_all_lowered: Bool, others: Set<Person> }
+
+pub fn Guests.in_host(self, ours: Channel) -> Audience {
+  Audience { has_all_lowered: ours.listed.has_all(@lowered), others: @others_in(ours) }
+}
+
+pub fn Guests.in_incoming(self, theirs: Channel) -> Audience {
+  Audience { has_all_lowered: true, others: @others_in(theirs) }
+}
+
+fn Guests.others_in(self, channel: Channel) -> Set<Person> {
+  channel.listed.filter(person => @all.has(person) and not @lowered.has(person))
 }
 
 // Joining shows each channel's past to the other's readers. So both have to be public, and every
@@ -298,7 +304,7 @@ fn can_join(ours: Channel, theirs: Channel, guests: Guests) -> Bool {
   ours.name == theirs.name
     and not ours.is_private
     and not theirs.is_private
-    and guests.are_same_in(ours, theirs)
+    and guests.in_host(ours) == guests.in_incoming(theirs)
 }
 
 fn find_joins(

@@ -2,8 +2,8 @@
 import error
 import json { Json }
 import ./merge {
-  ChannelId, Channels, Guests, Members, Person, Workspace, handles_of, has_handle, has_name,
-  names_of, role_in,
+  Audience, ChannelId, Channels, Guests, Members, Person, Workspace, handles_of, has_handle,
+  has_name, names_of, role_in,
 }
 import ./names { Name }
 import ./roles { Role, merged_role }
@@ -298,6 +298,7 @@ fn sift_joins(
   }
 
   guests = Guests.after_merge(host.members, incoming.members, roles)
+  var audiences = Map<ChannelId, Audience>()  // since thousands may join one large channel
   var kept = Map<ChannelId, ChannelId>()
   for id, into in wanted {
     invariant joins_fit(kept, host, incoming)
@@ -313,7 +314,11 @@ fn sift_joins(
 
     if not is_public(incoming.channels, id) or not is_public(host.channels, into) {
       problems.push(Problem { code: :not_found, channel: id })
-    } else if not guests.are_same_in(host.channels[into], incoming.channels[id]) {
+      continue
+    }
+
+    if not audiences.has(into) { audiences[into] = guests.in_host(host.channels[into]) }
+    if audiences[into] != guests.in_incoming(incoming.channels[id]) {
       problems.push(Problem { code: :guests_differ, channel: id })
     } else {
       kept[id] = into

@@ -257,6 +257,29 @@ def check_new_guests(guests, channels):
                    join workspace on workspace.id = workspace_id where workspace.name = '{host}'""") == "200000"
 
 
+def check_joins_with_new_guests():
+    """Joins 5,000 channels to one whose 19,998 guests are all the incoming workspace's members."""
+    di, ed = found_workspace("hall", "di"), found_workspace("rooms", "ed")
+    sql("""
+        select id as hall from workspace where name = 'hall' \\gset
+        select id as rooms from workspace where name = 'rooms' \\gset
+        insert into member select :hall, md5(side || n), side || n, 'guest'
+          from unnest(array['acme', 'beta']) side, generate_series(1, 9999) n;
+        insert into member select :rooms, person_id, handle, 'member' from member where workspace_id = :hall and role = 'guest';
+        insert into channel (workspace_id, name, is_private) values (:hall, 'all', false) returning id as target \\gset
+        insert into listing select :target, person_id from member where workspace_id = :hall and role = 'guest';
+        insert into channel (workspace_id, name, is_private) select :rooms, 'c' || n, false from generate_series(1, 5000) n;
+        """)
+    offer = "/workspaces/hall/merge-offers/rooms"
+    expect(204, ed, "PUT", "/workspaces/rooms/merge-offer", {"host": "hall"})
+    preview = expect(200, di, "GET", f"{offer}/preview")
+    into, *channels = [channel["id"] for channel in preview["channels"]]
+    roles = {member["person"]: "guest" for member in preview["members"] if member["role"] == "member"}
+    expect(204, di, "PUT", f"{offer}/terms", {"roles": roles, "joins": dict.fromkeys(channels, into)})
+    preview = expect(200, di, "GET", f"{offer}/preview")
+    assert ([channel["joins"] for channel in preview["channels"][1:]], preview["problems"]) == ([into] * 5000, [])
+
+
 def main():
     settings = dict(os.environ, SMTP="log", MAIL_FROM="chat@example.com")
     with open("server.log", "w") as log:
@@ -272,6 +295,7 @@ def main():
         check_full_workspace(ann, cy, each_side)
         check_new_guests(guests=80, channels=2500)
         check_new_guests(guests=8000, channels=25)
+        check_joins_with_new_guests()
     finally:
         server.terminate()
         server.wait()
