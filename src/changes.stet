@@ -63,7 +63,7 @@ fn member_records(
   plan: Plan,
 ) -> List<MemberRecord> {
   // It has each person's own new handle and role, and lists them in no channel that they weren't
-  // in.
+  // in, unless the plan adds them.
   claim every saved in result {
     plan.merged.members.get(saved.person_id) is some(member)
       and saved.handle == member.handle
@@ -72,7 +72,9 @@ fn member_records(
 
   claim every saved in result {
     every id in saved.listed_in {
-      is_listed(host, saved.person_id, id) or is_listed(incoming, saved.person_id, id)
+      is_listed(host, saved.person_id, id)
+        or is_listed(incoming, saved.person_id, id)
+        or (plan.added.people.has(saved.person_id) and plan.added.channels.has(id))
     }
   }
 

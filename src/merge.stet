@@ -2,7 +2,7 @@
 // Nothing here touches the database.
 import ./names { Name, Namer }
 import ./roles { Role, may_read, merged_role }
-import ./terms { ChosenRole, Terms, fit, handles_fit, names_fit }
+import ./terms { ChosenRole, Terms, agreed_role, fit, handles_fit, names_fit, roles_fit }
 
 // An account's id. Each stands for one verified email address, so members match if this does.
 pub type Person = Text
@@ -94,16 +94,43 @@ spec fn is_fair(role_now: Role?, is_private: Bool, could: Bool, can: Bool) -> Bo
   if is_private or role_now is some(:guest) { can == could } else { can or not could }
 }
 
-// A channel of `side` has become `after`. If it's private, the same people read it. A guest reads
-// it only if they did before, and nobody loses it.
-spec fn keeps_access(side: Members, before: Channel, merged: Members, after: Channel) -> Bool {
-  every person: Person {
+// Whether they've been added to that channel of the merged workspace.
+pub spec fn Plan.lists(self, id: ChannelId, person: Person) -> Bool {
+  @merged.channels.get(id) is some(channel)
+    and (channel.listed.has(person) or (@added.channels.has(id) and @added.people.has(person)))
+}
+
+// A channel of `side` has become the plan's channel `id`. If it's private, the same people read it.
+// A guest reads it only if they did before, and nobody loses it.
+spec fn keeps_access(side: Members, before: Channel, plan: Plan, id: ChannelId) -> Bool {
+  plan.merged.channels.get(id) is some(after) and every person: Person {
     is_fair(
-      role_in(merged, person),
+      role_in(plan.merged.members, person),
       before.is_private,
       reads(side, person, before),
-      reads(merged, person, after),
+      may_read(role_in(plan.merged.members, person), after.is_private, plan.lists(id, person)),
     )
+  }
+}
+
+spec fn is_fair_role(in_host: Role?, in_incoming: Role?, role_now: Role) -> Bool {
+  usual = merged_role(in_host, in_incoming)
+  if in_host is some(:owner) or in_incoming is some(:owner) or role_now == :former {
+    role_now == usual
+  } else {
+    Int(in_host else :former) <= Int(role_now) <= Int(usual)
+  }
+}
+
+pub spec fn is_full_member(members: Members, person: Person) -> Bool {
+  role_in(members, person) is some(:member) | some(:admin) | some(:owner)
+}
+
+spec fn are_guests_of(guests: Guests, incoming: Members, merged: Members) -> Bool {
+  every person: Person {
+    guests.all.has(person) == (role_in(merged, person) is some(:guest))
+      and guests.lowered.has(person)
+        == (guests.all.has(person) and is_full_member(incoming, person))
   }
 }
 
@@ -113,9 +140,13 @@ spec fn belong_together(ours: Channel, theirs: Channel, guests: Guests) -> Bool 
   ours.name == theirs.name
     and not ours.is_private
     and not theirs.is_private
-    and every person in guests.all {
-      ours.listed.has(person) == (theirs.listed.has(person) or guests.lowered.has(person))
-    }
+    and have_same_guests(ours, theirs, guests)
+}
+
+spec fn have_same_guests(ours: Channel, theirs: Channel, guests: Guests) -> Bool {
+  every person in guests.all {
+    ours.listed.has(person) == (theirs.listed.has(person) or guests.lowered.has(person))
+  }
 }
 
 spec fn is_automatic(chosen: Terms, id: ChannelId) -> Bool {
@@ -133,8 +164,29 @@ pub fn Plan.destination(self, id: ChannelId) -> ChannelId { @joined.get(id) else
 
 // Returns the workspace that's saved. Only call it for a plan that's within the limits.
 pub fn Plan.outcome(self) -> Workspace {
+  claim identical(result.members, @merged.members)
+  claim every id: ChannelId { result.channels.has(id) == @merged.channels.has(id) }
+  claim every id, channel in result.channels {
+    every person: Person { channel.listed.has(person) == @lists(id, person) }
+  }
+
   var outcome = copy @merged
-  for id in @added.channels { outcome.channels[id].listed.add_all(@added.people) }
+  for id in @added.channels {
+    invariant every other: ChannelId { outcome.channels.has(other) == @merged.channels.has(other) }
+    invariant every other, channel in outcome.channels {
+      every person: Person {
+        channel.listed.has(person)
+          == if _rest.has(other) {
+            @merged.channels[other].listed.has(person)
+          } else {
+            @lists(other, person)
+          }
+      }
+    }
+
+    outcome.channels[id].listed.add_all(@added.people)
+  }
+
   outcome
 }
 
@@ -159,14 +211,19 @@ pub fn plan(host: Workspace, incoming: Workspace, chosen: Terms, suffix: Str) ->
   require host.lists_only_members() and incoming.lists_only_members()
   require every id, _ in incoming.channels { not host.channels.has(id) }
 
-  claim every id, channel in host.channels {
-    result.merged.channels.get(id) is some(after)
-      and keeps_access(host.members, channel, result.merged.members, after)
-  }
+  claim every id, channel in host.channels { keeps_access(host.members, channel, result, id) }
 
   claim every id, channel in incoming.channels {
-    result.merged.channels.get(result.destination(id)) is some(after)
-      and keeps_access(incoming.members, channel, result.merged.members, after)
+    keeps_access(incoming.members, channel, result, result.destination(id))
+  }
+
+  claim every person, member in result.merged.members {
+    member.role == agreed_role(chosen.roles, host.members, incoming.members, person)
+  }
+
+  // No terms raise anyone, lower what they are in the host, remove them or apply to an owner.
+  claim every person, member in result.merged.members {
+    is_fair_role(role_in(host.members, person), role_in(incoming.members, person), member.role)
   }
 
   // Every channel comes from one of those, and no private one is joined.
@@ -179,6 +236,7 @@ pub fn plan(host: Workspace, incoming: Workspace, chosen: Terms, suffix: Str) ->
   }
 
   spec its_guests = Guests.after_merge(host.members, incoming.members, chosen.roles)
+  claim are_guests_of(its_guests, incoming.members, result.merged.members)
 
   // Two channels are joined exactly when that was chosen, or nothing was and they belong together.
   claim every id, into in chosen.joins { result.joined.get(id) == some(into) }
@@ -246,22 +304,41 @@ pub fn plan(host: Workspace, incoming: Workspace, chosen: Terms, suffix: Str) ->
 
   members = merge_members(host.members, incoming.members, chosen.handles, chosen.roles, suffix)
   guests = Guests.after_merge(host.members, incoming.members, chosen.roles)
+  prove are_guests_of(guests, incoming.members, members)
   joined = find_joins(host.channels, incoming.channels, chosen, guests)
+  prove every id, into in joined {
+    have_same_guests(host.channels[into], incoming.channels[id], guests)
+  }
+
   channels = merge_channels(host.channels, incoming.channels, joined, chosen.names, suffix)
 
   // A channel is only joined to one that those guests are in already.
-  apart = Set.of(incoming.channels.keys())
-    .filter(id => not incoming.channels[id].is_private and not joined.has(id))
-  added = Places { people: guests.lowered, channels: apart }
+  added = Places { people: guests.lowered, channels: public_and_apart(incoming.channels, joined) }
   Plan { merged: Workspace { members, channels }, added, joined }
+}
+
+fn public_and_apart(incoming: Channels, joined: Map<ChannelId, ChannelId>) -> Set<ChannelId> {
+  claim every id: ChannelId {
+    result.has(id)
+      == (incoming.get(id) is some(channel) and not channel.is_private and not joined.has(id))
+  }
+
+  var ids = Set<ChannelId>()
+  for id, channel in incoming {
+    if not channel.is_private and not joined.has(id) { ids.add(id) }
+  }
+
+  ids
 }
 
 fn role_after(
   host: Members,
   incoming: Members,
   chosen: Map<Person, ChosenRole>,
-  person: Str,
+  person: Person,
 ) -> Role {
+  claim result == agreed_role(chosen, host, incoming, person)
+
   if chosen.get(person) is some(role) { return role }
   merged_role(role_in(host, person), role_in(incoming, person))
 }
@@ -277,34 +354,68 @@ pub fn Guests.after_merge(
   incoming: Members,
   chosen: Map<Person, ChosenRole>,
 ) -> Guests {
-  all = Set.of(host.keys())
-    .union(Set.of(incoming.keys()))
-    .filter(person => role_after(host, incoming, chosen, person) == :guest)
+  proved require roles_fit(chosen, host, incoming)
+
+  claim every person: Person {
+    result.all.has(person) == (agreed_role(chosen, host, incoming, person) == :guest)
+  }
+
+  claim every person: Person {
+    result.lowered.has(person) == (result.all.has(person) and is_full_member(incoming, person))
+  }
+
+  var all = Set<Person>()
+  for person, _ in host {
+    if role_after(host, incoming, chosen, person) == :guest { all.add(person) }
+  }
+
+  for person, _ in incoming {
+    if role_after(host, incoming, chosen, person) == :guest { all.add(person) }
+  }
+
   Guests { all, lowered: all.filter(person => may_read(role_in(incoming, person), false, false)) }
 }
 
-// Those of the guests who read a public channel. Two can be joined only if theirs are equal.
+// Those of the guests who read one of the host's public channels.
 pub data Audience { has_all_lowered: Bool, others: Set<Person> }
 
+pub spec fn is_audience(audience: Audience, guests: Guests, ours: Channel) -> Bool {
+  audience.has_all_lowered == (every person in guests.lowered { ours.listed.has(person) })
+    and every person: Person {
+      audience.others.has(person)
+        == (ours.listed.has(person) and guests.all.has(person) and not guests.lowered.has(person))
+    }
+}
+
 pub fn Guests.in_host(self, ours: Channel) -> Audience {
-  Audience { has_all_lowered: ours.listed.has_all(@lowered), others: @others_in(ours) }
+  claim is_audience(result, self, ours)
+
+  Audience {
+    has_all_lowered: ours.listed.has_all(@lowered),
+    others: ours.listed.filter(person => @is_other(person)),
+  }
 }
 
-pub fn Guests.in_incoming(self, theirs: Channel) -> Audience {
-  Audience { has_all_lowered: true, others: @others_in(theirs) }
+// Says whether just those guests read an incoming public channel.
+pub fn Guests.are_same_in(self, audience: Audience, theirs: Channel) -> Bool {
+  audience.has_all_lowered
+    and audience.others.all(person => theirs.listed.has(person))
+    and theirs.listed.all(person => audience.others.has(person) or not @is_other(person))
 }
 
-fn Guests.others_in(self, channel: Channel) -> Set<Person> {
-  channel.listed.filter(person => @all.has(person) and not @lowered.has(person))
-}
+fn Guests.is_other(self, person: Str) -> Bool { @all.has(person) and not @lowered.has(person) }
 
 // Joining shows each channel's past to the other's readers. So both have to be public, and every
 // guest has to be in both or in neither.
 fn can_join(ours: Channel, theirs: Channel, guests: Guests) -> Bool {
+  proved require every person in guests.lowered { guests.all.has(person) }
+
+  claim result == belong_together(ours, theirs, guests)
+
   ours.name == theirs.name
     and not ours.is_private
     and not theirs.is_private
-    and guests.in_host(ours) == guests.in_incoming(theirs)
+    and guests.are_same_in(guests.in_host(ours), theirs)
 }
 
 fn find_joins(
@@ -313,6 +424,8 @@ fn find_joins(
   chosen: Terms,
   guests: Guests,
 ) -> Map<ChannelId, ChannelId> {
+  proved require every person in guests.lowered { guests.all.has(person) }
+
   claim every id, into in chosen.joins { result.get(id) == some(into) }
   claim every id, into in result {
     chosen.joins.has(id)
@@ -459,15 +572,14 @@ fn merge_members(
   suffix: Str,
 ) -> Members {
   proved require handles_fit(chosen, host, incoming)
+  proved require roles_fit(roles, host, incoming)
 
   // Everyone is still there, and nobody else is.
   claim every person: Person {
     result.has(person) == (host.has(person) or incoming.has(person))
   }
 
-  claim every person, member in result {
-    member.role == merged_role(role_in(host, person), role_in(incoming, person))
-  }
+  claim every person, member in result { member.role == agreed_role(roles, host, incoming, person) }
 
   // The host's members keep their handles, and nobody comes to share one.
   claim every person, member in host { result[person].handle == member.handle }
@@ -494,10 +606,7 @@ fn merge_members(
 
     invariant every other, _ in incoming { _rest.has(other) or merged.has(other) }
     invariant every other, placed in merged {
-      placed.role == merged_role(
-        role_in(host, other),
-        if _rest.has(other) { none } else { role_in(incoming, other) },
-      )
+      _rest.has(other) or placed.role == agreed_role(roles, host, incoming, other)
     }
 
     invariant if has_distinct_handles(incoming) {

@@ -3,7 +3,7 @@ import error
 import json { Json }
 import ./merge {
   Audience, ChannelId, Channels, Guests, Members, Person, Workspace, handles_of, has_handle,
-  has_name, names_of, role_in,
+  has_name, is_audience, is_full_member, names_of, role_in,
 }
 import ./names { Name }
 import ./roles { Role, merged_role }
@@ -77,6 +77,27 @@ pub fn Terms.written(self) -> Written {
 
 // ## The rules for a choice
 
+// The role that someone has afterward.
+pub spec fn agreed_role(
+  roles: Map<Person, ChosenRole>,
+  host: Members,
+  incoming: Members,
+  person: Person,
+) -> Role {
+  if roles.has(person) {
+    roles[person]
+  } else {
+    merged_role(role_in(host, person), role_in(incoming, person))
+  }
+}
+
+spec fn may_have_role(in_host: Role?, in_incoming: Role?, role: Role) -> Bool {
+  (in_host is not none or in_incoming is not none)
+    and in_host is not some(:owner)
+    and in_incoming is not some(:owner)
+    and Int(in_host else :former) <= Int(role) <= Int(merged_role(in_host, in_incoming))
+}
+
 spec fn may_have_handle(host: Members, incoming: Members, person: Person, handle: Text) -> Bool {
   incoming.get(person) is some(member)
     and not host.has(person)
@@ -91,16 +112,29 @@ spec fn may_have_name(host: Channels, incoming: Channels, id: ChannelId, name: T
     and (channel.name == name or not has_name(incoming, name))
 }
 
-spec fn may_join(host: Workspace, incoming: Workspace, id: ChannelId, into: ChannelId) -> Bool {
+spec fn may_join(
+  roles: Map<Person, ChosenRole>,
+  host: Workspace,
+  incoming: Workspace,
+  id: ChannelId,
+  into: ChannelId,
+) -> Bool {
   incoming.channels.get(id) is some(theirs)
     and host.channels.get(into) is some(ours)
     and not theirs.is_private
     and not ours.is_private
     and every person: Person {
-      if merged_role(role_in(host.members, person), role_in(incoming.members, person)) == :guest {
-        ours.listed.has(person) == theirs.listed.has(person)
+      if agreed_role(roles, host.members, incoming.members, person) == :guest {
+        ours.listed.has(person)
+          == (theirs.listed.has(person) or is_full_member(incoming.members, person))
       }
     }
+}
+
+pub spec fn roles_fit(roles: Map<Person, ChosenRole>, host: Members, incoming: Members) -> Bool {
+  every person, role in roles {
+    may_have_role(role_in(host, person), role_in(incoming, person), role)
+  }
 }
 
 pub spec fn handles_fit(handles: Map<Person, Name>, host: Members, incoming: Members) -> Bool {
@@ -117,20 +151,27 @@ pub spec fn names_fit(names: Map<ChannelId, Name>, host: Channels, incoming: Cha
   }
 }
 
-spec fn joins_fit(joins: Map<ChannelId, ChannelId>, host: Workspace, incoming: Workspace) -> Bool {
-  every id, into in joins { may_join(host, incoming, id, into) }
+spec fn joins_fit(
+  joins: Map<ChannelId, ChannelId>,
+  roles: Map<Person, ChosenRole>,
+  host: Workspace,
+  incoming: Workspace,
+) -> Bool {
+  every id, into in joins { may_join(roles, host, incoming, id, into) }
 }
 
 pub spec fn fit(terms: Terms, host: Workspace, incoming: Workspace) -> Bool {
   handles_fit(terms.handles, host.members, incoming.members)
     and names_fit(terms.names, host.channels, incoming.channels)
-    and joins_fit(terms.joins, host, incoming)
+    and joins_fit(terms.joins, terms.roles, host, incoming)
+    and roles_fit(terms.roles, host.members, incoming.members)
 }
 
 pub spec fn has_choices_of(terms: Terms, other: Terms) -> Bool {
   (every person, handle in other.handles { terms.handles.get(person) == some(handle) })
     and (every id, name in other.names { terms.names.get(id) == some(name) })
     and (every id, into in other.joins { terms.joins.get(id) == some(into) })
+    and (every person, role in other.roles { terms.roles.get(person) == some(role) })
 }
 
 // ## Applying them
@@ -158,8 +199,24 @@ fn sift_roles(
   incoming: Members,
   edit problems: List<Problem>,
 ) -> Map<Person, ChosenRole> {
+  claim roles_fit(result, host, incoming)
+  claim every person, role in result { wanted.get(person) == some(role) }
+  claim problems.size >= (old problems).size
+  claim if roles_fit(wanted, host, incoming) { problems.size == (old problems).size }
+  claim if problems.size == (old problems).size {
+    every person, _ in wanted { result.has(person) }
+  }
+
   var kept = Map<Person, ChosenRole>()
   for person, role in wanted {
+    invariant roles_fit(kept, host, incoming)
+    invariant every other, choice in kept { wanted.get(other) == some(choice) }
+    invariant problems.size >= (old problems).size
+    invariant if roles_fit(wanted, host, incoming) { problems.size == (old problems).size }
+    invariant if problems.size == (old problems).size {
+      every other, _ in wanted { _rest.has(other) or kept.has(other) }
+    }
+
     if not host.has(person) and not incoming.has(person) {
       problems.push(Problem { code: :not_found, person })
     } else if not is_allowed(role, role_in(host, person), role_in(incoming, person)) {
@@ -289,10 +346,12 @@ fn sift_joins(
   incoming: Workspace,
   edit problems: List<Problem>,
 ) -> Map<ChannelId, ChannelId> {
-  claim joins_fit(result, host, incoming)
+  proved require roles_fit(roles, host.members, incoming.members)
+
+  claim joins_fit(result, roles, host, incoming)
   claim every id, into in result { wanted.get(id) == some(into) }
   claim problems.size >= (old problems).size
-  claim if joins_fit(wanted, host, incoming) { problems.size == (old problems).size }
+  claim if joins_fit(wanted, roles, host, incoming) { problems.size == (old problems).size }
   claim if problems.size == (old problems).size {
     every id, _ in wanted { result.has(id) }
   }
@@ -301,13 +360,17 @@ fn sift_joins(
   var audiences = Map<ChannelId, Audience>()  // since thousands may join one large channel
   var kept = Map<ChannelId, ChannelId>()
   for id, into in wanted {
-    invariant joins_fit(kept, host, incoming)
+    invariant every target, audience in audiences {
+      host.channels.get(target) is some(ours) and is_audience(audience, guests, ours)
+    }
+
+    invariant joins_fit(kept, roles, host, incoming)
     invariant every other, choice in kept {
       wanted.get(other) == some(choice) and not _rest.has(other)
     }
 
     invariant problems.size >= (old problems).size
-    invariant if joins_fit(wanted, host, incoming) { problems.size == (old problems).size }
+    invariant if joins_fit(wanted, roles, host, incoming) { problems.size == (old problems).size }
     invariant if problems.size == (old problems).size {
       every other, _ in wanted { _rest.has(other) or kept.has(other) }
     }
@@ -318,7 +381,7 @@ fn sift_joins(
     }
 
     if not audiences.has(into) { audiences[into] = guests.in_host(host.channels[into]) }
-    if audiences[into] != guests.in_incoming(incoming.channels[id]) {
+    if not guests.are_same_in(audiences[into], incoming.channels[id]) {
       problems.push(Problem { code: :guests_differ, channel: id })
     } else {
       kept[id] = into
