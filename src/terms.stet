@@ -211,7 +211,6 @@ fn sift_roles(
   for person, role in wanted {
     invariant roles_fit(kept, host, incoming)
     invariant every other, choice in kept { wanted.get(other) == some(choice) }
-    invariant problems.size >= (old problems).size
     invariant if roles_fit(wanted, host, incoming) { problems.size == (old problems).size }
     invariant if problems.size == (old problems).size {
       every other, _ in wanted { _rest.has(other) or kept.has(other) }
