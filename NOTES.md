@@ -77,8 +77,6 @@ None.
   other bad choice. Terms aren't refused because the merge would be `full`.
 - Terms and approvals aren't rationed beyond the usual rate of writes, though dozens at once at the
   largest size could slow a server.
-- Someone who is brought in as a guest counts as a guest of every public incoming channel. So each of
-  those joins only a channel that they're in already, and their new places count toward the limit.
 - No role can be chosen for someone who would stay removed, since any is above `former`.
 - A choice that has gone bad stays in `terms`, reserves no name, and counts again if it comes good.
 - A version depends only on what the preview shows. So if a change is undone, the old version is

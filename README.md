@@ -5,8 +5,8 @@ A team messaging service, on Postgres, that can fold one workspace (the *incomin
 
 The incoming workspace's owner offers, and the host's owner accepts. Then, in one transaction:
 - **Members** with the same verified email address become one, with the host's handle and the higher
-  role. The incoming owner becomes an admin. A newcomer whose handle is taken gets a new one, so
-  beta's `sam` becomes `sam-beta`, or else `sam-beta-2`.
+  role, unless the terms lower it. The incoming owner becomes an admin. A newcomer whose handle is taken
+  gets a new one, so beta's `sam` becomes `sam-beta`, or else `sam-beta-2`.
 - **Channels** with the same name are joined if both are public and have the same guests. Otherwise
   the incoming one is renamed in the same way.
 - **Messages** move with their pins and mentions, and are shown with everyone's new handles.
@@ -93,21 +93,35 @@ Each reaches the offer under their own workspace.
 |-|-|
 | `members` | Everyone on either side, with `person`, `email`, `was`, their `handle` and `role` afterward, and `flags`: `renamed` if a handle of theirs goes, `returns` if one side removed them and they'll be in, and `guest_promoted` if either side's guest will be a full member |
 | `channels` | Every public channel, with `id`, `workspace`, `name`, `new_name`, and the id that it `joins`, or null. An incoming one that joins nothing despite a host namesake has a `reason`: `chosen`, `name_taken` if the namesake is private, or `guests_differ`, with the `person` of each guest who is in only one as `guests` |
-| `terms` | As they were set, or null until then |
+| `terms` | As they were set, with `{}` for a part that was left out, or null until then |
 | `problems` | Each choice that has gone bad, as its `code` and its `person` or `channel`. It's previewed as if it weren't made. Passing a limit is the problem `full` |
 | `version` | A text that changes whenever those four do, and not for talk, pins or a private channel's readers |
 | `approved` | Whether the incoming owner has approved this version |
 
-**Terms.** Each part is optional, and whatever isn't chosen is decided as usual, avoiding the chosen names.
-Private channels never appear, and nothing can be chosen for them. Refused terms change nothing:
+**Terms** have `handles`, `names`, `joins` and `roles`. Each part is optional, and whatever isn't chosen is
+decided as usual, avoiding the chosen names. Private channels never appear, and nothing can be chosen for
+them. Refused terms change nothing:
 
 | Terms get | For |
 |-|-|
-| 400 | A malformed name, or a channel in both `names` and `joins` |
+| 400 | A malformed name, a role other than `guest`, `member` or `admin`, or a channel in both `names` and `joins` |
 | 404 | An unknown person, or a channel that's unknown, private or on the wrong side |
+| 409 `role_not_allowed` | A role above the one that the merge would give, or below the one in the host, or any for either owner. It comes ahead of the other 409s |
 | 409 `host_member` | A handle for someone whom the host has or had |
 | 409 `name_taken` | A handle or a name that's another's on either side, or is chosen twice |
 | 409 `guests_differ` | A join of channels that wouldn't have the same guests. Several may join one |
+
+**Roles** bring someone in at a lower role, and the preview and their report go by it. Choosing the one
+that they'd get anyway is fine.
+
+    ann /workspaces/acme/merge-offers/beta/terms -X PUT --json '{"roles": {"'$SAM'": "guest"}}'
+
+Someone who is brought in as a guest keeps the channels that they read just before the merge. They count
+as added to each, and can be taken out afterward as any guest can. So:
+- They're a guest of every public incoming channel, and each of those joins only a channel that they're in
+  already. Here the two `general`s stay apart, or sam would be shown acme's.
+- Their places count toward the limit, and can make the merge `full`. If their places in namesakes alone
+  would pass it, the preview's `guests` names only some of them.
 
 **Agreeing.** An approval, or an acceptance with a `version`, gets 409 `stale` if that isn't current, or
 else 409 `problems` if there are any. Once terms are set or a review was asked for, an acceptance needs a
@@ -139,7 +153,7 @@ Whatever a caller can't see gets 404.
 | `GET ~/message-count` | | Admins |
 | `PUT`, `DELETE ~/merge-offer` | `host`, `review` | The incoming owner |
 | `GET ~/merge-offers` | | Either owner |
-| `GET O/preview`, `PUT O/terms` | `handles`, `names`, `joins` | Either owner |
+| `GET O/preview`, `PUT O/terms` | `handles`, `names`, `joins`, `roles` | Either owner |
 | `PUT`, `DELETE O/approval` | `version` | The incoming owner |
 | `POST O/accept`, `DELETE O` | `version` | The host's owner |
 | `GET /merges`, `GET /merges/:id` | | Everyone, for what changed for them |
@@ -176,7 +190,9 @@ hands the proved code the right rows, and uses its answer.
 - The merged workspace has the sum of both message counts.
 - Everyone from either side is still there, and nobody else. Nobody ranks higher than they did on
   one of the sides, and only the host's owner is an owner. The incoming owner becomes an admin,
-  unless they own the host too, and nobody else loses rank.
+  unless they own the host too, and nobody else loses rank unless a role was chosen for them.
+- Someone whose role was chosen has just that role. It's never above the one that they'd otherwise get,
+  or below the one that they have in the host.
 - Nothing of the host's is renamed. A newcomer's handle, or the name of an incoming channel that
   isn't joined, is the chosen one. With no choice, it's kept unless the host has it, and a new one is
   one that neither side had. No two members or channels come to share a name. How a new name is spelled
@@ -216,9 +232,9 @@ channels takes two lists, which are proved to give that rule's answers. The stat
 tested against the rule, for every role and kind of channel.
 
 **Reports** (src/changes.stet). Any handle, role, channel name or privacy that a merge records as its
-outcome is the planned one, and its record lists nobody in a channel that they hadn't been added to.
-A report leaves out each private channel, and each channel of a guest's, that the record doesn't list
-them in. That the record is complete, and all else that a report says, are only tested.
+outcome is the planned one, and its record lists nobody in a channel that they hadn't been added to,
+before or by the plan. A report leaves out each private channel, and each channel of a guest's, that the
+record doesn't list them in. That the record is complete, and all else that a report says, are only tested.
 
 ### Checked at run time
 - The plan's proofs assume that only current members have been added to channels, which each merge
@@ -237,6 +253,8 @@ them in. That the record is complete, and all else that a report says, are only 
 | Everyone's text, mentions, pins and reports match a plain model, through three merges of random workspaces | src/scenes/histories.tests |
 | So do the answers to random terms, the previews, and the merges that follow them | src/scenes/histories.tests |
 | Only an offer's two owners review it, and the version changes when it should | src/scenes/: previews, terms and approvals |
+| Chosen roles, and a new guest's channels, are saved and reported | src/scenes/chosen_roles.tests |
+| Terms that were approved before they could have `roles` keep their version | src/previews.tests |
 | No reply to an outsider depends on a private channel's text, pins or readers, in one scene that has a preview and a merge | src/scenes/secrets.tests |
 | A merge is all or nothing through races, crashes and lost replies, and a reviewed one is just what was agreed | src/scenes/races.tests |
 | Writes and sign-outs don't wait for a long merge, and nothing that its owner sends holds up another workspace | src/scenes/long_merges.tests |
