@@ -182,14 +182,17 @@ one here stops at the SQL. Except where it says "on every route", it's also only
 hands the proved code the right rows, and uses its answer.
 
 ### Proved
-**The plan that a merge follows** (src/merge.stet, src/roles.stet), for any two workspaces and any terms:
+**The plan that a merge follows** (src/merge.stet, src/roles.stet), for any two workspaces and any terms.
+A choice that breaks the rules for terms counts as not made.
 - No private channel is joined, and each has exactly the same readers afterward.
 - Whoever is a guest afterward reads exactly the channels that they did, and nobody loses a channel.
-- Two channels are joined exactly if the terms say so, or else they have one name, are both public and
-  have the same guests, and the terms don't name the incoming one.
+  A guest on one side who is a full member on the other becomes a full member, and so can gain channels,
+  unless the terms keep them a guest.
+- The joins that the terms choose are made. An incoming channel with no choice joins the host's channel
+  of the same name, if both are public and have the same guests. Nothing else is joined.
 - The merged workspace has the sum of both message counts.
-- Everyone from either side is still there, and nobody else. Nobody ranks higher than they did on
-  one of the sides, and only the host's owner is an owner. The incoming owner becomes an admin,
+- Everyone from either side is still there, and nobody else. Nobody ranks above the highest role
+  that they had, and only the host's owner is an owner. The incoming owner becomes an admin,
   unless they own the host too, and nobody else loses rank unless a role was chosen for them.
 - Someone whose role was chosen has just that role. It's never above the one that they'd otherwise get,
   or below the one that they have in the host.
@@ -200,22 +203,26 @@ hands the proved code the right rows, and uses its answer.
 
 **Reviews** (src/terms.stet, src/previews.stet, src/merges.stet, src/main.stet):
 - A plan only follows choices that were made and that keep the rules for terms. If they all keep them,
-  none is dropped. Which code a bad choice gets, and the problem `full`, are only tested.
+  none is dropped. Reading and saving the terms, keeping the good choices beside a bad one, which code
+  a bad one gets, and the problem `full` are only tested.
 - A preview has everyone and every public channel, each with the handle, role, name and join that the
-  plan gives them, and has no entry for a private channel. Its flags, reasons and `guests` are only tested.
-- On every route, the plan that's saved has no problems. If the offer was read as having terms or asking
-  for a review, the acceptance's version is the approved one, and is that of the same plan's preview.
-- It's only tested that the version changes when the preview does, that nothing else in a preview
-  depends on a private channel's readers, and that only the incoming owner's approval is stored.
+  plan gives them, and has no entry for a private channel. All the rest of it is only tested,
+  including each person's address and what they `was`, the flags, the reasons and `guests`.
+- On every route, the plan that's saved has no problems. If the offer has terms or asks for a review,
+  the version that's accepted is the approved one, and comes from a preview of that very plan.
+- It's only tested that the version changes when the preview does, that only the incoming owner's
+  approval is stored, and that a preview doesn't show who is in a private channel. Their number does
+  count toward `full`, so at that limit it can change the preview and its version.
 
 **Both owners agree** (src/main.stet, `accept_offer` in src/access.stet), on every route:
-- An offer is only saved for someone who was found, in that transaction, to own what's offered. Its
-  host was found to be there too, once merges of the host were held off.
-- A plan is only saved in the transaction in which its offer was accepted. That takes an offer of that
-  workspace to that host, and the caller being the host's owner, both as read after taking the locks.
-- It's only tested that sign-in finds the right person, that the statements read and lock the right
-  rows, that every offer is saved through `save_offer`, that a valid acceptance goes through, that the
-  plan is made from those two workspaces, and that a merge ends the offers that it should.
+- An offer is only saved after checks, in the same transaction, that its maker owns what's offered,
+  and that the host is still there once merges of it are held off.
+- A plan is only saved in the transaction in which its offer was accepted. With both workspaces locked,
+  that checks that the offer is to this host, and that the caller owns the host.
+- It's only tested that those checks are of the person who signed in, that the statements read and lock
+  the right rows, and that every offer is saved through `save_offer`, with the host and the `review`
+  that were asked for. It's also only tested that a valid acceptance goes through, that the plan
+  is made from those two workspaces, and that a merge ends the offers that it should.
 
 **Mentions** (src/mentions.stet, src/messages.stet):
 - Each mention that's found is an `@` and its handle as they stand in the text, and none overlap.
@@ -231,10 +238,12 @@ hands the proved code the right rows, and uses its answer.
 channels takes two lists, which are proved to give that rule's answers. The statement itself is
 tested against the rule, for every role and kind of channel.
 
-**Reports** (src/changes.stet). Any handle, role, channel name or privacy that a merge records as its
-outcome is the planned one, and its record lists nobody in a channel that they hadn't been added to,
-before or by the plan. A report leaves out each private channel, and each channel of a guest's, that the
-record doesn't list them in. That the record is complete, and all else that a report says, are only tested.
+**Reports** (src/changes.stet), which are made from a record that each merge keeps:
+- The new handles, roles and channel names in the record are the planned ones, and so is which channels
+  are private. It lists someone in a channel only if they'd been added to it, or the plan adds them.
+- Your report shows a private channel only if the record lists you in it. If you're a guest, that goes
+  for public ones too.
+- That the record is complete, and all else that a report says, are only tested.
 
 ### Checked at run time
 - The plan's proofs assume that only current members have been added to channels, which each merge
