@@ -319,6 +319,17 @@ const requests: List<(Text, Text, Text)> = [
 // The server has 16 connections to its database.
 const flood = 20
 
+// A repeat waits for the first request in tries, and Postgres ends each after 10 ms of real time.
+// The test's clock doesn't wait for that, so without this one try could take seconds of the test's
+// time.
+fn let_real_time_pass(during: Duration) {
+  until = Clock.now() + during
+  while Clock.now() < until {
+    wait(500ms)
+    _ = test_db.rows("select pg_sleep(0.05)::text")
+  }
+}
+
 test "whatever an owner sends during their merge, however often, no other workspace waits" {
   set_time_limit(10m)
   (method, path, body) = requests[each(0..requests.size)]
@@ -331,30 +342,33 @@ test "whatever an owner sends during their merge, however often, no other worksp
     (phone, laptop) = (log_in("ann"), log_in("ann"))
     senders = [ann, phone].flat_map(sender => [copy sender, with_key(sender, "k")])
 
-    during_merge(with_key(ann, "k"), () => {
-      _ = tasks.all(
-        () => tasks.map_index(2 * flood, i => {
-          workspace = if i < flood { "/workspaces/acme" } else { "/workspaces/core" }
-          (sender, target) = (senders[i % senders.size], path.replace("~", workspace))
+    _ = tasks.all(
+      () => during_merge(with_key(ann, "k"), () => {
+        _ = tasks.all(
+          () => tasks.map_index(2 * flood, i => {
+            workspace = if i < flood { "/workspaces/acme" } else { "/workspaces/core" }
+            (sender, target) = (senders[i % senders.size], path.replace("~", workspace))
 
-          // Only a repeat of the acceptance may wait for it.
-          if target == "/workspaces/acme/merge-offers/beta/accept" {
-            sender.call(method, target, body)
-          } else {
-            at_once(() => sender.call(method, target, body))
-          }
-        }),
-        () => {
-          wait(500ms)
-          expect at_once(() => cy.get("/workspaces/core/channels")).status() == 200
-          expect at_once(() => try_post(cy, "core", general, "hello")).status() == 201
+            // Only a repeat of the acceptance may wait for it.
+            if target == "/workspaces/acme/merge-offers/beta/accept" {
+              sender.call(method, target, body)
+            } else {
+              at_once(() => sender.call(method, target, body))
+            }
+          }),
+          () => {
+            wait(500ms)
+            expect at_once(() => cy.get("/workspaces/core/channels")).status() == 200
+            expect at_once(() => try_post(cy, "core", general, "hello")).status() == 201
 
-          // Signing in that often ends her older sessions.
-          status = if (method, path) == ("POST", "/session") { 401 } else { 201 }
-          expect at_once(() => try_post(laptop, "core", general, "hello")).status() == status
-        },
-      )
-    })
+            // Signing in that often ends her older sessions.
+            status = if (method, path) == ("POST", "/session") { 401 } else { 201 }
+            expect at_once(() => try_post(laptop, "core", general, "hello")).status() == status
+          },
+        )
+      }),
+      () => if path == "~/merge-offers/beta/accept" { let_real_time_pass(during: 20s) },
+    )
   })
 }
 
