@@ -1,5 +1,60 @@
 # Reviews
 
+## 2027-01-07, second review, at "Let real time pass in the scene that floods a merge with its own repeats"
+Two more bugs, both narrow. Neither loses data or shows anyone a message. The program hasn't changed since
+the first review, below, so its bug and its six points are still open.
+
+### What I tried
+I read all of the program, and then looked where the first review didn't. All of it was through the built
+server on Postgres 15, with the bulk rows put in by psql.
+- Merges and previews where a few channels hold nearly all of the messages or places, and a small merge
+  beside another company's two million messages.
+- A merge whose database connection is cut, whose server is told to stop, or whose client hangs up. Each was
+  whole or not there, and a retry under its key merged once. A post that was retried across a merge wasn't doubled.
+- Mail through a relay with TLS that refuses, defers or hangs on some addresses, or is down until after a
+  restart. The other codes arrived within about 3 s. Addresses in other scripts, and lookalikes.
+- Walking lists a row at a time, bad `limit`s and `after`s, and the fullest pages of mentions once a merge has
+  made every handle 64 characters long.
+- Reports after a removal, a demotion and a return. The rate of writes, and 900 writes at once by one member
+  of a nearly full workspace, which held another company's reads up for 0.4 s at most.
+
+### Bug 1: a merge takes minutes, or runs out of time, if the talk is all in one channel a side
+**Input.** The database holds only acme and beta. Each has 200 members besides its owner, and public channels
+`c1` to `c1000`. Each side's `c1` has 500,000 messages of 90 characters, and the other channels are empty. The
+tables have been vacuumed and analyzed. Bo offers beta to acme, and ann accepts.
+
+**Right answer.** 200 in about 15 s, which is what it takes if every channel has one more message.
+README.md gives 25 s for two million messages.
+
+**What it did.** It took 156 s. With 5,000 channels a side and a million messages in each `c1`, which is within
+the limits, it ran for 20 minutes, got 503 "it can't be done now", and merged nothing. Posts to beta got 503
+all that time. With one more message in every channel, that merge took 26 s.
+
+It takes a very lopsided database. With two or more busy channels a side, or with a message in one channel
+of every twenty, the times were as usual.
+
+### Bug 2: a merge gives a guest back a report that she lost when she was removed
+**Input.** Dee is a member of acme, and is in its private channel `layoffs`. Beta, which has the public channel
+`project-falcon`, is merged into acme, as merge 1. Ann removes dee, who then gets 404 for `GET /merges/1`. Dee is
+a guest of gamma, in no channel. Gamma is merged into acme, and dee asks for `/merges/1` again.
+
+**Right answer.** 404, as just before that merge. NOTES.md's rule 3 is "A guest can read nothing after a merge
+that they couldn't read before it", and it gives a report "only to those who were members then and still are".
+
+**What it did.** 200, with the names and ids of `general`, `project-falcon` and `layoffs`, though her own list of
+channels is empty. It shows only what she could see just after merge 1. The report also comes back if she's
+invited again as a guest, and a member who is made a guest keeps it.
+
+### For the owner to decide
+I saw each of these happen.
+1. **One member can use up a workspace's channels for good.** Eve filled acme's 5,000 with private channels,
+   which the rate of writes allows in seven minutes. After ann removed her, ann saw three channels, but got 409
+   `full` for a new one, and for taking in a workspace that had one channel. No route deletes a channel.
+2. **An address with a capital outside ASCII misses its invitations.** Someone signs up as `Émile@example.com`.
+   `émile@example.com` then signs in to that account, and gets 409 `taken` for a new one. But an invitation to
+   `émile@example.com` gets 201, and he never sees it. NOTES.md says that addresses ignore ASCII case, while
+   accounts ignore more than that.
+
 ## 2027-01-07, at "Describe chosen roles, and say what's proved of them"
 One bug, which only shows at the largest size and loses no data. I found no way past the rules on
 private channels, guests, roles, mentions or message counts, beyond the gaps below.
