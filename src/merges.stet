@@ -7,7 +7,7 @@ import server/http
 import server/verbs { Verbs }
 import ./access { Agreement, Owner }
 import ./changes
-import ./merge { Workspace }
+import ./merge { Plan, Workspace }
 import ./merge_keys
 import ./merge_rows
 import ./previews { Draft }
@@ -48,6 +48,14 @@ fn accept(
   }
 }
 
+spec fn raises_no_outsider(side: Workspace, plan: Plan) -> Bool {
+  every person, after in plan.merged.members {
+    if side.members.get(person) is some(before) and before.role is :former | :guest {
+      Int(after.role) <= Int(before.role)
+    }
+  }
+}
+
 // The version is checked under the merge's locks, and against the very draft that's then saved.
 fn agreed_draft(edit tx: Tx, agreement: Agreement, version: Text?) -> Draft {
   claim if succeeds {
@@ -57,6 +65,13 @@ fn agreed_draft(edit tx: Tx, agreement: Agreement, version: Text?) -> Draft {
   claim if succeeds { result.problems.is_empty() }
   claim if succeeds and (result.proposal.wants_review or result.proposal.terms is not none) {
     version is not none and result.proposal.approved_version == version
+  }
+
+  // Unless a version was accepted, each side's guests are still guests, and whoever it removed is
+  // out.
+  claim if succeeds and version is none {
+    raises_no_outsider(result.host, result.plan)
+      and raises_no_outsider(result.incoming, result.plan)
   }
 
   claim if succeeds and version is some(seen) {

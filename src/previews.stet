@@ -69,6 +69,7 @@ pub Preview is Json { writes_null = true }
 
 pub fn Draft.preview(self, emails: Map<Person, Text>) -> Preview {
   claim shows_members(result.members, @plan)
+  claim every shown in result.members { warns_of(shown, @host) and warns_of(shown, @incoming) }
   claim every shown in result.channels {
     is_shown_right(shown, @host, @plan) or is_shown_right(shown, @incoming, @plan)
   }
@@ -127,8 +128,19 @@ spec fn shows_members(members: [ShownMember], plan: Plan) -> Bool {
     }
 }
 
+// They're flagged if that side removed them and they'll be in, or if they're its guest and will be
+// more.
+spec fn warns_of(shown: ShownMember, side: Workspace) -> Bool {
+  match role_in(side.members, shown.person) {
+    some(:former) => shown.role == :former or shown.flags.has(:returns)
+    some(:guest) => shown.role is :former | :guest or shown.flags.has(:guest_promoted)
+    else => true
+  }
+}
+
 fn Draft.members(self, emails: Map<Person, Text>) -> List<ShownMember> {
   claim shows_members(result, @plan)
+  claim every shown in result { warns_of(shown, @host) and warns_of(shown, @incoming) }
 
   var shown = @plan.merged.members.map((person, after) => {
     was = @seats(person)

@@ -153,11 +153,7 @@ fn Scene.merge_two(edit self, is_reviewed: Bool) -> Int {
   expect offer(@people[incoming.owner()], incoming.name, host.name).status() == 204
   choices = if is_reviewed { @set_terms(host, incoming) } else { Choices {} }
   made = model.merge(host, incoming, choices)
-  reply = if is_reviewed {
-    @agree(made, choices)
-  } else {
-    accept_offer(@people[host.owner()], host.name, incoming.name)
-  }
+  reply = if is_reviewed { @agree(made, choices) } else { @accept_unreviewed(made) }
 
   (ours, theirs) = (note_count(host), note_count(incoming))
   expect reply.json_at("messages")
@@ -170,6 +166,16 @@ fn Scene.merge_two(edit self, is_reviewed: Bool) -> Int {
 
 fn offer_path(own: Space, incoming: Space) -> Text {
   "/workspaces/{own.name}/merge-offers/{incoming.name}"
+}
+
+// It tries with no version first.
+fn Scene.accept_unreviewed(self, made: Merge) -> Reply {
+  (owner, path) = (@people[made.host.owner()], offer_path(made.host, made.incoming))
+  reply = accept_offer(owner, made.host.name, made.incoming.name)
+  if not made.widens_access() { return reply }
+  expect reply.status() == 409 and reply.text_at("code") == "needs_version"
+  version = owner.get("{path}/preview").text_at("version")
+  owner.post("{path}/accept", json.object().put("version", version).finish())
 }
 
 // Adds one random choice at a time, and returns those that weren't refused.

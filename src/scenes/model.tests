@@ -177,6 +177,13 @@ pub fn Merge.outlook(self, who: Who) -> Text {
   line
 }
 
+// Whether it takes a version, even with no review.
+pub fn Merge.widens_access(self) -> Bool {
+  @merged.seats.any((who, _) => {
+    [" returns", " guest_promoted"].any(flag => @outlook(who).contains(flag))
+  })
+}
+
 // Each public room's names and its join or its reason, in the preview.
 pub fn Merge.room_outlooks(self, choices: Choices) -> List<Text> {
   var lines = @host.rooms

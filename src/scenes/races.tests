@@ -197,6 +197,30 @@ test "a merge doesn't undo a removal that it races" {
   })
 }
 
+test "an acceptance with no version can't undo a demotion or a removal that it races" {
+  set_time_limit(10m)
+  (lead, side, role) =
+    (each(-30, -8, -3, 0, 3, 8, 200), each("acme", "beta"), each("guest", "former"))
+  with_server(() => {
+    (ann, bo) = (found_workspace("acme", "ann"), found_workspace("beta", "bo"))
+    sam = hire(ann, "acme", "sam")
+    add_member(bo, "beta", sam, "sam", "member")
+    expect offer(bo, "beta", "acme").status() == 204
+    owner = if side == "acme" { ann } else { bo }
+    replies = stagger(
+      lead,
+      () => accept_offer(ann, "acme", "beta"),
+      () => owner.put("/workspaces/{side}/members/sam/role", "\{\"role\":\"{role}\"}"),
+    )
+
+    members =
+      owner.get("/workspaces/{if replies[0].status() == 200 { "acme" } else { side }}/members")
+    is_lowered = was_saved(replies[1], 204)
+    expect column(members, "role").last() == some(if is_lowered { role } else { "member" })
+    expect replies[0].status() == 200 or (is_lowered and refusal(replies[0]) == "409 needs_version")
+  })
+}
+
 // Beta's `eng` will join `engineering`. Returns ann, bo and that version.
 fn approve_a_join() -> (TestClient, TestClient, Text) {
   (ann, bo) = (found_workspace("acme", "ann"), found_workspace("beta", "bo"))
