@@ -28,6 +28,8 @@ None.
 15. A preview never shows who is in a private channel, or what's said there.
 16. No terms raise anyone's role, or lower the one that they have in the host.
 17. I lose no channel because a role was chosen for me.
+18. No merge makes a guest a full member, or lets a removed person back in, unless the host's owner
+    accepted a version that showed it, whatever races with it.
 
 ## Other rules
 - An account needs a mailed code, and its address can't change. Addresses ignore ASCII case. Someone

@@ -128,6 +128,10 @@ else 409 `problems` if there are any. Once terms are set or a review was asked f
 `version` (400) and its approval (409 `not_approved`). Replacing or ending an offer discards its terms and
 its approval.
 
+Any other offer needs no approval, and usually no `version`. But if its preview would flag anyone
+`guest_promoted` or `returns`, an acceptance without one gets 409 `needs_version`, after every other
+refusal. Nothing changes and the offer stays open, so the host's owner can read the preview and accept that.
+
 ## Routes
 `~` stands for `/workspaces/:workspace`, and `O` for `~/merge-offers/:incoming`. The roles are `guest`, `member`, `admin` and `owner`. Guests
 read only the channels that they've been added to, and so does everyone if a channel is private.

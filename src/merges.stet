@@ -93,6 +93,11 @@ fn agreed_draft(edit tx: Tx, agreement: Agreement, version: Text?) -> Draft {
     }
   } else if draft.problems.first() is some(problem) {
     fail problem.refusal()
+  } else if draft.widens_access() {
+    fail error.conflict(
+      "This would promote a guest or let a removed person back in. Read the offer's preview, and accept its version.",
+      code: "needs_version",
+    )
   }
 
   draft

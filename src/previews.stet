@@ -183,6 +183,14 @@ fn Flag.applies(self, seat: FormerSeat, after: Member) -> Bool {
   }
 }
 
+// Whether the preview would flag anyone `returns` or `guest_promoted`.
+pub fn Draft.widens_access(self) -> Bool {
+  @plan.merged.members.any((person, after) => {
+    @seats(person)
+      .any(seat => Flag.returns.applies(seat, after) or Flag.guest_promoted.applies(seat, after))
+  })
+}
+
 // ## Channels
 
 // Why an incoming channel joins nothing, though the host has one of its name.

@@ -162,11 +162,16 @@ def check_merge(ann, bo, cy, each_side):
     accept = f"{OURS}/accept"
     expect(204, bo, "PUT", "/workspaces/beta/merge-offer", {"host": "acme"})
 
-    # One more place in a channel would put the merged workspace over its limit.
+    # One more place in a channel would put the merged workspace over its limit. That refusal comes
+    # ahead of the one for promoting a guest.
     extra = f"/workspaces/beta/channels/{channel_id('beta', 'c1501')}/members/p1"
     expect(204, bo, "PUT", extra)
     assert expect(409, ann, "POST", accept)["code"] == "full"
+    sql("insert into member select id, md5('acme1'), 'visitor', 'guest' from workspace where name = 'beta'")
+    assert expect(409, ann, "POST", accept)["code"] == "full"
     expect(204, bo, "DELETE", extra)
+    assert expect(409, ann, "POST", accept)["code"] == "needs_version"
+    sql("delete from member where handle = 'visitor'")
 
     expect(204, ann, "PUT", f"{OURS}/terms", {})
     agreed = {"version": expect(200, bo, "GET", f"{THEIRS}/preview")["version"]}

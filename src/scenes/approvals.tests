@@ -117,7 +117,8 @@ test "an offer that's made again without a review is merged as if it never had t
 
     expect offer(both.bo, "beta", "acme").status() == 204
     expect refusal(preview(both.bo, "beta")) == "409 not_opened"
-    expect accept_offer(both.ann, "acme", "beta").status() == 200
+    expect refusal(accept_offer(both.ann, "acme", "beta")) == "409 needs_version"
+    expect accept_version(both.ann, both.version()).status() == 200
     expect (handle_of(both.gil), handle_of(both.sam)) == ("gil", "sam-beta")
   })
 }

@@ -7,8 +7,8 @@ import ./companies {
   preview, refusal, set_terms, set_up,
 }
 import ./steps {
-  accept_invitation, add_member, channel_names, column, found_workspace, history, invite, merge,
-  offer, post, transcript, try_post, with_server,
+  accept_invitation, add_member, channel_names, column, found_workspace, history, invite,
+  merge_with_version, offer, post, transcript, try_post, with_server,
 }
 
 with scenarios
@@ -216,7 +216,7 @@ test "a guest whom an earlier merge promoted can be brought in as a guest again"
   with_server(() => {
     (both, cy) = (set_up("lobby"), found_workspace("core", "cy"))
     add_member(cy, "core", both.gil, "gil", "member")
-    merge(cy, "core", both.bo, "beta")
+    merge_with_version(cy, "core", both.bo, "beta")
     expect offer(both.bo, "beta", "acme").status() == 204
     merge_on(both, bring_in(both, "gil", "guest"))
     expect channel_names(both.gil, "acme") == ["eng", "lobby"]

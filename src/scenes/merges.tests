@@ -1,8 +1,8 @@
 import server/scenarios
 import ./steps {
   accept_invitation, accept_offer, add_member, channel_names, column, count_messages,
-  create_channel, found_workspace, hire, history, invite, merge, offer, post, sign_up, transcript,
-  try_create_workspace, try_post, with_server,
+  create_channel, found_workspace, hire, history, invite, merge, merge_with_version, offer, post,
+  sign_up, transcript, try_create_workspace, try_post, with_server,
 }
 
 with scenarios
@@ -66,7 +66,7 @@ test "someone whom the host removed comes in with their other role, but not to w
     leads = create_channel(ann, "acme", "leads", true, ["dee"])
     _ = create_channel(bo, "beta", "deals", true, ["dee"])
     expect ann.delete("/workspaces/acme/members/dee").status() == 204
-    merge(bo, "beta", ann, "acme")
+    merge_with_version(bo, "beta", ann, "acme")
 
     expect column(dee.get("/workspaces"), "role") == ["admin"]
     expect channel_names(dee, "acme") == ["deals", "news"]
@@ -85,7 +85,7 @@ test "the host's guest who is a member of the other side reads all public channe
       create_channel(bo, "beta", "deals", true),
     ]
     expect channel_names(gus, "acme").is_empty()
-    merge(bo, "beta", ann, "acme")
+    merge_with_version(bo, "beta", ann, "acme")
 
     expect column(gus.get("/workspaces"), "role") == ["member"]
     expect channel_names(gus, "acme") == ["help", "news"]

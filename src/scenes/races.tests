@@ -184,14 +184,21 @@ test "a merge doesn't undo a removal that it races" {
     add_member(ann, "acme", sam, "sam", "guest")
     _ = create_channel(bo, "beta", "leads", true, ["sam"])
     expect offer(bo, "beta", "acme").status() == 204
+    version = preview(ann, "acme").text_at("version")
     replies = overlap(
       lead,
-      () => accept_offer(ann, "acme", "beta"),
+      () => accept_version(ann, version),
       () => bo.delete("/workspaces/beta/members/sam"),
     )
 
-    expect replies[0].status() == 200
     is_removed = was_saved(replies[1], 204)
+    if is_removed {
+      expect refusal(replies[0]) == "409 stale"
+      expect accept_version(ann, preview(ann, "acme").text_at("version")).status() == 200
+    } else {
+      expect replies[0].status() == 200
+    }
+
     expect column(sam.get("/workspaces"), "role") == [if is_removed { "guest" } else { "member" }]
     expect channel_names(sam, "acme") == if is_removed { [] } else { ["leads"] }
   })

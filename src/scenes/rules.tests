@@ -3,8 +3,8 @@
 import random
 import server/scenarios { TestClient }
 import ./steps {
-  add_member, column, count_messages, create_channel, found_workspace, merge, post, sign_up,
-  with_server,
+  add_member, column, count_messages, create_channel, found_workspace, merge_with_version, post,
+  sign_up, with_server,
 }
 
 with scenarios
@@ -87,7 +87,7 @@ test "in random workspaces, everyone reads just what the rules allow" {
     is_full_member =
       everyone.map(person => column(person.get("/workspaces"), "role").any(role => role != "guest"))
     total = count_messages(ann, "acme") + count_messages(bo, "beta")
-    merge(bo, "beta", ann, "acme")
+    merge_with_version(bo, "beta", ann, "acme")
 
     expect count_messages(ann, "acme") == total
     public = before.flat_map(seen => seen.filter(message => not message.is_private))

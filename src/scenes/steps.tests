@@ -150,3 +150,16 @@ pub fn merge(incoming_owner: TestClient, incoming: Str, host_owner: TestClient, 
   expect offer(incoming_owner, incoming, host).status() == 204
   expect accept_offer(host_owner, host, incoming).status() == 200
 }
+
+// For a merge that promotes a guest, or lets a removed person back in.
+pub fn merge_with_version(
+  incoming_owner: TestClient,
+  incoming: Str,
+  host_owner: TestClient,
+  host: Str,
+) {
+  expect offer(incoming_owner, incoming, host).status() == 204
+  path = "/workspaces/{host}/merge-offers/{incoming}"
+  body = json.object().put("version", host_owner.get("{path}/preview").text_at("version")).finish()
+  expect host_owner.post("{path}/accept", body).status() == 200
+}

@@ -23,7 +23,7 @@ test "a guest isn't made a member until the host's owner accepts a version" {
 
     for body in ["", `{}`, `{"version":null}`] {
       reply = ann.post("/workspaces/acme/merge-offers/beta/accept", body)
-      expect reply.status() == 409 and reply.text_at("code") == "needs_version"
+      expect refusal(reply) == "409 needs_version"
       expect reply.text_at("error").contains("preview")
     }
 
@@ -44,8 +44,7 @@ test "someone who was removed needs a version to come back, and none to stay out
     add_member(bo, "beta", gil, "gil", "guest")
     expect ann.delete("/workspaces/acme/members/rex").status() == 204
     expect offer(bo, "beta", "acme").status() == 204
-    reply = accept_offer(ann, "acme", "beta")
-    expect reply.status() == 409 and reply.text_at("code") == "needs_version"
+    expect refusal(accept_offer(ann, "acme", "beta")) == "409 needs_version"
 
     expect bo.delete("/workspaces/beta/members/rex").status() == 204
     expect accept_offer(ann, "acme", "beta").status() == 200
