@@ -1,8 +1,8 @@
 import server/scenarios { Reply, TestClient }
 import ./companies { accept_version, set_up }
 import ./steps {
-  add_member, column, create_channel, found_workspace, hire, history, merge, post, sign_up,
-  with_server,
+  add_member, column, create_channel, found_workspace, hire, history, merge, merge_with_version,
+  post, sign_up, with_server,
 }
 
 with scenarios
@@ -57,6 +57,46 @@ test "reports outlast a second merge, and are only for those who were there and 
     expect sam.get(first).status() == 200 and cy.get(first).status() == 404
     expect cy.delete("/workspaces/core/members/sam").status() == 204
     expect sam.get(first).status() == 404
+  })
+}
+
+test "someone who was removed doesn't get a report back by a merge or an invitation" {
+  with_server(() => {
+    (ann, bo) = (found_workspace("acme", "ann"), found_workspace("beta", "bo"))
+    (dee, ida, max) = (hire(ann, "acme", "dee"), hire(ann, "acme", "ida"), hire(ann, "acme", "max"))
+    _ = create_channel(ann, "acme", "layoffs", true, ["dee", "ida", "max"])
+    gia = found_workspace("gamma", "gia")
+    add_member(gia, "gamma", dee, "dee", "guest")
+    merge(bo, "beta", ann, "acme")
+
+    for handle in ["dee", "ida"] {
+      expect ann.delete("/workspaces/acme/members/{handle}").status() == 204
+    }
+
+    expect ann.put("/workspaces/acme/members/max/role", `{"role":"guest"}`).status() == 204
+    merge_with_version(gia, "gamma", ann, "acme")
+    add_member(ann, "acme", ida, "ida", "member")
+
+    expect [dee, ida, max].map(person => person.get("/merges/1").status()) == [404, 404, 200]
+    expect [dee, ida, max].map(person => column(person.get("/merges"), "id").join(" "))
+      == ["2", "", "2 1"]
+    expect dee.get("/merges/2").json_at("channels") == "[]" and max.get("/merges/2").status() == 200
+  })
+}
+
+test "leaving a workspace loses its reports and no other's, even once the two are one" {
+  with_server(() => {
+    (ann, bo) = (found_workspace("acme", "ann"), found_workspace("beta", "bo"))
+    (dee, max, gia) =
+      (hire(ann, "acme", "dee"), hire(ann, "acme", "max"), found_workspace("gamma", "gia"))
+    for person in [dee, max] { add_member(gia, "gamma", person, person.name, "member") }
+    merge(bo, "beta", ann, "acme")
+
+    expect dee.delete("/workspaces/acme/members/dee").status() == 204
+    expect gia.delete("/workspaces/gamma/members/max").status() == 204
+    merge_with_version(ann, "acme", gia, "gamma")
+    expect [1, 2].map(id => dee.get("/merges/{id}").status()) == [404, 200]
+    expect [1, 2].map(id => max.get("/merges/{id}").status()) == [200, 200]
   })
 }
 
