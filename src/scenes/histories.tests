@@ -32,6 +32,8 @@ type Scene {
   people: List<TestClient>,
   spaces: List<Space> = [],
   merges: Map<Int, Merge> = Map(),
+  // For each merge, those who went through it and have stayed ever since.
+  stayers: Map<Int, Set<Who>> = Map(),
 }
 
 fn Scene.pick<T: Copy>(edit self, choices: [T]) -> T? {
@@ -66,6 +68,11 @@ fn Scene.set_rank(edit self, edit space: Space) {
   path = "/workspaces/{space.name}/members/{space.seats[who].handle}/role"
   expect @people[space.owner()].put(path, "\{\"role\":\"{rank.name}\"}").status() == 204
   space.set_rank(who, rank)
+  for id, made in @merges {
+    if rank == :former and @home_of(made.host.name).name == space.name {
+      _ = @stayers[id].swap_remove(who)
+    }
+  }
 }
 
 fn Scene.open_room(edit self, edit space: Space) {
@@ -160,6 +167,7 @@ fn Scene.merge_two(edit self, is_reviewed: Bool) -> Int {
     == "\{\"host\":{ours},\"incoming\":{theirs},\"merged\":{ours + theirs}}"
 
   @spaces[at] = made.merged
+  @stayers[reply.int_at("id")] = Set.of(@everyone().filter(who => made.merged.rank(who) != :former))
   @merges[reply.int_at("id")] = made
   at
 }
@@ -320,9 +328,11 @@ fn Scene.home_of(self, name: Str) -> Space {
 
 // Earlier merges' reports are compared again, since they mustn't change.
 fn Scene.compare_reports(self, who: Who) {
+  kept = @merges.keys().filter(id => @stayers[id].has(who))
+  expect column(@people[who].get("/merges"), "id") == kept.reversed().map(id => "{id}")
   for id, made in @merges {
     report = @people[who].get("/merges/{id}")
-    if made.merged.rank(who) == :former or @home_of(made.host.name).rank(who) == :former {
+    if not kept.has(id) {
       expect report.status() == 404
       continue
     }
