@@ -30,6 +30,7 @@ None.
 17. I lose no channel because a role was chosen for me.
 18. No merge makes a guest a full member, or lets a removed person back in, unless the host's owner
     accepted a version that showed it, whatever races with it.
+19. Once I've lost a report, nothing gives it back.
 
 ## Other rules
 - An account needs a mailed code, and its address can't change. Addresses ignore ASCII case. Someone
@@ -67,7 +68,8 @@ None.
 - After a merge the incoming workspace's paths get 404, and its name is never reused. They aren't
   forwarded, since an `@sam` that was meant for there could name someone else.
 - A merge can't be undone. Its report shows things as they were just after it, and only to those who
-  were members then and still are.
+  were members then and have stayed ever since, in whatever role. Someone who had left and come back
+  before rule 19 was made keeps theirs.
 - Making an offer shows the host's owner my members and public channels. I see theirs only once they've
   set terms. Someone who owns both workspaces acts for the one in the path.
 - A server makes two previews at a time for one person in one workspace. The rest wait, and get 503

@@ -165,7 +165,8 @@ Whatever a caller can't see gets 404.
 A list has `items` and takes `limit`. Pass its `next` as `after` for more. To make a write to a
 workspace safe to retry, send an `Idempotency-Key` header. A report has the caller's `handle` and
 `role`, what they `was` in each workspace, and their `channels`, each of which is `unchanged`,
-`renamed`, `joined` or `gained`.
+`renamed`, `joined` or `gained`. Whoever leaves a workspace, or is removed, loses the reports of its
+merges so far, however they come back.
 
 **Limits.** A workspace holds 20,000 members, 20,000 invitations, 5,000 channels and 200,000 places in
 channels, and a merge that would pass a limit gets 409. One person creates up to 100 workspaces, and

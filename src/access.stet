@@ -92,6 +92,7 @@ Offers is tables.Shared { name = "offer" }
 pub type Merges {}
 Merges is tables.Shared { name = "merge" }
 
+// Who has a report of which merge. The row is deleted when they leave or are removed.
 pub type MergeMembers {}
 MergeMembers is tables.Shared { name = "merge_member" }
 
@@ -460,6 +461,15 @@ pub fn set_role(edit tx: Tx, writer: Writer, handle: Str, role: Role) {
   tx.execute(
     "delete from {Listings.rows()} where person_id = {person} and channel_id in (select id from {lost})"
   )
+
+  // Their reports go for good too.
+  if role == :former {
+    tx.execute("""
+      delete from {MergeMembers.rows()}
+      where person_id = {person}
+        and merge_id in (select id from {Merges.rows()} where workspace_id = {viewer.workspace_id})
+      """)
+  }
 
   // An old invitation, from them or to them, mustn't undo this.
   tx.execute("""

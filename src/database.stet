@@ -158,5 +158,14 @@ pub Migrations is db.Schema {
           add unique (merge_id, id, incoming_id)
         """,
     ),
+    // An older build would keep the reports of those whom it removes, and give them back.
+    db.step(
+      "delete_lost_reports",
+      """
+        delete from merge_member using merge, member
+        where merge.id = merge_member.merge_id and member.workspace_id = merge.workspace_id
+          and member.person_id = merge_member.person_id and member.role = 'former'
+        """,
+    ).block_rollback(),
   ]
 }

@@ -15,8 +15,19 @@ pub fn with_server(scene: fn()) { with_server_after([], scene) }
 
 // Runs `statements` on the database first.
 pub fn with_server_after(statements: [Sql], scene: fn()) {
+  with_upgrade(database.Migrations.steps.size, statements, scene)
+}
+
+// Runs them once just that many migrations have run. The server runs the rest as it starts.
+pub fn with_upgrade(migrations: Int, statements: [Sql], scene: fn()) {
   settings = ["SMTP={mail_relay_address("smtp")}", "MAIL_FROM=chat@example.com"]
-  test_db.run(main.main, database.Migrations.steps, settings: settings, inserts: statements, scene)
+  test_db.run(
+    main.main,
+    database.Migrations.steps[..migrations],
+    settings: settings,
+    inserts: statements,
+    scene,
+  )
 }
 
 pub fn mailed_code(email: Str) -> Text {
