@@ -3,61 +3,13 @@
 
 MESSAGES sets how many messages each has. The bulk of the rows are put in by psql.
 """
-import json
 import os
-import re
-import subprocess
 import time
-import urllib.error
-import urllib.request
 from concurrent.futures import ThreadPoolExecutor, as_completed
 
+from built_server import OURS, THEIRS, call, channel_id, expect, found_workspace, running, sql
+
 MESSAGES = int(os.environ.get("MESSAGES", 50_000))
-
-
-def call(token, method, path, body=None):
-    headers = {"content-type": "application/json"}
-    if token:
-        headers["authorization"] = f"Bearer {token}"
-    data = None if body is None else json.dumps(body).encode()
-    request = urllib.request.Request(os.environ["URL"] + path, data, headers, method=method)
-    try:
-        response = urllib.request.urlopen(request, timeout=600)
-    except urllib.error.HTTPError as refusal:
-        response = refusal
-    return response.status, json.loads(response.read() or "null")
-
-
-def expect(status, token, method, path, body=None):
-    began = time.monotonic()
-    got, reply = call(token, method, path, body)
-    print(f"{time.monotonic() - began:7.3f} s  {got} {method} {path}")
-    assert got == status, reply
-    return reply
-
-
-def sql(statements):
-    command = ["psql", "-XAqt", "-v", "ON_ERROR_STOP=1", os.environ["DATABASE_URL"]]
-    return subprocess.run(command, input=statements, text=True, check=True, stdout=subprocess.PIPE).stdout.strip()
-
-
-def wait_for_log(pattern):
-    for _ in range(600):
-        with open("server.log") as log:
-            if found := re.search(pattern, log.read()):
-                return found
-        time.sleep(0.1)
-    raise TimeoutError(pattern)
-
-
-def found_workspace(workspace, name):
-    email = f"{name}@example.com"
-    expect(202, None, "POST", "/email-codes", {"email": email})
-    code = wait_for_log(f'to "{email}".*\n.*mail: +(\\S+)')[1]
-    account = {"email": email, "code": code, "password": "a password for tests"}
-    token = expect(201, None, "POST", "/accounts", account)["token"]
-    expect(201, token, "POST", "/workspaces", {"name": workspace, "handle": name})
-    return token
 
 
 def fill(workspace):
@@ -84,14 +36,6 @@ def fill(workspace):
         insert into mention select id, 0, 3, md5('{workspace}1') from message where channel_id >= :first;
         analyze person, member, channel, listing, message, mention;
         """)
-
-
-def channel_id(workspace, name):
-    return sql(f"""select channel.id from channel join workspace on workspace.id = workspace_id
-                   where workspace.name = '{workspace}' and channel.name = '{name}'""")
-
-
-OURS, THEIRS = "/workspaces/acme/merge-offers/beta", "/workspaces/beta/merge-offers/beta"
 
 
 def while_posting(ann, bo, send):
@@ -286,11 +230,7 @@ def check_joins_with_new_guests():
 
 
 def main():
-    settings = dict(os.environ, SMTP="log", MAIL_FROM="chat@example.com")
-    with open("server.log", "w") as log:
-        server = subprocess.Popen([os.environ["PROGRAM"]], env=settings, stdout=log, stderr=log)
-    try:
-        wait_for_log("listening on")
+    with running():
         ann, bo, cy = found_workspace("acme", "ann"), found_workspace("beta", "bo"), found_workspace("core", "cy")
         fill("acme")
         fill("beta")
@@ -301,9 +241,6 @@ def main():
         check_new_guests(guests=80, channels=2500)
         check_new_guests(guests=8000, channels=25)
         check_joins_with_new_guests()
-    finally:
-        server.terminate()
-        server.wait()
 
 
 main()
