@@ -72,3 +72,11 @@ def running():
     finally:
         server.terminate()
         server.wait()
+
+
+@contextmanager
+def scratch_database():
+    """The database has to be empty, and is emptied again afterward."""
+    assert sql("select count(*) from pg_tables where schemaname = 'public'") == "0"
+    yield
+    sql("set client_min_messages = warning; drop schema public cascade; create schema public")
