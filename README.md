@@ -174,7 +174,8 @@ makes 10 writes a second in them, in bursts of 1,000. A message has up to 4,000 
 merges that one person accepted run at once, and their next acceptance gets 503 with a Retry-After.
 
 During a merge, writes and offers to either workspace get 503 with a Retry-After, and reads go on.
-With 20,000 members and two million messages, a merge took 25 s on four cores. With 20,000 members
+With 20,000 members and two million messages, a merge took 25 s on four cores, and it takes about as
+long however they're spread over the channels. With 20,000 members
 and 5,000 channels, a preview takes about a second, and holds up no writes.
 
 **Signing out** never waits for a merge, and never stops one. Whoever accepted a running merge gets

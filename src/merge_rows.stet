@@ -33,7 +33,15 @@ pub fn load_for_review(edit tx: Tx, review: Review, id: Int) -> Workspace {
   workspace
 }
 
+// If its statistics say that a few channels have nearly all of a table's rows, Postgres would scan
+// that whole table once for each channel. This has it use the indexes until the transaction ends.
+fn avoid_table_scans(edit tx: Tx) {
+  _ = tx.one<Text>("select set_config('enable_seqscan', 'off', true)")
+}
+
 fn load_without_messages(edit tx: Tx, review: Review, id: Int) -> Workspace {
+  avoid_table_scans(edit tx)
+
   // The order decides who gets which new name, so it's fixed.
   channels = tx.all<ChannelRow>("""
     select id, name, is_private,

@@ -10,7 +10,7 @@ from built_server import OURS, expect, found_workspace, running, scratch_databas
 
 CHANNELS, PEOPLE, MESSAGES = 300, 4000, 12_000
 
-# A merge goes over a table about a dozen times. Once for each channel would be hundreds.
+# A merge goes over a table about six times. Once for each channel would be hundreds.
 MAX_READS_PER_ROW = 40
 
 
@@ -30,8 +30,17 @@ def fill(busy_channels, statistics):
                     from generate_series(1, {count}) n, unnest(array{busy_channels}) with ordinality sides (busy, side)
                     where busy > 0 order by n, side) spread"""
 
-    analyze = "vacuum analyze member, channel, listing, message;"
+    # Stale statistics know of another company's channels but not of these, and miss the last messages.
+    analyze = {
+        "fresh": "vacuum analyze member, channel, listing, message",
+        "stale": "analyze member, listing, message",
+        "missing": "",
+    }
     sql(f"""
+        insert into workspace (name, created_by) select 'core', min(id) from person;
+        insert into channel select -n, 3, 'c' || n, false from generate_series(1, 3) n;
+        analyze channel;
+        alter table channel set (autovacuum_enabled = false);
         alter table message set (autovacuum_enabled = false);
         alter table listing set (autovacuum_enabled = false);
         create temp table staff as select n, md5(n::text) as id from generate_series(0, {PEOPLE - 1}) n;
@@ -42,9 +51,9 @@ def fill(busy_channels, statistics):
           select side, 'c' || n, false from generate_series(1, 2) side, generate_series(1, {CHANNELS}) n order by side, n;
         insert into listing select * from {rows(PEOPLE)};
         insert into message (channel_id, author_id, body) select *, 'words' from {rows(MESSAGES)};
-        {analyze if statistics != "missing" else ""}
+        {analyze[statistics]};
         insert into message (channel_id, author_id, body)
-          select id, md5('1'), 'later' from channel where {statistics == "stale"};
+          select id, md5('1'), 'later' from channel where id > 0 and {statistics == "stale"};
         """)
 
 
