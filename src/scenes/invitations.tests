@@ -1,5 +1,6 @@
 import tasks
-import server/scenarios
+import server/scenarios { TestClient }
+import ./companies { refusal }
 import ./steps { accept_invitation, column, found_workspace, hire, invite, sign_up, with_server }
 
 with scenarios
@@ -51,5 +52,26 @@ test "when two people ask for a handle at once, the loser can choose another" {
     expect statuses.sorted() == [201, 409]
     loser = if statuses[0] == 409 { 0 } else { 1 }
     expect accept_invitation(people[loser], ids[loser], "sammy").status() == 201
+  })
+}
+
+fn invited_to(person: TestClient) -> List<Text> { column(person.get("/invitations"), "workspace") }
+
+test "an invitation reaches the account that its address signs in to, in any script" {
+  with_server(() => {
+    (ann, emile) = (found_workspace("acme", "ann"), sign_up("Émile"))
+    others = [sign_up("emile"), sign_up("ſam")]
+    id = invite(ann, "acme", "émile@example.com", "member").int_at("id")
+    expect invited_to(emile) == ["acme"]
+    expect refusal(invite(ann, "acme", "ÉMILE@example.com", "guest")) == "409 already_invited"
+    expect accept_invitation(others[0], id, "emile").status() == 404
+    expect accept_invitation(emile, id, "emile").text_at("role") == "member"
+
+    for email in ["ZOË@example.com", "sam@example.com"] {
+      expect invite(ann, "acme", email, "member").status() == 201
+    }
+
+    expect invited_to(sign_up("zoë")) == ["acme"]
+    expect others.all(person => invited_to(person).is_empty())
   })
 }
