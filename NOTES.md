@@ -1,7 +1,12 @@
 # Notes
 
 ## Open questions
-None.
+Which of the invitations that an older build saved should stand, now that an address's spellings are one?
+The data doesn't say, so the upgrade decides these two:
+- If a workspace invited several spellings of an address, the one that its account could see is kept, or
+  else the first.
+- If someone stands removed, an invitation from that workspace to another spelling of their address is
+  ended. It may be from before the removal, and would let them back in. An admin can send it again.
 
 ## Rules that must always hold
 1. My workspace is merged only if I, its owner, and the other owner have both agreed.
@@ -31,10 +36,14 @@ None.
 18. No merge makes a guest a full member, or lets a removed person back in, unless the host's owner
     accepted a version that showed it, whatever races with it.
 19. Once I've lost a report, nothing gives it back.
+20. An invitation reaches only the person who verified that address.
 
 ## Other rules
-- An account needs a mailed code, and its address can't change. Addresses ignore ASCII case. Someone
-  who has only been invited isn't a member, so a typed address never matches anyone.
+- An account needs a mailed code, and its address can't change. Someone who has only been invited
+  isn't a member, so a typed address never matches anyone.
+- Spellings that sign in to one account are one address, for every rule on invitations. That ignores case
+  in any script, and how an accent is typed. But an address with a character that would pass for ASCII,
+  such as a long s or the kelvin sign, ignores only ASCII case.
 - Names are 1 to 64 of `a-z`, `0-9`, `-` and `_`, with a letter or a digit at each end. A long name
   is cut to make room for what a merge adds to it.
 - Nothing of the host's is renamed, even if its channel is private and the incoming one is public.

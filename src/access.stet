@@ -13,6 +13,7 @@ import server/row
 import server/row_ids
 import server/tables
 import server/verbs
+import ./addresses
 import ./limits
 import ./merge_keys
 import ./names { Name }
@@ -302,14 +303,17 @@ pub fn editable_invitations(writer: Writer) -> Writable<Invitations, Everyone> {
 
 pub data ReceivedInvitation is Json, Row { id: Int, workspace: Text, role: Role }
 
-fn invitations_to(me: auth.Owner) -> Writable<Invitations, Everyone> {
-  Invitations.rows().where("email = (select email from {own_person(me)})")
+// An invitation's `email` is only for showing. It's matched by its `email_key`.
+fn invitations_to(edit tx: Tx, person: Str) -> Writable<Invitations, Everyone> {
+  email = row.required(tx.one<Text>("select email from {People.rows()} where id = {person}"))
+  Invitations.rows().where("email_key = {addresses.key(email)}")
 }
 
-pub fn received_invitations(me: auth.Owner) -> Rows<ReceivedInvitation> {
+pub fn received_invitations(edit tx: Tx, me: auth.Owner) -> Rows<ReceivedInvitation> {
+  invitations = invitations_to(edit tx, me.id)
   """
     select invitation.id, name as workspace, role
-    from {invitations_to(me)} join {Workspaces.rows()} on workspace.id = invitation.workspace_id
+    from {invitations} join {Workspaces.rows()} on workspace.id = invitation.workspace_id
     """
 }
 
@@ -322,7 +326,7 @@ pub check Invitee {
 
 // Uses the invitation up.
 pub fn take_invitation(edit tx: Tx, me: auth.Owner, id: Int) -> Invitee {
-  invitations = invitations_to(me)
+  invitations = invitations_to(edit tx, me.id)
   lock_workspace(
     edit tx,
     error.found(tx.one<Int>("select workspace_id from {invitations} where id = {id}")),
@@ -335,6 +339,38 @@ pub fn take_invitation(edit tx: Tx, me: auth.Owner, id: Int) -> Invitee {
 
 pub fn members_to_join(invitee: Invitee) -> Writable<Members, Everyone> {
   Members.rows().restrict_to("workspace_id = {invitee.workspace_id}")
+}
+
+data OldInvitation is Row { id: Int, workspace_id: Int, email: Text, has_account: Bool }
+data RemovedAddress is Row { workspace_id: Int, email: Text }
+
+// Finishes the migration add_invitation_key, which can only give keys to ASCII addresses.
+//
+// A workspace keeps one invitation to each address: the one that its account could already see, or
+// else the first. If that person stands removed, one that they couldn't see is ended, since it may
+// be from before the removal.
+pub fn key_old_invitations(edit tx: Tx) {
+  unkeyed = Invitations.rows().where("email_key is null")
+  invitations = tx.all<OldInvitation>("""
+    select id, workspace_id, email, email in (select person.email from {People.rows()}) as has_account
+    from {unkeyed} order by has_account desc, id for update
+    """)
+  removals = tx.all<RemovedAddress>("""
+    select workspace_id, email from {Members.rows()} join {People.rows()} on id = person_id
+    where role = 'former' and workspace_id in (select invitation.workspace_id from {unkeyed})
+    """)
+
+  removed = Set.of(removals.map(former => (former.workspace_id, addresses.key(former.email))))
+  var kept = Set<(Int, Text)>()
+  for invitation in invitations {
+    key = addresses.key(invitation.email)
+    invitee = (invitation.workspace_id, copy key)
+    if (invitation.has_account or not removed.has(invitee)) and kept.add(invitee) {
+      tx.must_change("update {unkeyed} set email_key = {key} where id = {invitation.id}")
+    } else {
+      tx.must_change("delete from {unkeyed} where id = {invitation.id}")
+    }
+  }
 }
 
 // ## Channels
@@ -472,11 +508,12 @@ pub fn set_role(edit tx: Tx, writer: Writer, handle: Str, role: Role) {
   }
 
   // An old invitation, from them or to them, mustn't undo this.
-  tx.execute("""
-    delete from {Invitations.rows()}
-    where workspace_id = {viewer.workspace_id}
-      and (invited_by = {person} or email = (select email from {People.rows()} where id = {person}))
-    """)
+  for ended in [
+    Invitations.rows().where("invited_by = {person}"),
+    invitations_to(edit tx, person),
+  ] {
+    tx.execute("delete from {ended} where workspace_id = {viewer.workspace_id}")
+  }
 }
 
 // ## Messages

@@ -5,28 +5,31 @@ import server/members
 import server/members_sql
 import server/scenarios
 import server/test_db
-import ./scenes/steps { with_server }
+import ./scenes/steps { password, try_log_in, with_server }
 
 with scenarios
 
-// Makes an account for each, and compares its key with the name that the library looks it up by.
-fn expect_keys_of_accounts(names: [Text]) {
+// Makes an account for each, named as `accounts.sign_up` would name it. Its key has to be what the
+// library looks it up by, and the first `sign_ins` of them have to sign in as they were typed.
+fn expect_keys_of_accounts(names: [Text], sign_ins: Size = 0) {
   emails = List
     .filled_by(names.size, i => Text("{names[i]}@{i}.example.com"))
     .filter(email => account.is_email(email))
+  expect emails.size > names.size * 9 / 10
   accounts = members_sql.Accounts { options: members.Options { names: :emails } }
   with_server(() => {
     with db.Pool = db.new_pool(), db.Db = test_db.of_scene() {
+      hash = members.hash_password(password, accounts)
       db.transaction(tx => {
         for email in emails {
-          _ = members.add_account(edit tx, email, members.no_password(), accounts)
+          _ = members.add_account(edit tx, email.lower_ascii(), hash, accounts)
         }
       })
     }
 
-    saved = test_db.rows("select name, login_name from st_member")
-    expect saved.size == emails.size and saved.size > names.size * 9 / 10
-    for row in saved { expect row[0].map(email => key(email)) == row[1] }
+    saved = test_db.rows("select login_name from st_member").filter_map(row => row[0])
+    expect saved.sorted() == emails.map(email => key(email)).sorted()
+    for email in emails.first_items(sign_ins) { expect try_log_in(email, password).status() == 201 }
   })
 }
 
@@ -68,5 +71,5 @@ test "and so it does with accents, and characters that combine or pass for ASCII
     names.push(name)
   }
 
-  expect_keys_of_accounts(names)
+  expect_keys_of_accounts(names, sign_ins: 300)
 }

@@ -167,5 +167,16 @@ pub Migrations is db.Schema {
           and member.person_id = merge_member.person_id and member.role = 'former'
         """,
     ).block_rollback(),
+    // `access.key_old_invitations` fills in the other keys. An older build couldn't invite anyone.
+    db.step(
+      "add_invitation_key",
+      """
+        alter table invitation add email_key text, drop constraint invitation_workspace_id_email_key;
+        drop index invitation_by_email;
+        update invitation set email_key = email where octet_length(email) = char_length(email);
+        alter table invitation add unique (workspace_id, email_key);
+        create index invitation_by_email_key on invitation (email_key)
+        """,
+    ).block_rollback(),
   ]
 }

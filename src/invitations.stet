@@ -9,6 +9,7 @@ import server/row
 import server/verbs { Verbs }
 import ./access { Newcomer, OwnWorkspace, ReceivedInvitation, Viewer, Writer }
 import ./accounts { Email }
+import ./addresses
 import ./limits
 import ./names { Name }
 import ./roles { Role }
@@ -34,9 +35,10 @@ fn invite(writer: Writer, edit tx: Tx, new: NewInvitation) -> Created<Invited> {
   limits.check_room(sent, limits.invitations_per_workspace, "invitations")
 
   invited = tx.execute_one<Invited>("""
-    insert into {invitations} (workspace_id, email, role, invited_by)
-    values ({writer.viewer.workspace_id}, {new.email.lower_ascii()}, {new.role}, {writer.viewer.person})
-    on conflict (workspace_id, email) do nothing returning id
+    insert into {invitations} (workspace_id, email, email_key, role, invited_by)
+    values ({writer.viewer.workspace_id}, {new.email.lower_ascii()}, {addresses.key(new.email)},
+      {new.role}, {writer.viewer.person})
+    on conflict (workspace_id, email_key) do nothing returning id
     """)
   Created(invited else fail error.conflict(code: "already_invited"))
 }
@@ -52,7 +54,8 @@ fn withdraw(writer: Writer, edit tx: Tx, id: Int) {
 }
 
 fn list_received(caller: SignedIn<Text>, edit tx: Tx, paging: Paging) -> Page<ReceivedInvitation> {
-  tx.page<ReceivedInvitation>(access.received_invitations(caller.owner()), "id", paging.page())
+  received = access.received_invitations(edit tx, caller.owner())
+  tx.page<ReceivedInvitation>(received, "id", paging.page())
 }
 
 data Joining is Json { handle: Name }

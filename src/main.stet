@@ -86,6 +86,7 @@ fn main() {
   // serializable instead, a long merge could be restarted by every message that's posted.
   var opened = db.open_from_settings(db.all_read_committed())
   opened.migrate<database.Migrations>()
+  with Db = opened { db.transaction(tx => access.key_old_invitations(edit tx)) }
   session.bearer_only()
 
   cores.each(config.core_count(port), _ => {

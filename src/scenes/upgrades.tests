@@ -2,7 +2,7 @@
 import sql
 import server/scenarios
 import server/test_db
-import ./steps { with_upgrade }
+import ./steps { column, sign_up, with_upgrade }
 
 with scenarios
 
@@ -31,5 +31,29 @@ test "those who stand removed lose that workspace's reports, and no others are l
   with_upgrade(old_migrations, [old_reports], () => {
     expect first_column("select person_id || ' ' || merge_id from merge_member order by 1")
       == ["dee 2", "max 1", "max 2"]
+  })
+}
+
+// Émile has an account, and could see the third of these. Acme has removed Åsa and Östen, and Östen
+// could see his.
+const old_invitations: Sql = """
+  insert into st_member (id, name, login_name, stamp)
+    select id, id, id, '' from unnest(array['ann', 'Émile', 'Åsa', 'Östen']) id;
+  insert into person select id, id || '@example.com' from st_member;
+  insert into workspace (name, created_by) values ('acme', 'ann'), ('beta', 'ann');
+  insert into member values (1, 'Åsa', 'asa', 'former'), (1, 'Östen', 'osten', 'former');
+  insert into invitation (workspace_id, email, role, invited_by)
+    select workspace, name || '@example.com', 'member', 'ann' from (values
+      (1, 'sam'), (1, 'émile'), (1, 'Émile'), (2, 'émile'), (1, 'zoË'), (1, 'zoë'), (2, 'zoë'),
+      (1, 'åsa'), (2, 'åsa'), (1, 'Östen'), (1, 'ſam')) saved (workspace, name)
+  """
+
+test "saved invitations arrive, one for each address, and none undoes a removal" {
+  with_upgrade(old_migrations, [old_invitations], () => {
+    expect first_column(
+      "select id || ' ' || split_part(email_key, '@', 1) from invitation order by invitation.id"
+    ).join(", ") == "1 sam, 3 émile, 4 émile, 5 zoë, 7 zoë, 9 åsa, 10 östen, 11 ſam"
+    expect column(sign_up("Zoë").get("/invitations"), "id") == ["5", "7"]
+    expect column(sign_up("sam").get("/invitations"), "id") == ["1"]
   })
 }
