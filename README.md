@@ -176,7 +176,8 @@ merges that one person accepted run at once, and their next acceptance gets 503 
 During a merge, writes and offers to either workspace get 503 with a Retry-After, and reads go on.
 With 20,000 members and two million messages, a merge took 25 s on four cores, and it takes about as
 long however they're spread over the channels. With 20,000 members
-and 5,000 channels, a preview takes about a second, and holds up no writes.
+and 5,000 channels, a preview takes about a second, and holds up no writes. For two workspaces that are
+each at every limit, a preview, an approval or an acceptance takes up to 400 MB of the server's memory.
 
 **Signing out** never waits for a merge, and never stops one. Whoever accepted a running merge gets
 503 with a Retry-After, with any of their tokens. The token is then still good, and they can sign out

@@ -7,6 +7,7 @@ import server/http
 import server/verbs { Verbs }
 import ./access { Agreement, Owner }
 import ./changes
+import ./limits
 import ./merge { Plan, Workspace }
 import ./merge_keys
 import ./merge_rows
@@ -14,7 +15,7 @@ import ./previews { Draft }
 import ./reviews
 
 pub fn add_routes(edit router: http.Router<Text>) {
-  router.with(http.Options { time_limit: 20m, cpu: 5s }, group => {
+  router.with(http.Options { time_limit: 20m, cpu: 5s, memory: limits.memory_per_merge }, group => {
     group.change("POST /workspaces/:workspace/merge-offers/:incoming/accept", accept)
   })
 }

@@ -9,12 +9,13 @@ import server/row
 import server/slots
 import server/verbs { Verbs }
 import ./access { Owner, Review, Viewer }
+import ./limits
 import ./merge_rows
 import ./previews { Preview, Proposal }
 import ./terms { Terms, Written }
 
 pub fn add_routes(edit router: http.Router<Text>) {
-  router.with(http.Options { time_limit: 30s, cpu: 5s }, group => {
+  router.with(http.Options { time_limit: 30s, cpu: 5s, memory: limits.memory_per_merge }, group => {
     group.read("GET /workspaces/:workspace/merge-offers/:incoming/preview", show)
     group.change("PUT /workspaces/:workspace/merge-offers/:incoming/approval", approve)
     group.change("DELETE /workspaces/:workspace/merge-offers/:incoming/approval", take_back)
