@@ -162,6 +162,8 @@ Whatever a caller can't see gets 404.
 | `POST O/accept`, `DELETE O` | `version` | The host's owner |
 | `GET /merges`, `GET /merges/:id` | | Everyone, for what changed for them |
 
+An invitation goes to the account that its address would sign in to, even one that's made later.
+
 A list has `items` and takes `limit`. Pass its `next` as `after` for more. To make a write to a
 workspace safe to retry, send an `Idempotency-Key` header. A report has the caller's `handle` and
 `role`, what they `was` in each workspace, and their `channels`, each of which is `unchanged`,
@@ -213,10 +215,14 @@ A choice that breaks the rules for terms counts as not made.
   none is dropped. Reading and saving the terms, keeping the good choices beside a bad one, which code
   a bad one gets, and the problem `full` are only tested.
 - A preview has everyone and every public channel, each with the handle, role, name and join that the
-  plan gives them, and has no entry for a private channel. All the rest of it is only tested,
-  including each person's address and what they `was`, the flags, the reasons and `guests`.
+  plan gives them, and has no entry for a private channel. It flags each guest who would be a full member,
+  and each removed person who would be back in. All the rest of it is only tested, including each
+  person's address and what they `was`, that nobody else is flagged, `renamed`, the reasons and `guests`.
 - On every route, the plan that's saved has no problems. If the offer has terms or asks for a review,
   the version that's accepted is the approved one, and comes from a preview of that very plan.
+- If the plan that's saved makes either side's guest a full member, or lets in someone whom either side
+  removed, a version was accepted that comes from a preview of that very plan. It's only tested that
+  other merges go through without one, and that the refusal is `needs_version`.
 - It's only tested that the version changes when the preview does, that only the incoming owner's
   approval is stored, and that a preview doesn't show who is in a private channel. Their number does
   count toward `full`, so at that limit it can change the preview and its version.
@@ -266,6 +272,9 @@ tested against the rule, for every role and kind of channel.
 | What | Where |
 |-|-|
 | Addresses are verified, and routes let in only those who should read or write | src/scenes/: accounts, access, channels and others |
+| An invitation reaches just the account that its address signs in to | src/scenes/spellings.tests and src/addresses.tests |
+| A report that's lost stays lost | src/scenes/: changes and histories |
+| An older build's invitations and reports are brought under those two rules | src/scenes/upgrades.tests |
 | Everyone's text, mentions, pins and reports match a plain model, through three merges of random workspaces | src/scenes/histories.tests |
 | So do the answers to random terms, the previews, and the merges that follow them | src/scenes/histories.tests |
 | Only an offer's two owners review it, and the version changes when it should | src/scenes/: previews, terms and approvals |
@@ -277,4 +286,5 @@ tested against the rule, for every role and kind of channel.
 | No write is saved after its sender is told that they've signed out | src/scenes/long_merges.tests |
 | The run-time checks catch what they should | src/scenes/: read_back and constraints |
 | What may come before and after a mention, for every letter, punctuation mark and symbol | src/mentions.tests |
-| The built server works at its limits | test/largest_merge.py |
+| The built server works at its limits | test/largest_merge.py and test/largest_preview.py |
+| A merge takes about as long however its messages are spread | test/any_spread.py, and slow/lopsided_merge.py, which is run by hand |

@@ -1,4 +1,5 @@
 # Reviews
+All three bugs below have since been fixed, and so has point 2 of each review. The other points are open.
 
 ## 2027-01-07, second review, at "Let real time pass in the scene that floods a merge with its own repeats"
 Two more bugs, both narrow. Neither loses data or shows anyone a message. The program hasn't changed since
