@@ -352,7 +352,8 @@ data RemovedAddress is Row { workspace_id: Int, email: Text }
 pub fn key_old_invitations(edit tx: Tx) {
   unkeyed = Invitations.rows().where("email_key is null")
   invitations = tx.all<OldInvitation>("""
-    select id, workspace_id, email, email in (select person.email from {People.rows()}) as has_account
+    select id, workspace_id, email,
+      exists (select 1 from {People.rows()} where person.email = invitation.email) as has_account
     from {unkeyed} order by has_account desc, id for update
     """)
   removals = tx.all<RemovedAddress>("""
