@@ -439,7 +439,7 @@ test "an owner can't sign out until the last of their merges is over" {
 
 test "sign-outs that race an acceptance either come before the merge or are refused" {
   set_time_limit(10m)
-  (lead, is_same_token) = (each(-20, -6, -3, -1, 0, 1, 3, 6, 20), each(true, false))
+  (lead, is_same_token) = (each(-20, -6, -3, -1, 0, 1, 3, 6, 20, 60), each(true, false))
   with_server_after([pause, pause_at_work], () => {
     (ann, _) = agree_to_merge()
     leaver = if is_same_token { copy ann } else { log_in("ann") }
