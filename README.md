@@ -12,7 +12,7 @@ The incoming workspace's owner offers, and the host's owner accepts. Then, in on
 - **Messages** move with their pins and mentions, and are shown with everyone's new handles.
 
 Before that, both owners can preview the merge, set its terms and agree to exactly that (see *A reviewed
-merge*). Each member can then ask what changed for them. NOTES.md has the finer rules and the open questions.
+merge*). Each member can then ask what changed for them. NOTES.md has the finer rules.
 
 ## Mentions
 An `@handle` is a mention wherever it stands, unless the `@` comes straight after a letter or a digit
@@ -29,8 +29,8 @@ Text can't always settle what was meant, so the rule has limits:
 - It misses `thanks@sam`, `你好@sam`, `hi.@bo/@sam`, `example.com/a,@sam`, `@samさん` and `@sam--see`.
   There `@sam` is plain text, which no merge changes, so it may come to read as someone else. Put a
   space on each side of a mention.
-- It takes `x-@sam.com`, `example.com?to=@sam` and an `@sam` in quoted code for mentions, so they change
-  with sam's handle.
+- It takes `@sam.smith`, `@sam@mastodon.social`, `x-@sam.com`, `example.com?to=@sam` and an `@sam` in
+  quoted code for mentions of sam, so they change with sam's handle.
 - A handle that nobody has when the message is posted is plain text for good.
 - A message keeps just the mentions that it was saved with, even if that was under an earlier rule.
 
@@ -180,6 +180,16 @@ With 20,000 members and two million messages, a merge took 25 s on four cores, a
 long however they're spread over the channels. With 20,000 members
 and 5,000 channels, a preview takes about a second, and holds up no writes. For two workspaces that are
 each at every limit, a preview, an approval or an acceptance takes up to 400 MB of the server's memory.
+
+Today's program also has these limits:
+- No route deletes a channel. So one member can use up the 5,000 for good, which also blocks merges.
+- A guest whom a merge promotes stays listed in their old public channels, until their role next changes.
+- A page of mentions can take seconds among millions of messages, and only the rate of writes limits how
+  many mentions one person posts.
+- Each of several very large previews at once takes its own memory.
+- There's no limit on merges for the whole service, so none is refused because of another company's.
+  Several owners' merges together could hold a server up, and so could dozens of terms or approvals at
+  once at the largest size.
 
 **Signing out** never waits for a merge, and never stops one. Whoever accepted a running merge gets
 503 with a Retry-After, with any of their tokens. The token is then still good, and they can sign out
