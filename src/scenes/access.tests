@@ -1,10 +1,9 @@
-import json
 import server/access_test { Customer }
 import server/scenarios
 import server/test_db
 import ./steps {
-  create_channel, found_workspace, hire, invite, merge, offer, post, try_create_workspace,
-  with_server,
+  approve, create_channel, found_workspace, hire, invite, merge, no_terms, offer, post, preview,
+  set_terms, take_back, try_create_workspace, with_server,
 }
 
 with scenarios
@@ -29,12 +28,12 @@ fn set_up_company(name: Str) -> Customer {
   expect invite(owner, name, "{name}-friend@example.com", "guest").status() == 201
   expect invite(owner, "{name}-other", "{name}-member@example.com", "guest").status() == 201
 
-  expect offer(owner, "{name}-other", name).status() == 204
-  expect owner.put("/workspaces/{name}/merge-offers/{name}-other/terms", `{}`).status() == 204
-  review = "/workspaces/{name}-other/merge-offers/{name}-other"
-  approval = json.object().put("version", owner.get("{review}/preview").text_at("version")).finish()
-  expect owner.put("{review}/approval", approval).status() == 204
-  expect owner.delete("{review}/approval").status() == 204
+  other = "{name}-other"
+  expect offer(owner, other, name).status() == 204
+  expect set_terms(owner, name, no_terms, other).status() == 204
+  version = preview(owner, other, other).text_at("version")
+  expect approve(owner, other, version, other).status() == 204
+  expect take_back(owner, other, other).status() == 204
 
   Customer {
     people: [owner, spare, member, guest],

@@ -1,11 +1,9 @@
 import server/scenarios { TestClient }
-import ./companies {
-  accept_version, approve, channels_shown, choose, members_shown, no_terms, preview, refusal,
-  set_terms, set_up, take_back,
-}
+import ./companies { choose, set_up }
 import ./steps {
-  accept_offer, channel_names, column, create_channel, found_workspace, history, merge, offer, post,
-  try_create_workspace, with_server,
+  accept_offer, accept_version, approve, channel_names, channels_shown, column, create_channel,
+  found_workspace, history, members_shown, merge, no_terms, offer, post, preview, refusal,
+  set_terms, take_back, try_create_workspace, with_server,
 }
 
 with scenarios

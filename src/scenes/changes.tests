@@ -1,20 +1,14 @@
 import server/scenarios { Reply, TestClient }
-import ./companies { accept_version, set_up }
+import ./companies { set_up }
 import ./steps {
-  add_member, column, create_channel, found_workspace, hire, history, merge, merge_with_version,
-  post, sign_up, with_server,
+  accept_version, add_member, channel_changes, column, create_channel, found_workspace, hire,
+  history, merge, merge_with_version, post, set_role, sign_up, with_server,
 }
 
 with scenarios
 
 fn latest_report(member: TestClient) -> Reply {
   member.get("/merges/{member.get("/merges").int_at("items.0.id")}")
-}
-
-fn channel_changes(report: Reply) -> List<Text> {
-  List.filled_by(report.int_at("channels.size"), i => {
-    "{report.text_at("channels.{i}.name")} {report.text_at("channels.{i}.change")}"
-  })
 }
 
 test "each member learns their own handle, role and channels" {
@@ -73,7 +67,7 @@ test "someone who was removed doesn't get a report back by a merge or an invitat
       expect ann.delete("/workspaces/acme/members/{handle}").status() == 204
     }
 
-    expect ann.put("/workspaces/acme/members/max/role", `{"role":"guest"}`).status() == 204
+    expect set_role(ann, "acme", "max", "guest").status() == 204
     merge_with_version(gia, "gamma", ann, "acme")
     add_member(ann, "acme", ida, "ida", "member")
 

@@ -1,14 +1,13 @@
 // Terms that bring someone in at a lower role. Most scenes call beta's `general` `lobby`, so that
 // no public channels have one name.
 import json
-import server/scenarios { Reply, TestClient }
-import ./companies {
-  Companies, accept_version, approve, channels_shown, choose, members_shown, no_terms, person_id,
-  preview, refusal, set_terms, set_up,
-}
+import server/scenarios
+import ./companies { Companies, choose, set_up }
 import ./steps {
-  accept_invitation, add_member, channel_names, column, found_workspace, history, invite,
-  merge_with_version, offer, post, transcript, try_post, with_server,
+  accept_invitation, accept_version, add_member, approve, channel_changes, channel_names,
+  channels_shown, column, found_workspace, history, invite, members_shown, merge_with_version,
+  no_terms, offer, person_id, post, preview, refusal, set_role, set_terms, transcript, try_post,
+  with_server,
 }
 
 with scenarios
@@ -19,18 +18,6 @@ fn bring_in(both: Companies, handle: Str, role: Str) -> Text {
 
 fn merge_on(both: Companies, terms: Str) {
   expect accept_version(both.ann, both.agree_on(terms)).status() == 200
-}
-
-fn set_role(owner: TestClient, workspace: Str, handle: Str, role: Str) {
-  body = json.object().put("role", role).finish()
-  expect owner.put("/workspaces/{workspace}/members/{handle}/role", body).status() == 204
-}
-
-// Each is like "eng unchanged".
-fn changes(report: Reply) -> List<Text> {
-  json.parse(report.body).at("channels").items().map(channel => {
-    Text("{channel.at("name").text()} {channel.at("change").text()}")
-  })
 }
 
 test "someone whom the host removed comes back as a member, and not as an admin" {
@@ -62,7 +49,7 @@ test "someone who is brought in as a guest keeps their channels, and can be take
     expect accept_version(ann, version).status() == 200
 
     expect channel_names(gus, "acme") == ["eng", "lobby"]
-    expect changes(gus.get("/merges/1")) == ["eng unchanged", "lobby unchanged"]
+    expect channel_changes(gus.get("/merges/1")) == ["eng unchanged", "lobby unchanged"]
     expect try_post(gus, "acme", both.eng, "still here").status() == 201
     expect column(ann.get("{eng}/members"), "handle") == ["gus"]
     expect gus.get("/workspaces/acme/channels/{both.engineering}/messages").status() == 404
@@ -164,14 +151,14 @@ test "a role that goes bad is previewed as if it weren't chosen, until it comes 
   with_server(() => {
     both = set_up("lobby")
     expect set_terms(both.ann, "acme", bring_in(both, "gus", "guest")).status() == 204
-    set_role(both.ann, "acme", "gus", "member")
+    expect set_role(both.ann, "acme", "gus", "member").status() == 204
     bad = preview(both.bo, "beta")
     expect members_shown(bad).has("gus@example.com gus member")
     expect bad.json_at("problems")
       == "[\{\"code\":\"role_not_allowed\",\"person\":\"{both.person("gus")}\"}]"
     expect refusal(approve(both.bo, "beta", bad.text_at("version"))) == "409 problems"
 
-    set_role(both.ann, "acme", "gus", "guest")
+    expect set_role(both.ann, "acme", "gus", "guest").status() == 204
     good = preview(both.bo, "beta")
     expect good.json_at("problems") == "[]" and members_shown(good).has("gus@example.com gus guest")
   })
@@ -189,7 +176,7 @@ test "someone who is brought in as a guest keeps namesakes apart, unless they re
     expect shown.json_at("channels.2.guests") == "[\"{both.person("gus")}\"]"
     expect accept_version(both.ann, version).status() == 200
     expect channel_names(both.gus, "acme") == ["eng", "general-beta"]
-    expect changes(both.gus.get("/merges/1")) == ["eng unchanged", "general-beta renamed"]
+    expect channel_changes(both.gus.get("/merges/1")) == ["eng unchanged", "general-beta renamed"]
   })
 }
 
@@ -208,7 +195,7 @@ test "a join can be chosen with such a guest only if they read both channels" {
       == 204
     merge_on(both, terms)
     expect history(both.gus, "acme", both.engineering) == ["bo: ask @sam-beta", "ann: welcome"]
-    expect changes(both.gus.get("/merges/1")) == ["engineering joined", "lobby unchanged"]
+    expect channel_changes(both.gus.get("/merges/1")) == ["engineering joined", "lobby unchanged"]
   })
 }
 

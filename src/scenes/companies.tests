@@ -1,7 +1,10 @@
-// The two companies that the scenes about reviews start from, and the steps of a review.
+// The two companies that the scenes about reviews start from, and terms for merging them.
 import json
-import server/scenarios { Reply, TestClient }
-import ./steps { add_member, column, create_channel, found_workspace, hire, offer, post, sign_up }
+import server/scenarios { TestClient }
+import ./steps {
+  add_member, approve, create_channel, found_workspace, hire, offer, person_id, post, preview,
+  set_terms, sign_up,
+}
 
 // Beta is on offer to acme. Each has a sam, a `general` and a private `leads`.
 pub data Companies {
@@ -50,24 +53,8 @@ pub fn set_up(general: Str = "general") -> Companies {
   companies
 }
 
-pub fn person_id(member: TestClient, workspace: Str, handle: Str) -> Text {
-  page = member.get("/workspaces/{workspace}/members")
-  column(page, "person")[column(page, "handle").find(handle) else panic("there's no {handle}")]
-}
-
 // Returns the id of one of beta's people.
 pub fn Companies.person(self, handle: Str) -> Text { person_id(@bo, "beta", handle) }
-
-// Beta's offer, under the caller's own workspace.
-pub fn preview(owner: TestClient, own: Str) -> Reply {
-  owner.get("/workspaces/{own}/merge-offers/beta/preview")
-}
-
-pub fn set_terms(owner: TestClient, own: Str, terms: Str) -> Reply {
-  owner.put("/workspaces/{own}/merge-offers/beta/terms", terms)
-}
-
-pub const no_terms: Str = `{}`
 
 // Returns terms with one choice.
 pub fn choose(part: Str, key: Str, name: Str) -> Text {
@@ -89,20 +76,6 @@ pub fn Companies.usual_terms(self) -> Text {
 
 pub fn Companies.version(self) -> Text { preview(@ann, "acme").text_at("version") }
 
-fn with_version(version: Str) -> Text { json.object().put("version", version).finish() }
-
-pub fn approve(owner: TestClient, own: Str, version: Str) -> Reply {
-  owner.put("/workspaces/{own}/merge-offers/beta/approval", with_version(version))
-}
-
-pub fn take_back(owner: TestClient, own: Str) -> Reply {
-  owner.delete("/workspaces/{own}/merge-offers/beta/approval")
-}
-
-pub fn accept_version(ann: TestClient, version: Str) -> Reply {
-  ann.post("/workspaces/acme/merge-offers/beta/accept", with_version(version))
-}
-
 // Ann sets the terms, and Bo approves them. Returns that version.
 pub fn Companies.agree_on(self, terms: Str) -> Text {
   expect set_terms(@ann, "acme", terms).status() == 204
@@ -112,24 +85,3 @@ pub fn Companies.agree_on(self, terms: Str) -> Text {
 }
 
 pub fn Companies.is_approved(self) -> Bool { preview(@ann, "acme").json_at("approved") == "true" }
-
-pub fn refusal(reply: Reply) -> Text { "{reply.status()} {reply.text_at("code")}" }
-
-// Each is like "dee@example.com dee admin renamed returns".
-pub fn members_shown(preview: Reply) -> List<Text> {
-  json.parse(preview.body).at("members").items().map(member => {
-    words = ["email", "handle", "role"].map(field => Text(member.at(field).text()))
-    (words + member.at("flags").items().map(flag => Text(flag.text()))).join(" ")
-  })
-}
-
-// Each is like "beta/general general-beta guests_differ", or "beta/eng engineering joins 2".
-pub fn channels_shown(preview: Reply) -> List<Text> {
-  json.parse(preview.body).at("channels").items().map(channel => {
-    var line = "{channel.at("workspace").text()}/{channel.at("name").text()}"
-    line.add(" {channel.at("new_name").text()}")
-    if channel.at("joins").opt_int() is some(id) { line.add(" joins {id}") }
-    if channel.at("reason").opt_text() is some(reason) { line.add(" {reason}") }
-    line
-  })
-}

@@ -3,11 +3,11 @@
 import json
 import random
 import server/scenarios { Reply, TestClient }
-import ./companies { channels_shown, members_shown, refusal }
 import ./model { Choices, Merge, Note, Piece, Rank, Room, Seat, Space, Who }
 import ./steps {
-  accept_offer, add_member, column, count_messages, create_channel, offer, post, sign_up,
-  try_create_workspace, with_server,
+  accept_offer, accept_version, add_member, approve, channels_shown, column, count_messages,
+  create_channel, members_shown, no_terms, offer, post, preview, refusal, set_role, set_terms,
+  sign_up, try_create_workspace, with_server,
 }
 
 with scenarios
@@ -65,8 +65,8 @@ fn Scene.join(edit self, edit space: Space) {
 fn Scene.set_rank(edit self, edit space: Space) {
   who = @pick(@everyone().filter(who => space.rank(who) is not :former | :owner)) else return
   rank = if @rng.below(2) == 0 { Rank.former } else { ranks[@rng.below(ranks.size)] }
-  path = "/workspaces/{space.name}/members/{space.seats[who].handle}/role"
-  expect @people[space.owner()].put(path, "\{\"role\":\"{rank.name}\"}").status() == 204
+  owner = @people[space.owner()]
+  expect set_role(owner, space.name, space.seats[who].handle, rank.name).status() == 204
   space.set_rank(who, rank)
   for id, made in @merges {
     if rank == :former and @home_of(made.host.name).name == space.name {
@@ -158,7 +158,7 @@ fn Scene.merge_two(edit self, is_reviewed: Bool) -> Int {
   at = @rng.below(@spaces.size)
   host = copy @spaces[at]
   expect offer(@people[incoming.owner()], incoming.name, host.name).status() == 204
-  choices = if is_reviewed { @set_terms(host, incoming) } else { Choices {} }
+  choices = if is_reviewed { @choose_terms(host, incoming) } else { Choices {} }
   made = model.merge(host, incoming, choices)
   reply = if is_reviewed { @agree(made, choices) } else { @accept_unreviewed(made) }
 
@@ -172,25 +172,20 @@ fn Scene.merge_two(edit self, is_reviewed: Bool) -> Int {
   at
 }
 
-fn offer_path(own: Space, incoming: Space) -> Text {
-  "/workspaces/{own.name}/merge-offers/{incoming.name}"
-}
-
 // It tries with no version first.
 fn Scene.accept_unreviewed(self, made: Merge) -> Reply {
-  (owner, path) = (@people[made.host.owner()], offer_path(made.host, made.incoming))
-  reply = accept_offer(owner, made.host.name, made.incoming.name)
+  (owner, host, incoming) = (@people[made.host.owner()], made.host.name, made.incoming.name)
+  reply = accept_offer(owner, host, incoming)
   if not made.widens_access() { return reply }
-  expect reply.status() == 409 and reply.text_at("code") == "needs_version"
-  version = owner.get("{path}/preview").text_at("version")
-  owner.post("{path}/accept", json.object().put("version", version).finish())
+  expect refusal(reply) == "409 needs_version"
+  accept_version(owner, preview(owner, host, incoming).text_at("version"), host, incoming)
 }
 
 // Adds one random choice at a time, and returns those that weren't refused.
-fn Scene.set_terms(edit self, host: Space, incoming: Space) -> Choices {
-  (owner, path) = (copy @people[host.owner()], offer_path(host, incoming))
-  expect owner.put("{path}/terms", `{}`).status() == 204
-  ids = json.parse(owner.get("{path}/preview").body)
+fn Scene.choose_terms(edit self, host: Space, incoming: Space) -> Choices {
+  owner = copy @people[host.owner()]
+  expect set_terms(owner, host.name, no_terms, incoming.name).status() == 204
+  ids = json.parse(preview(owner, host.name, incoming.name).body)
     .at("members")
     .items()
     .map(member => (Text(member.at("email").text()), Text(member.at("person").text())))
@@ -219,7 +214,7 @@ fn Scene.set_terms(edit self, host: Space, incoming: Space) -> Choices {
       .put("joins", joins)
       .put("roles", roles)
       .finish()
-    reply = owner.put("{path}/terms", body)
+    reply = set_terms(owner, host.name, body, incoming.name)
     expect model.verdict(host, incoming, wanted)
       == if reply.status() == 409 { refusal(reply) } else { "{reply.status()}" }
     if reply.status() == 204 { choices = wanted }
@@ -230,16 +225,16 @@ fn Scene.set_terms(edit self, host: Space, incoming: Space) -> Choices {
 
 // The preview has to show what the model makes. Returns the reply to its acceptance.
 fn Scene.agree(self, made: Merge, choices: Choices) -> Reply {
-  (approver, path) = (@people[made.incoming.owner()], offer_path(made.incoming, made.incoming))
-  shown = approver.get("{path}/preview")
+  (approver, incoming) = (@people[made.incoming.owner()], made.incoming.name)
+  shown = preview(approver, incoming, incoming)
   outlooks =
     made.merged.seats.map((who, _) => Text("{@people[who].name}@example.com {made.outlook(who)}"))
   expect members_shown(shown).sorted() == outlooks.sorted()
   expect channels_shown(shown).sorted() == made.room_outlooks(choices).sorted()
 
-  body = json.object().put("version", shown.text_at("version")).finish()
-  expect approver.put("{path}/approval", body).status() == 204
-  @people[made.host.owner()].post("{offer_path(made.host, made.incoming)}/accept", body)
+  version = shown.text_at("version")
+  expect approve(approver, incoming, version, incoming).status() == 204
+  accept_version(@people[made.host.owner()], version, made.host.name, incoming)
 }
 
 fn note_count(space: Space) -> Int { space.rooms.sum(room => room.notes.size) }

@@ -1,7 +1,8 @@
 import tasks
 import server/scenarios { TestClient }
-import ./companies { refusal }
-import ./steps { accept_invitation, column, found_workspace, hire, invite, sign_up, with_server }
+import ./steps {
+  accept_invitation, column, found_workspace, hire, invite, refusal, sign_up, with_server,
+}
 
 with scenarios
 

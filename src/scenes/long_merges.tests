@@ -6,10 +6,10 @@ import tasks
 import server/db
 import server/scenarios { Reply, TestClient, wait }
 import server/test_db
-import ./companies { refusal }
 import ./steps {
-  accept_offer, column, count_messages, create_channel, found_workspace, hire, invite, log_in,
-  offer, post, sign_up, try_create_channel, try_create_workspace, try_post, with_server_after,
+  accept_offer, approve, column, count_messages, create_channel, found_workspace, hire, invite,
+  log_in, no_terms, offer, password, post, preview, refusal, set_terms, sign_up, take_back,
+  try_create_channel, try_create_workspace, try_post, with_server_after,
 }
 
 with scenarios
@@ -115,17 +115,16 @@ test "while an offer's host is being merged, its previews go on and its terms ca
   with_server_after([pause, each(pause_at_work, pause_at_commit)], () => {
     ((ann, _), cy) = (agree_to_merge(), found_workspace("core", "cy"))
     expect offer(cy, "core", "acme").status() == 204
-    expect ann.put("/workspaces/acme/merge-offers/core/terms", `{}`).status() == 204
-    path = "/workspaces/core/merge-offers/core"
-    before = cy.get("{path}/preview")
+    expect set_terms(ann, "acme", no_terms, "core").status() == 204
+    before = preview(cy, "core", "core")
     during_merge(ann, () => {
-      expect at_once(() => cy.get("{path}/preview")).body == before.body
-      expect refusal(at_once(() => cy.put("{path}/terms", `{}`))) == "503 merging"
-      expect refusal(at_once(() => cy.put("{path}/approval", `{"version":"x"}`))) == "503 merging"
-      expect refusal(at_once(() => cy.delete("{path}/approval"))) == "503 merging"
+      expect at_once(() => preview(cy, "core", "core")).body == before.body
+      expect refusal(at_once(() => set_terms(cy, "core", no_terms, "core"))) == "503 merging"
+      expect refusal(at_once(() => approve(cy, "core", "x", "core"))) == "503 merging"
+      expect refusal(at_once(() => take_back(cy, "core", "core"))) == "503 merging"
     })
 
-    expect cy.get("{path}/preview").int_at("members.size") == 3
+    expect preview(cy, "core", "core").int_at("members.size") == 3
   })
 }
 

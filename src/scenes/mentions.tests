@@ -4,7 +4,7 @@ import server/db
 import server/scenarios { Reply, TestClient }
 import server/test_db
 import ./steps {
-  add_member, column, create_channel, found_workspace, hire, merge, post, sign_up, with_server,
+  add_member, create_channel, found_workspace, hire, merge, person_id, post, sign_up, with_server,
 }
 
 with scenarios
@@ -16,13 +16,7 @@ fn found_company(name: Str, owner_name: Str) -> Company {
   (owner, sam) = (found_workspace(name, owner_name), sign_up("sam-of-{name}"))
   add_member(owner, name, sam, "sam", "member")
   channel = create_channel(owner, name, "{name}-news")
-  Company { name, owner, sam, sam_id: person_called(owner, name, "sam"), channel }
-}
-
-fn person_called(member: TestClient, workspace: Str, handle: Str) -> Text {
-  members = member.get("/workspaces/{workspace}/members")
-  at = column(members, "handle").find(handle) else panic("nobody has that handle")
-  members.text_at("items.{at}.person")
+  Company { name, owner, sam, sam_id: person_id(owner, name, "sam"), channel }
 }
 
 fn Company.take_over(self, incoming: Company) {
@@ -55,7 +49,7 @@ fn Company.mentions_of(self, person: TestClient) -> List<Seen> {
 test "a mention follows its person wherever it stands, except in an address or a link" {
   with_server(() => {
     (acme, beta) = (found_company("acme", "ann"), found_company("beta", "bo"))
-    (bo, sam) = (person_called(beta.owner, "beta", "bo"), beta.sam_id)
+    (bo, sam) = (person_id(beta.owner, "beta", "bo"), beta.sam_id)
     addresses = "x@sam.com josé@sam.com 7@sam"
     links = "https://example.com/@sam example.com/@sam https://example.com/map,@sam"
 

@@ -1,6 +1,9 @@
 import server/scenarios
-import ./companies { channels_shown, members_shown, preview, refusal, set_up }
-import ./steps { column, create_channel, found_workspace, hire, offer, with_server }
+import ./companies { set_up }
+import ./steps {
+  channels_shown, column, create_channel, found_workspace, hire, members_shown, offer, preview,
+  refusal, with_server,
+}
 
 with scenarios
 

@@ -2,12 +2,11 @@
 import sim
 import tasks
 import server/scenarios { Reply, TestClient, wait }
-import ./companies {
-  accept_version, approve, choose, no_terms, preview, refusal, set_terms, set_up, take_back,
-}
+import ./companies { choose, set_up }
 import ./steps {
-  accept_invitation, accept_offer, add_member, channel_names, column, count_messages,
-  create_channel, found_workspace, hire, history, invite, offer, post, sign_up, try_create_channel,
+  accept_invitation, accept_offer, accept_version, add_member, approve, channel_names, column,
+  count_messages, create_channel, found_workspace, hire, history, invite, no_terms, offer, post,
+  preview, refusal, set_role, set_terms, sign_up, take_back, try_create_channel,
   try_create_workspace, try_post, with_server,
 }
 
@@ -217,7 +216,7 @@ test "an acceptance with no version can't undo a demotion or a removal that it r
     replies = stagger(
       lead,
       () => accept_offer(ann, "acme", "beta"),
-      () => owner.put("/workspaces/{side}/members/sam/role", "\{\"role\":\"{role}\"}"),
+      () => set_role(owner, side, "sam", role),
     )
 
     members =
@@ -252,7 +251,7 @@ test "a reviewed merge that races a change is just what was agreed, or doesn't h
         0 => set_terms(bo, "beta", no_terms)
         1 => take_back(bo, "beta")
         2 => bo.put("/workspaces/beta/channels/2/members/gil", "")
-        3 => bo.put("/workspaces/beta/members/gil/role", `{"role":"admin"}`)
+        3 => set_role(bo, "beta", "gil", "admin")
         else => offer(bo, "beta", "acme")
       },
     )
@@ -277,7 +276,7 @@ test "a merge that brings in a guest doesn't undo a promotion that it races, or 
       lead,
       () => accept_version(both.ann, version),
       () => if is_promotion {
-        both.ann.put("/workspaces/acme/members/gus/role", `{"role":"member"}`)
+        set_role(both.ann, "acme", "gus", "member")
       } else {
         try_create_channel(both.bo, "beta", "news", false)
       },

@@ -1,26 +1,22 @@
-import json
-import server/scenarios { TestClient }
+import server/scenarios
 import ./steps {
   accept_invitation, add_member, channel_names, create_channel, found_workspace, hire, invite,
-  sign_up, with_server,
+  set_role, sign_up, with_server,
 }
 
 with scenarios
-
-fn set_role(admin: TestClient, handle: Str, role: Str) -> Int {
-  body = json.object().put("role", role).finish()
-  admin.put("/workspaces/acme/members/{handle}/role", body).status()
-}
 
 test "admins change only the roles below their own, and the owner stays" {
   with_server(() => {
     ann = found_workspace("acme", "ann")
     (al, sam) = (hire(ann, "acme", "al", "admin"), hire(ann, "acme", "sam"))
-    expect set_role(sam, "sam", "admin") == 403 and set_role(al, "sam", "admin") == 403
-    expect set_role(al, "ann", "guest") == 403 and set_role(ann, "al", "owner") == 403
+    expect set_role(sam, "acme", "sam", "admin").status() == 403
+    expect set_role(al, "acme", "sam", "admin").status() == 403
+    expect set_role(al, "acme", "ann", "guest").status() == 403
+    expect set_role(ann, "acme", "al", "owner").status() == 403
     expect ann.delete("/workspaces/acme/members/ann").status() == 403
     expect sam.delete("/workspaces/acme/members/al").status() == 403
-    expect set_role(al, "sam", "guest") == 204
+    expect set_role(al, "acme", "sam", "guest").status() == 204
     expect sam.delete("/workspaces/acme/members/sam").status() == 204
     expect sam.get("/workspaces").int_at("items.size") == 0
   })
@@ -32,9 +28,10 @@ test "a new guest keeps only their private channels, and someone who returns has
     sam = hire(ann, "acme", "sam", "guest")
     _ = create_channel(ann, "acme", "general", adding: ["sam"])
     _ = create_channel(ann, "acme", "leads", true, ["sam"])
-    expect set_role(ann, "sam", "guest") == 204
+    expect set_role(ann, "acme", "sam", "guest").status() == 204
     expect channel_names(sam, "acme") == ["general", "leads"]
-    expect set_role(ann, "sam", "member") == 204 and set_role(ann, "sam", "guest") == 204
+    expect set_role(ann, "acme", "sam", "member").status() == 204
+    expect set_role(ann, "acme", "sam", "guest").status() == 204
     expect channel_names(sam, "acme") == ["leads"]
 
     expect ann.delete("/workspaces/acme/members/sam").status() == 204

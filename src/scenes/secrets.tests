@@ -3,9 +3,9 @@
 // bytes.
 import server/scenarios
 import server/two_worlds
-import ./companies { no_terms, preview, set_terms }
 import ./steps {
-  create_channel, found_workspace, hire, merge, offer, try_create_workspace, try_post, with_server,
+  create_channel, found_workspace, hire, merge, no_terms, offer, preview, set_terms,
+  try_create_workspace, try_post, with_server,
 }
 
 with scenarios

@@ -1,9 +1,8 @@
 // Invitations to addresses that are nearly alike. Only signing in says which of them are one.
 import random
 import server/scenarios { TestClient, as_user }
-import ./companies { refusal }
 import ./steps {
-  accept_invitation, column, found_workspace, invite, mailed_code, password, try_log_in,
+  accept_invitation, column, found_workspace, invite, mailed_code, password, refusal, try_log_in,
   try_sign_up, with_server,
 }
 

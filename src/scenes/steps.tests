@@ -11,6 +11,8 @@ import server/test_db
 import ../database
 import ../main
 
+// ## Starting the server
+
 pub fn with_server(scene: fn()) { with_server_after([], scene) }
 
 // Runs `statements` on the database first.
@@ -29,6 +31,18 @@ pub fn with_upgrade(migrations: Int, statements: [Sql], scene: fn()) {
     scene,
   )
 }
+
+// ## Reading replies
+
+// Returns one field of each item of a page.
+pub fn column(page: Reply, field: Str) -> List<Text> {
+  List.filled_by(page.int_at("items.size"), i => page.text_at("items.{i}.{field}"))
+}
+
+// It's like "409 stale".
+pub fn refusal(reply: Reply) -> Text { "{reply.status()} {reply.text_at("code")}" }
+
+// ## Accounts
 
 pub fn mailed_code(email: Str) -> Text {
   since = checkpoint()
@@ -59,10 +73,7 @@ pub fn log_in(name: Str) -> TestClient {
   as_user(name).with_login(try_log_in("{name}@example.com", password))
 }
 
-// Returns one field of each item of a page.
-pub fn column(page: Reply, field: Str) -> List<Text> {
-  List.filled_by(page.int_at("items.size"), i => page.text_at("items.{i}.{field}"))
-}
+// ## Workspaces and members
 
 pub fn try_create_workspace(owner: TestClient, name: Str, handle: Str) -> Reply {
   owner.post("/workspaces", json.object().put("name", name).put("handle", handle).finish())
@@ -95,6 +106,18 @@ pub fn hire(admin: TestClient, workspace: Str, name: Str, role: Str = "member") 
   add_member(admin, workspace, person, name, role)
   person
 }
+
+pub fn person_id(member: TestClient, workspace: Str, handle: Str) -> Text {
+  page = member.get("/workspaces/{workspace}/members")
+  column(page, "person")[column(page, "handle").find(handle) else panic("there's no {handle}")]
+}
+
+pub fn set_role(admin: TestClient, workspace: Str, handle: Str, role: Str) -> Reply {
+  body = json.object().put("role", role).finish()
+  admin.put("/workspaces/{workspace}/members/{handle}/role", body)
+}
+
+// ## Channels and messages
 
 pub fn try_create_channel(
   member: TestClient,
@@ -148,6 +171,8 @@ pub fn count_messages(admin: TestClient, workspace: Str) -> Int {
   admin.get("/workspaces/{workspace}/message-count").int_at("messages")
 }
 
+// ## Merges
+
 pub fn offer(owner: TestClient, incoming: Str, host: Str) -> Reply {
   body = json.object().put("host", host).finish()
   owner.put("/workspaces/{incoming}/merge-offer", body)
@@ -170,7 +195,64 @@ pub fn merge_with_version(
   host: Str,
 ) {
   expect offer(incoming_owner, incoming, host).status() == 204
-  path = "/workspaces/{host}/merge-offers/{incoming}"
-  body = json.object().put("version", host_owner.get("{path}/preview").text_at("version")).finish()
-  expect host_owner.post("{path}/accept", body).status() == 200
+  version = preview(host_owner, host, incoming).text_at("version")
+  expect accept_version(host_owner, version, host, incoming).status() == 200
+}
+
+// Each is like "eng unchanged".
+pub fn channel_changes(report: Reply) -> List<Text> {
+  List.filled_by(report.int_at("channels.size"), i => {
+    "{report.text_at("channels.{i}.name")} {report.text_at("channels.{i}.change")}"
+  })
+}
+
+// ## Reviews
+// An owner reaches an offer under their `own` workspace. Most scenes have beta on offer to acme.
+
+pub fn preview(owner: TestClient, own: Str, incoming: Str = "beta") -> Reply {
+  owner.get("/workspaces/{own}/merge-offers/{incoming}/preview")
+}
+
+pub const no_terms: Str = `{}`
+
+pub fn set_terms(owner: TestClient, own: Str, terms: Str, incoming: Str = "beta") -> Reply {
+  owner.put("/workspaces/{own}/merge-offers/{incoming}/terms", terms)
+}
+
+fn with_version(version: Str) -> Text { json.object().put("version", version).finish() }
+
+pub fn approve(owner: TestClient, own: Str, version: Str, incoming: Str = "beta") -> Reply {
+  owner.put("/workspaces/{own}/merge-offers/{incoming}/approval", with_version(version))
+}
+
+pub fn take_back(owner: TestClient, own: Str, incoming: Str = "beta") -> Reply {
+  owner.delete("/workspaces/{own}/merge-offers/{incoming}/approval")
+}
+
+pub fn accept_version(
+  owner: TestClient,
+  version: Str,
+  host: Str = "acme",
+  incoming: Str = "beta",
+) -> Reply {
+  owner.post("/workspaces/{host}/merge-offers/{incoming}/accept", with_version(version))
+}
+
+// Each is like "dee@example.com dee admin renamed returns".
+pub fn members_shown(preview: Reply) -> List<Text> {
+  json.parse(preview.body).at("members").items().map(member => {
+    words = ["email", "handle", "role"].map(field => Text(member.at(field).text()))
+    (words + member.at("flags").items().map(flag => Text(flag.text()))).join(" ")
+  })
+}
+
+// Each is like "beta/general general-beta guests_differ", or "beta/eng engineering joins 2".
+pub fn channels_shown(preview: Reply) -> List<Text> {
+  json.parse(preview.body).at("channels").items().map(channel => {
+    var line = "{channel.at("workspace").text()}/{channel.at("name").text()}"
+    line.add(" {channel.at("new_name").text()}")
+    if channel.at("joins").opt_int() is some(id) { line.add(" joins {id}") }
+    if channel.at("reason").opt_text() is some(reason) { line.add(" {reason}") }
+    line
+  })
 }

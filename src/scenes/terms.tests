@@ -1,8 +1,9 @@
 import server/scenarios
-import ./companies {
-  channels_shown, choose, join, members_shown, no_terms, preview, refusal, set_terms, set_up,
+import ./companies { choose, join, set_up }
+import ./steps {
+  add_member, channels_shown, create_channel, found_workspace, members_shown, no_terms, offer, post,
+  preview, refusal, set_terms, with_server,
 }
-import ./steps { add_member, create_channel, found_workspace, offer, post, with_server }
 
 with scenarios
 

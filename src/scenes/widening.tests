@@ -1,10 +1,9 @@
 // A merge that promotes a guest, or lets a removed person back in, needs a version even if nobody
 // asked for a review.
 import server/scenarios
-import ./companies { accept_version, preview, refusal }
 import ./steps {
-  accept_offer, add_member, channel_names, column, create_channel, found_workspace, hire, offer,
-  try_post, with_server,
+  accept_offer, accept_version, add_member, channel_names, column, create_channel, found_workspace,
+  hire, offer, preview, refusal, try_post, with_server,
 }
 
 with scenarios
