@@ -5,9 +5,9 @@ import random
 import server/scenarios { Reply, TestClient }
 import ./model { Choices, Merge, Note, Piece, Rank, Room, Seat, Space, Who }
 import ./steps {
-  accept_offer, accept_version, add_member, approve, channels_shown, column, count_messages,
-  create_channel, members_shown, no_terms, offer, post, preview, refusal, set_role, set_terms,
-  sign_up, try_create_workspace, with_server,
+  Named, Seen, accept_offer, accept_version, add_member, approve, channels_shown, column,
+  count_messages, create_channel, members_shown, no_terms, offer, person_ids, post, preview,
+  refusal, seen_at, set_role, set_terms, sign_up, try_create_workspace, with_server,
 }
 
 with scenarios
@@ -241,37 +241,17 @@ fn note_count(space: Space) -> Int { space.rooms.sum(room => room.notes.size) }
 
 // ## Comparing
 
-data Seen { id: Int, author: Text, text: Text, mentions: List<Text>, is_pinned: Bool }
-
-// Follows the pages, and returns the oldest first.
-fn seen_at(reader: TestClient, path: Str) -> List<Seen> {
-  var seen = List<Seen>(), page = reader.get(path)
-  loop {
-    for i in 0..page.int_at("items.size") {
-      seen.push(Seen {
-        id: page.int_at("items.{i}.id"),
-        author: page.text_at("items.{i}.author.handle"),
-        text: page.text_at("items.{i}.text"),
-        mentions: List.filled_by(
-          page.int_at("items.{i}.mentions.size"),
-          j => page.text_at("items.{i}.mentions.{j}.handle"),
-        ),
-        is_pinned: page.json_at("items.{i}.is_pinned") == "true",
-      })
-    }
-
-    if not page.body.contains(`"next":"`) { return seen.reversed() }
-    page = reader.get("{path}?after={page.text_at("next")}")
-  }
-}
-
-fn as_seen(space: Space, notes: [Note]) -> List<Seen> {
+// `ids` has each person's id, by their handle.
+fn as_seen(space: Space, ids: Map<Text, Text>, notes: [Note]) -> List<Seen> {
+  named = Map.of_pairs(
+    space.seats.map((who, seat) => (who, Named { person: ids[seat.handle], handle: seat.handle }))
+  )
   notes.sorted_by(note => note.id).map(note => Seen {
     id: note.id,
-    author: space.seats[note.author].handle,
+    author: named[note.author],
     text: space.text(note),
     mentions: note.pieces.filter_map(piece => if piece is :mention(who) {
-      copy space.seats[who].handle
+      copy named[who]
     } else {
       none
     }),
@@ -292,11 +272,11 @@ fn Scene.compare_members(self, space: Space) {
 }
 
 fn Scene.compare_reading(self, space: Space, who: Who) {
-  reader = @people[who]
+  (reader, ids) = (@people[who], person_ids(@people[space.owner()], space.name))
   for room in space.rooms {
     path = room_path(space, room)
     if space.reads(who, room) {
-      expect seen_at(reader, "{path}/messages") == as_seen(space, room.notes)
+      expect seen_at(reader, "{path}/messages") == as_seen(space, ids, room.notes)
     } else {
       expect reader.get("{path}/messages").status() == 404
     }
@@ -309,7 +289,7 @@ fn Scene.compare_reading(self, space: Space, who: Who) {
   expect column(page, "id") == rooms.map(room => "{room.id}")
 
   mentioning = rooms.flat_map(room => room.notes.filter(note => note.pieces.has(:mention(who))))
-  expect seen_at(reader, "/workspaces/{space.name}/mentions") == as_seen(space, mentioning)
+  expect seen_at(reader, "/workspaces/{space.name}/mentions") == as_seen(space, ids, mentioning)
 }
 
 // Follows later merges, to the workspace that has this one's people now.

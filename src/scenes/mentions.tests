@@ -1,10 +1,11 @@
 // What counts as a mention, seen through merges in which its handle changes.
 import random
 import server/db
-import server/scenarios { Reply, TestClient }
+import server/scenarios { TestClient }
 import server/test_db
 import ./steps {
-  add_member, create_channel, found_workspace, hire, merge, person_id, post, sign_up, with_server,
+  add_member, create_channel, found_workspace, hire, merge, person_id, post, seen_at, sign_up,
+  with_server,
 }
 
 with scenarios
@@ -23,27 +24,17 @@ fn Company.take_over(self, incoming: Company) {
   merge(incoming.owner, incoming.name, @owner, @name)
 }
 
-data Seen { text: Text, people: List<Text> }
-
-// Returns the oldest first.
-fn seen_in(page: Reply) -> List<Seen> {
-  List
-    .filled_by(page.int_at("items.size"), i => Seen {
-      text: page.text_at("items.{i}.text"),
-      people: List.filled_by(
-        page.int_at("items.{i}.mentions.size"),
-        j => page.text_at("items.{i}.mentions.{j}.person"),
-      ),
-    })
-    .reversed()
+// Returns each message's text, and the people whom it mentions.
+fn texts_and_people(reader: TestClient, path: Str) -> List<(Text, List<Text>)> {
+  seen_at(reader, path).map(message => (copy message.text, message.people()))
 }
 
-fn Company.messages(self, channel: Int) -> List<Seen> {
-  seen_in(@owner.get("/workspaces/{@name}/channels/{channel}/messages"))
+fn Company.messages(self, channel: Int) -> List<(Text, List<Text>)> {
+  texts_and_people(@owner, "/workspaces/{@name}/channels/{channel}/messages")
 }
 
-fn Company.mentions_of(self, person: TestClient) -> List<Seen> {
-  seen_in(person.get("/workspaces/{@name}/mentions"))
+fn Company.mentions_of(self, person: TestClient) -> List<(Text, List<Text>)> {
+  texts_and_people(person, "/workspaces/{@name}/mentions")
 }
 
 test "a mention follows its person wherever it stands, except in an address or a link" {
@@ -72,15 +63,15 @@ test "a mention follows its person wherever it stands, except in an address or a
     ]
     for (text, _, _) in cases { _ = post(beta.owner, "beta", beta.channel, text) }
 
-    before = cases.map(((text, _, people)) => Seen { text: text.replace("@SAM", "@sam"), people })
+    before = cases.map(((text, _, people)) => (text.replace("@SAM", "@sam"), copy people))
     expect beta.messages(beta.channel) == before
-    expect beta.mentions_of(beta.sam) == before.filter(message => message.people.has(sam))
+    expect beta.mentions_of(beta.sam) == before.filter(((_, people)) => people.has(sam))
     expect acme.mentions_of(acme.sam).is_empty()
 
     acme.take_over(beta)
-    after = cases.map(((_, text, people)) => Seen { text, people })
+    after = cases.map(((_, text, people)) => (copy text, copy people))
     expect acme.messages(beta.channel) == after
-    expect acme.mentions_of(beta.sam) == after.filter(message => message.people.has(sam))
+    expect acme.mentions_of(beta.sam) == after.filter(((_, people)) => people.has(sam))
     expect acme.mentions_of(acme.sam).is_empty() and acme.mentions_of(acme.owner).is_empty()
   })
 }
@@ -115,13 +106,11 @@ test "through three merges, random messages keep their people, and only their ha
       host.take_over(home)
       handle += "-{home.name}"
 
-      expected = texts.map(text => Seen {
-        text: text.replace("%", handle),
-        people: List.filled(text.count("%"), beta.sam_id),
-      })
+      expected =
+        texts.map(text => (text.replace("%", handle), List.filled(text.count("%"), beta.sam_id)))
 
       expect host.messages(beta.channel) == expected
-      expect host.mentions_of(beta.sam) == expected.filter(message => not message.people.is_empty())
+      expect host.mentions_of(beta.sam) == expected.filter(((_, people)) => not people.is_empty())
       expect host.mentions_of(host.sam).is_empty()
       home = host
     }
@@ -140,7 +129,6 @@ test "a message that was saved under another rule keeps just the mentions that i
     }
 
     acme.take_over(beta)
-    expect acme.messages(beta.channel)
-      == [Seen { text: "cc:@sam a.b/c,@sam-beta", people: [beta.sam_id] }]
+    expect acme.messages(beta.channel) == [("cc:@sam a.b/c,@sam-beta", [beta.sam_id])]
   })
 }

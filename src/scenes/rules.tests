@@ -4,13 +4,13 @@ import random
 import server/scenarios { TestClient }
 import ./steps {
   add_member, column, count_messages, create_channel, found_workspace, merge_with_version, post,
-  sign_up, with_server,
+  seen_at, sign_up, with_server,
 }
 
 with scenarios
 
 // All that a merge mustn't change about a message.
-data Seen { id: Int, is_private: Bool, is_pinned: Bool, author: Text, mentioned: List<Text> }
+data Lasting { id: Int, is_private: Bool, is_pinned: Bool, author: Text, mentioned: List<Text> }
 
 // The steps draw from so few names that most of them clash, even with the names that a merge picks.
 const handles: List<Text> = ["sam", "sam-beta", "sam-beta-2", "kim", "lee", "max", "pat"]
@@ -47,23 +47,18 @@ fn fill(edit rng: random.Rng, workspace: Str, owner: TestClient, others: [TestCl
   }
 }
 
-fn all_seen_by(person: TestClient) -> List<Seen> {
-  var seen = List<Seen>()
+fn all_seen_by(person: TestClient) -> List<Lasting> {
+  var seen = List<Lasting>()
   for workspace in column(person.get("/workspaces"), "name") {
     channels = person.get("/workspaces/{workspace}/channels")
-    for i in 0..channels.int_at("items.size") {
-      page =
-        person.get("/workspaces/{workspace}/channels/{channels.int_at("items.{i}.id")}/messages")
-      for j in 0..page.int_at("items.size") {
-        seen.push(Seen {
-          id: page.int_at("items.{j}.id"),
+    for i, id in column(channels, "id") {
+      for message in seen_at(person, "/workspaces/{workspace}/channels/{id}/messages") {
+        seen.push(Lasting {
+          id: message.id,
           is_private: channels.json_at("items.{i}.is_private") == "true",
-          is_pinned: page.json_at("items.{j}.is_pinned") == "true",
-          author: page.text_at("items.{j}.author.person"),
-          mentioned: List.filled_by(
-            page.int_at("items.{j}.mentions.size"),
-            k => page.text_at("items.{j}.mentions.{k}.person"),
-          ),
+          is_pinned: message.is_pinned,
+          author: message.author.person,
+          mentioned: message.people(),
         })
       }
     }

@@ -107,9 +107,15 @@ pub fn hire(admin: TestClient, workspace: Str, name: Str, role: Str = "member") 
   person
 }
 
-pub fn person_id(member: TestClient, workspace: Str, handle: Str) -> Text {
+// Returns each member's id, by their handle.
+pub fn person_ids(member: TestClient, workspace: Str) -> Map<Text, Text> {
   page = member.get("/workspaces/{workspace}/members")
-  column(page, "person")[column(page, "handle").find(handle) else panic("there's no {handle}")]
+  (handles, ids) = (column(page, "handle"), column(page, "person"))
+  Map.of_pairs(List.filled_by(ids.size, i => (copy handles[i], copy ids[i])))
+}
+
+pub fn person_id(member: TestClient, workspace: Str, handle: Str) -> Text {
+  person_ids(member, workspace).get(handle) else panic("there's no {handle}")
 }
 
 pub fn set_role(admin: TestClient, workspace: Str, handle: Str, role: Str) -> Reply {
@@ -166,6 +172,37 @@ pub fn transcript(page: Reply) -> List<Text> {
 pub fn history(reader: TestClient, workspace: Str, channel: Int) -> List<Text> {
   transcript(reader.get("/workspaces/{workspace}/channels/{channel}/messages"))
 }
+
+pub data Named { person: Text, handle: Text }
+pub data Seen { id: Int, author: Named, text: Text, mentions: List<Named>, is_pinned: Bool }
+
+fn named_at(page: Reply, path: Str) -> Named {
+  Named { person: page.text_at("{path}.person"), handle: page.text_at("{path}.handle") }
+}
+
+// Reads every page of a list of messages, and returns the oldest first.
+pub fn seen_at(reader: TestClient, path: Str) -> List<Seen> {
+  var seen = List<Seen>(), page = reader.get(path)
+  loop {
+    for i in 0..page.int_at("items.size") {
+      seen.push(Seen {
+        id: page.int_at("items.{i}.id"),
+        author: named_at(page, "items.{i}.author"),
+        text: page.text_at("items.{i}.text"),
+        mentions: List.filled_by(
+          page.int_at("items.{i}.mentions.size"),
+          j => named_at(page, "items.{i}.mentions.{j}"),
+        ),
+        is_pinned: page.json_at("items.{i}.is_pinned") == "true",
+      })
+    }
+
+    if not page.body.contains(`"next":"`) { return seen.reversed() }
+    page = reader.get("{path}?after={page.text_at("next")}")
+  }
+}
+
+pub fn Seen.people(self) -> List<Text> { @mentions.map(named => copy named.person) }
 
 pub fn count_messages(admin: TestClient, workspace: Str) -> Int {
   admin.get("/workspaces/{workspace}/message-count").int_at("messages")
