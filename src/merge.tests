@@ -1,6 +1,4 @@
-fn members_of(listed: [(Str, Str, Role)]) -> Members {
-  Map.of(listed, ((person, handle, role)) => (Text(person), Member { handle: Text(handle), role }))
-}
+import ./samples { channel, channel_names, members_of, workspace }
 
 test "two people called sam both stay, and the newcomer gets a new handle" {
   host = members_of([("ann", "ann", :owner), ("sam1", "sam", :member)])
@@ -26,32 +24,25 @@ test "a former member's handle isn't given to a newcomer" {
   expect merge_members(host, incoming, Map(), Map(), "beta")["sam2"].handle == "sam-beta"
 }
 
-fn channel(name: Name, listed: [Text] = [], is_private: Bool = false) -> Channel {
-  Channel { name, is_private, listed: Set.of(listed), messages: 3 }
-}
-
 // Gus is a guest in both workspaces, and Kim is a guest in the host but a member of the other.
 fn plan_for(ours: Channel, theirs: Channel) -> Plan {
-  hosts = members_of([("ann", "ann", :owner), ("gus", "gus", :guest), ("kim", "kim", :guest)])
-  arrivals = members_of([("bo", "bo", :owner), ("gus", "gus", :guest), ("kim", "kim", :member)])
-  plan(
-    Workspace { members: hosts, channels: Map.of_pairs([(1, ours)]) },
-    Workspace { members: arrivals, channels: Map.of_pairs([(2, theirs)]) },
-    Terms {},
-    "beta",
+  host =
+    workspace([("ann", "ann", :owner), ("gus", "gus", :guest), ("kim", "kim", :guest)], [(1, ours)])
+  incoming = workspace(
+    [("bo", "bo", :owner), ("gus", "gus", :guest), ("kim", "kim", :member)],
+    [(2, theirs)],
   )
+  plan(host, incoming, Terms {}, "beta")
 }
-
-fn Plan.names(self) -> List<Text> { @merged.channels.map((_, channel) => Text(channel.name)) }
 
 test "public channels with one name are joined, and their messages add up" {
   made = plan_for(channel("general"), channel("general"))
-  expect made.names() == ["general"] and made.destination(2) == 1
+  expect channel_names(made) == ["general"] and made.destination(2) == 1
   expect made.merged.channels[1].messages == 6
 }
 
 test "channels with different names are left as they are" {
-  expect plan_for(channel("general"), channel("random")).names() == ["general", "random"]
+  expect channel_names(plan_for(channel("general"), channel("random"))) == ["general", "random"]
 }
 
 test "a private channel is renamed and not joined, even if both have the same readers" {
@@ -60,15 +51,15 @@ test "a private channel is renamed and not joined, even if both have the same re
     channel("leads", ["gus"], is_ours_private),
     channel("leads", ["gus"], is_theirs_private),
   )
-  expect made.names() == ["leads", "leads-beta"] and made.joined.is_empty()
+  expect channel_names(made) == ["leads", "leads-beta"] and made.joined.is_empty()
 }
 
 test "a guest in just one of two namesakes keeps them apart" {
-  expect plan_for(channel("ops", ["gus"]), channel("ops")).names() == ["ops", "ops-beta"]
-  expect plan_for(channel("ops"), channel("ops", ["gus"])).names() == ["ops", "ops-beta"]
+  expect channel_names(plan_for(channel("ops", ["gus"]), channel("ops"))) == ["ops", "ops-beta"]
+  expect channel_names(plan_for(channel("ops"), channel("ops", ["gus"]))) == ["ops", "ops-beta"]
 }
 
 test "a guest who is in both, or who becomes a member, doesn't" {
-  expect plan_for(channel("ops", ["gus"]), channel("ops", ["gus"])).names() == ["ops"]
-  expect plan_for(channel("ops", ["kim"]), channel("ops")).names() == ["ops"]
+  expect channel_names(plan_for(channel("ops", ["gus"]), channel("ops", ["gus"]))) == ["ops"]
+  expect channel_names(plan_for(channel("ops", ["kim"]), channel("ops"))) == ["ops"]
 }

@@ -1,11 +1,4 @@
-fn side(owner: Str, channel: ChannelId) -> Workspace {
-  Workspace {
-    members: Map.of_pairs([(Text(owner), Member { handle: Text(owner), role: :owner })]),
-    channels: Map.of_pairs([
-      (channel, Channel { name: "general", is_private: false, listed: Set(), messages: 0 }),
-    ]),
-  }
-}
+import ./samples { channel, workspace }
 
 // The terms and the version are from a build that had no `roles`.
 test "terms that were saved and approved without roles are still approved" {
@@ -18,5 +11,7 @@ test "terms that were saved and approved without roles are still approved" {
   }
 
   emails = Map.of(["ann", "bo"], person => (Text(person), Text("{person}@example.com")))
-  expect draft(proposal, side("ann", 1), side("bo", 2)).preview(emails).approved
+  host = workspace([("ann", "ann", :owner)], [(1, channel("general"))])
+  incoming = workspace([("bo", "bo", :owner)], [(2, channel("general"))])
+  expect draft(proposal, host, incoming).preview(emails).approved
 }

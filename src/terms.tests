@@ -1,31 +1,24 @@
-import ./merge { Channel, Member, Plan }
-
-fn side(members: [(Str, Str, Role)], channels: [(Int, Str, Bool, List<Text>)]) -> Workspace {
-  Workspace {
-    members: Map.of(
-      members,
-      ((person, handle, role)) => (Text(person), Member { handle: Text(handle), role }),
-    ),
-    channels: Map.of(channels, ((id, name, is_private, listed)) => {
-      (id, Channel { name: Text(name), is_private, listed: Set.of(listed), messages: 1 })
-    }),
-  }
-}
+import ./merge { Plan }
+import ./samples { channel, channel_names, workspace }
 
 fn acme() -> Workspace {
-  side(
+  workspace(
     [
       ("ann", "ann", :owner),
       ("sam1", "sam", :member),
       ("gus", "gus", :guest),
       ("dee", "dee", :former),
     ],
-    [(1, "general", false, []), (2, "engineering", false, ["gus"]), (3, "leads", true, ["sam1"])],
+    [
+      (1, channel("general")),
+      (2, channel("engineering", ["gus"])),
+      (3, channel("leads", ["sam1"], is_private: true)),
+    ],
   )
 }
 
 fn beta() -> Workspace {
-  side(
+  workspace(
     [
       ("bo", "bo", :owner),
       ("sam2", "sam", :member),
@@ -33,10 +26,10 @@ fn beta() -> Workspace {
       ("gus", "gussie", :member),
     ],
     [
-      (4, "general", false, []),
-      (5, "eng", false, []),
-      (6, "leads", true, []),
-      (7, "help", false, ["gil"]),
+      (4, channel("general")),
+      (5, channel("eng")),
+      (6, channel("leads", is_private: true)),
+      (7, channel("help", ["gil"])),
     ],
   )
 }
@@ -51,10 +44,6 @@ fn Terms.codes(self) -> List<Code> { @sift(acme(), beta()).1.map(problem => prob
 fn Terms.plan(self) -> Plan {
   (host, incoming) = (acme(), beta())
   merge.plan(host, incoming, @sift(host, incoming).0, "beta")
-}
-
-fn Plan.channel_names(self) -> List<Text> {
-  @merged.channels.map((_, channel) => Text(channel.name))
 }
 
 test "a handle can be chosen for a newcomer, unless it's another's or is chosen twice" {
@@ -89,15 +78,15 @@ test "a join goes by who will be a guest afterward" {
 test "automatic handles and names avoid those chosen, even for a private channel" {
   members = handles([("gil", "sam-beta")]).plan().merged.members
   expect (members["gil"].handle, members["sam2"].handle) == ("sam-beta", "sam-beta-2")
-  expect names([(7, "leads-beta")]).plan().channel_names()[3..]
+  expect channel_names(names([(7, "leads-beta")]).plan())[3..]
     == ["eng", "leads-beta-2", "leads-beta"]
 }
 
 test "a chosen name keeps a channel apart, and a chosen join comes before its namesake" {
-  expect names([(4, "lobby")]).plan().channel_names()[3] == "lobby"
+  expect channel_names(names([(4, "lobby")]).plan())[3] == "lobby"
   made = joins([(4, 2), (5, 2)]).plan()
-  expect made.channel_names() == ["general", "engineering", "leads", "leads-beta", "help"]
-  expect made.merged.channels[2].messages == 3 and made.merged.channels[1].messages == 1
+  expect channel_names(made) == ["general", "engineering", "leads", "leads-beta", "help"]
+  expect made.merged.channels[2].messages == 9 and made.merged.channels[1].messages == 3
 }
 
 test "a bad choice is as if it weren't made, and reserves nothing" {
@@ -122,7 +111,7 @@ test "no role can be chosen for an owner, for someone who stays removed, or for 
 test "someone who is brought in as a guest is added to just the public channels that they read" {
   made = ranks([("sam2", :guest)]).plan()
   expect made.merged.members["sam2"].role == :guest and made.joined.is_empty()
-  expect made.outcome().channels.filter((_, channel) => channel.listed.has("sam2")).keys()
+  expect made.outcome().channels.filter((_, planned) => planned.listed.has("sam2")).keys()
     == [4, 5, 7]
   expect made.place_count() == 6
 }
