@@ -2,8 +2,8 @@ import server/scenarios { TestClient }
 import ./companies { choose, set_up }
 import ./steps {
   accept_offer, accept_version, approve, channel_names, channels_shown, column, create_channel,
-  found_workspace, history, members_shown, merge, no_terms, offer, post, preview, refusal,
-  set_terms, take_back, try_create_workspace, with_server,
+  found_workspace, hire, history, members_shown, merge, no_terms, offer, post, preview, refusal,
+  set_role, set_terms, take_back, try_create_workspace, with_server,
 }
 
 with scenarios
@@ -153,6 +153,26 @@ test "someone who owns both workspaces acts for the one in the path" {
     version = preview(ann, "beta").text_at("version")
     expect approve(ann, "acme", version).status() == 403
     expect approve(ann, "beta", version).status() == 204
+    expect accept_version(ann, version).status() == 200
+  })
+}
+
+test "a change that's undone brings back the version, and its approval" {
+  with_server(() => {
+    (ann, bo) = (found_workspace("acme", "ann"), found_workspace("beta", "bo"))
+    _ = hire(bo, "beta", "sam")
+    expect offer(bo, "beta", "acme").status() == 204
+    expect set_terms(ann, "acme", no_terms).status() == 204
+    version = preview(bo, "beta").text_at("version")
+    expect approve(bo, "beta", version).status() == 204
+
+    expect set_role(bo, "beta", "sam", "admin").status() == 204
+    expect preview(ann, "acme").json_at("approved") == "false"
+    expect refusal(accept_version(ann, version)) == "409 stale"
+
+    expect set_role(bo, "beta", "sam", "member").status() == 204
+    shown = preview(ann, "acme")
+    expect shown.text_at("version") == version and shown.json_at("approved") == "true"
     expect accept_version(ann, version).status() == 200
   })
 }

@@ -1,5 +1,7 @@
 import tasks
+import server/db
 import server/scenarios { TestClient }
+import server/test_db
 import ./steps {
   accept_invitation, column, found_workspace, hire, invite, refusal, sign_up, with_server,
 }
@@ -74,5 +76,24 @@ test "an invitation reaches the account that its address signs in to, in any scr
 
     expect invited_to(sign_up("zoë")) == ["acme"]
     expect others.all(person => invited_to(person).is_empty())
+  })
+}
+
+test "a workspace holds 20,000 invitations, and withdrawing one makes room" {
+  with_server(() => {
+    ann = found_workspace("acme", "ann")
+    with db.Pool = db.new_pool(), db.Db = test_db.of_scene() {
+      _ = db.execute("""
+        insert into invitation (workspace_id, email, email_key, role, invited_by)
+        select id, n || '@example.com', n || '@example.com', 'member', created_by
+        from workspace, generate_series(1, 19999) n
+        """)
+    }
+
+    last = invite(ann, "acme", "kim@example.com", "member")
+    expect last.status() == 201
+    expect refusal(invite(ann, "acme", "lee@example.com", "member")) == "409 full"
+    expect ann.delete("/workspaces/acme/invitations/{last.int_at("id")}").status() == 204
+    expect invite(ann, "acme", "lee@example.com", "member").status() == 201
   })
 }

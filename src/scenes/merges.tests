@@ -2,7 +2,8 @@ import server/scenarios
 import ./steps {
   accept_invitation, accept_offer, add_member, channel_names, column, count_messages,
   create_channel, found_workspace, hire, history, invite, merge, merge_with_version, offer, post,
-  sign_up, transcript, try_create_workspace, try_post, with_server,
+  refusal, set_role, sign_up, transcript, try_create_channel, try_create_workspace, try_post,
+  with_server,
 }
 
 with scenarios
@@ -126,5 +127,57 @@ test "nothing leads to the old workspace afterward, and its name isn't given out
     expect offer(cy, "core", "beta").status() == 404
     expect accept_offer(ann, "acme", "beta").status() == 404
     expect try_create_workspace(cy, "beta", "cy").status() == 409
+  })
+}
+
+test "a private channel that everyone has left is moved, counted and renamed, and shown to nobody" {
+  with_server(() => {
+    (ann, bo) = (found_workspace("acme", "ann"), found_workspace("beta", "bo"))
+    (public, private) =
+      (create_channel(ann, "acme", "leads"), create_channel(bo, "beta", "leads", true))
+    for text in ["one", "two"] { _ = post(bo, "beta", private, text) }
+    expect bo.delete("/workspaces/beta/channels/{private}/members/bo").status() == 204
+    expect offer(bo, "beta", "acme").status() == 204
+    expect accept_offer(ann, "acme", "beta").json_at("messages")
+      == `{"host":0,"incoming":2,"merged":2}`
+
+    for person in [ann, bo] {
+      (listed, report) = (person.get("/workspaces/acme/channels"), person.get("/merges/1"))
+      expect column(listed, "id") == ["{public}"] and column(listed, "name") == ["leads"]
+      expect report.int_at("channels.size") == 1 and report.int_at("channels.0.id") == public
+      expect person.get("/workspaces/acme/channels/{private}/messages").status() == 404
+    }
+
+    expect refusal(try_create_channel(ann, "acme", "leads-beta", false)) == "409 name_taken"
+  })
+}
+
+test "the host's invitation outlasts a merge, and gives no newcomer's handle and no report" {
+  with_server(() => {
+    (ann, bo) = (found_workspace("acme", "ann"), found_workspace("beta", "bo"))
+    _ = hire(bo, "beta", "sam")
+    invitation = invite(ann, "acme", "kim@example.com", "member").int_at("id")
+    merge(bo, "beta", ann, "acme")
+
+    kim = sign_up("kim")
+    expect refusal(accept_invitation(kim, invitation, "sam")) == "409 handle_taken"
+    joined = accept_invitation(kim, invitation, "kim")
+    expect joined.status() == 201 and joined.text_at("role") == "member"
+    expect column(kim.get("/merges"), "id").is_empty() and kim.get("/merges/1").status() == 404
+  })
+}
+
+test "a guest whom a merge promotes stays listed in their public channels, until their role changes" {
+  with_server(() => {
+    (ann, bo) = (found_workspace("acme", "ann"), found_workspace("beta", "bo"))
+    gus = hire(ann, "acme", "gus", "guest")
+    add_member(bo, "beta", gus, "gus", "member")
+    general = create_channel(ann, "acme", "general", adding: ["gus"])
+    merge_with_version(bo, "beta", ann, "acme")
+
+    members = "/workspaces/acme/channels/{general}/members"
+    expect column(ann.get(members), "handle") == ["gus"]
+    expect set_role(ann, "acme", "gus", "guest").status() == 204
+    expect column(ann.get(members), "handle").is_empty() and channel_names(gus, "acme").is_empty()
   })
 }

@@ -1,7 +1,7 @@
 import server/scenarios
 import ./steps {
-  accept_invitation, add_member, channel_names, create_channel, found_workspace, hire, invite,
-  set_role, sign_up, with_server,
+  accept_invitation, add_member, channel_names, column, create_channel, found_workspace, hire,
+  invite, set_role, sign_up, with_server,
 }
 
 with scenarios
@@ -53,5 +53,20 @@ test "removing someone ends the invitations from them and to them, and keeps the
 
     to_pal = invite(ann, "acme", "pal@example.com", "member").int_at("id")
     expect accept_invitation(pal, to_pal, "al").text_at("code") == "handle_taken"
+  })
+}
+
+test "an admin's invitations end when their role changes, and not when it's set to what it is" {
+  with_server(() => {
+    ann = found_workspace("acme", "ann")
+    al = hire(ann, "acme", "al", "admin")
+    expect invite(al, "acme", "pal@example.com", "member").status() == 201
+    expect invite(ann, "acme", "kim@example.com", "member").status() == 201
+
+    sent = "/workspaces/acme/invitations"
+    expect set_role(ann, "acme", "al", "admin").status() == 204
+    expect column(ann.get(sent), "email") == ["pal@example.com", "kim@example.com"]
+    expect set_role(ann, "acme", "al", "member").status() == 204
+    expect column(ann.get(sent), "email") == ["kim@example.com"]
   })
 }
