@@ -2,20 +2,22 @@
 // functions, so a handler can't forget the rule.
 //
 // The tables are all `Shared`, and not a tenant's, because a merge gives rows a new workspace.
+part access/locks
+
 import error
 import json { Json }
-import sql { Everyone, Row, Rows, Writable }
+import sql { Everyone, Fragment, Row, Rows, Writable }
 import server/auth
 import server/db { Tx }
 import server/http { SignedIn }
 import server/rate
+import server/repeats
 import server/row
 import server/row_ids
 import server/tables
 import server/verbs
 import ./addresses
 import ./limits
-import ./merge_keys
 import ./names { Name }
 import ./roles { Role, may_read }
 import ./terms { Terms }
@@ -113,7 +115,7 @@ pub check Newcomer { pub readonly me: auth.Owner }
 pub Newcomer is verbs.Caller<Text> {
   checks = []
   fn admit(take by: SignedIn<Text>, given: Write, edit tx: Tx) -> Newcomer {
-    merge_keys.refuse_reuse(edit tx, by.id, given.request)
+    refuse_key_of_merge(edit tx, by.id, given.request)
     Newcomer { me: by.owner() }
   }
 }
@@ -147,56 +149,9 @@ pub Writer is verbs.Caller<Text> {
   // It looks before it locks, so that a stranger can't hold a workspace up, and again afterward,
   // since the caller may have been removed during the wait.
   fn admit(take by: SignedIn<Text>, given: WriteTo, edit tx: Tx) -> Writer {
-    merge_keys.refuse_reuse(edit tx, by.id, given.request)
+    refuse_key_of_merge(edit tx, by.id, given.request)
     lock_workspace(edit tx, find_viewer(edit tx, by.id, given.workspace).workspace_id)
     Writer { viewer: find_viewer(edit tx, by.id, given.workspace) }
-  }
-}
-
-// A write shares this advisory lock of its workspace's, and a merge holds it alone.
-const merge_lock = 1
-
-// Only merges take this one, before the other. So they can wait for writes and not for each other.
-const turn_lock = 2
-
-fn lock_workspace(edit tx: Tx, id: Int) {
-  hold_off_merges(edit tx, id)
-  _ = tx.one<Int>("select id from {Workspaces.rows()} where id = {id} for no key update")
-}
-
-// A write doesn't wait for a merge. That may be long, and those waiting would take all of the
-// database connections from other workspaces.
-fn hold_off_merges(edit tx: Tx, id: Int) {
-  is_free = row.required(
-    tx.one<Bool>("select pg_try_advisory_xact_lock_shared({merge_lock}::int, {id}::int)")
-  )
-  if not is_free { fail being_merged() }
-}
-
-fn being_merged() -> error.Error {
-  error.with_retry_after(error.unavailable("the workspace is being merged", code: "merging"), 1s)
-}
-
-// Each person has a few slots, which are advisory locks. A merge that they've accepted holds one
-// alone, and a sign-out shares them all. Neither waits for a slot.
-fn take_merge_slot(edit tx: Tx, person: Str) {
-  for slot in 0..limits.running_merges_per_person {
-    is_free = row.required(
-      tx.one<Bool>("select pg_try_advisory_xact_lock(hashtextextended({person}, {slot}))")
-    )
-    if is_free { return }
-  }
-
-  fail being_merged()
-}
-
-// Fails if a merge that they accepted is running. Otherwise none can begin until the commit.
-pub fn hold_off_own_merges(edit tx: Tx, me: auth.Owner) {
-  for slot in 0..limits.running_merges_per_person {
-    is_free = row.required(
-      tx.one<Bool>("select pg_try_advisory_xact_lock_shared(hashtextextended({me.id}, {slot}))")
-    )
-    if not is_free { fail being_merged() }
   }
 }
 
@@ -209,7 +164,7 @@ pub Owner is verbs.Caller<Text> {
   fn enter(by: SignedIn<Text>, _request: http.Request) { rate.enforce(write_rate, by.id) }
 
   fn admit(take by: SignedIn<Text>, given: WriteTo, edit tx: Tx) -> Owner {
-    merge_keys.refuse_reuse(edit tx, by.id, given.request)
+    refuse_key_of_merge(edit tx, by.id, given.request)
     viewer = find_viewer(edit tx, by.id, given.workspace)
     viewer.require_role(:owner)
     Owner { viewer, workspace: given.workspace }
@@ -260,8 +215,7 @@ pub fn own_workspaces(me: auth.Owner) -> Rows<OwnWorkspace> {
 
 // Returns none if the name is taken.
 pub fn create_workspace(edit tx: Tx, me: auth.Owner, name: Name, handle: Name) -> Int? {
-  // The lock makes one person's requests take turns at the quota.
-  _ = tx.one<Text>("select id from {own_person(me)} for no key update")
+  lock_person(edit tx, me)
   created =
     row.required(tx.one<Int>("select count(*) from {Workspaces.rows()} where created_by = {me.id}"))
   limits.check_room(created, limits.workspaces_per_creator, "workspaces")
@@ -640,10 +594,7 @@ pub fn open_review(edit tx: Tx, viewer: Viewer, incoming: Str) -> Review {
 pub check HeldReview { pub readonly review: Review }
 
 pub fn hold_review(edit tx: Tx, owner: Owner, incoming: Str) -> HeldReview {
-  review = open_review(edit tx, owner.viewer, incoming)
-  hold_off_merges(edit tx, review.host_id)
-  hold_off_merges(edit tx, review.incoming_id)
-  _ = error.found(tx.one<Int>("select incoming_id from {review.offer_row()} for update"))
+  lock_offer(edit tx, open_review(edit tx, owner.viewer, incoming))
 
   // Before that, the offer may have been made afresh.
   HeldReview { review: open_review(edit tx, owner.viewer, incoming) }
@@ -756,22 +707,6 @@ pub fn Agreement.finish(self, edit tx: Tx) {
 
 fn offered_host(edit tx: Tx, incoming_id: Int) -> Int? {
   tx.one<Int>("select host_id from {Offers.rows()} where incoming_id = {incoming_id}")
-}
-
-// The order is the same for every merge, so that two can't each turn the other away.
-fn lock_for_merge(edit tx: Tx, owner: Owner, host_id: Int, incoming_id: Int) {
-  ids = [min(host_id, incoming_id), max(host_id, incoming_id)]
-  for id in ids {
-    is_free =
-      row.required(tx.one<Bool>("select pg_try_advisory_xact_lock({turn_lock}::int, {id}::int)"))
-    if not is_free { fail being_merged() }
-  }
-
-  // This comes before any wait, or a sign-out could be waiting for this transaction meanwhile.
-  take_merge_slot(edit tx, owner.viewer.person)
-  for id in ids {
-    _ = tx.one<Text>("select pg_advisory_xact_lock({merge_lock}::int, {id}::int)::text")
-  }
 }
 
 pub fn Agreement.members(self) -> Writable<Members, Everyone> {

@@ -9,7 +9,6 @@ import ./access { Agreement, Owner }
 import ./changes
 import ./limits
 import ./merge { Plan, Workspace }
-import ./merge_keys
 import ./merge_rows
 import ./previews { Draft }
 import ./reviews
@@ -34,7 +33,7 @@ fn accept(
 ) -> Merged {
   version = if body.bytes.is_empty() { none } else { acceptance.read().version }
   agreement = access.accept_offer(edit tx, owner, incoming)
-  merge_keys.mark(edit tx, owner.viewer.person, request)
+  access.mark_key_of_merge(edit tx, owner, request)
   draft = agreed_draft(edit tx, agreement, version)
   merge_rows.save(edit tx, agreement, draft.incoming, draft.plan)
   id = changes.record(edit tx, agreement, draft.host, draft.incoming, draft.plan)
