@@ -2,7 +2,7 @@
 // functions, so a handler can't forget the rule.
 //
 // The tables are all `Shared`, and not a tenant's, because a merge gives rows a new workspace.
-part access/locks
+part access/locks, access/role_changes, access/upgrade
 
 import error
 import json { Json }
@@ -295,39 +295,6 @@ pub fn members_to_join(invitee: Invitee) -> Writable<Members, Everyone> {
   Members.rows().restrict_to("workspace_id = {invitee.workspace_id}")
 }
 
-data OldInvitation is Row { id: Int, workspace_id: Int, email: Text, has_account: Bool }
-data RemovedAddress is Row { workspace_id: Int, email: Text }
-
-// Finishes the migration add_invitation_key, which can only give keys to ASCII addresses.
-//
-// A workspace keeps one invitation to each address: the one that its account could already see, or
-// else the first. If that person stands removed, one that they couldn't see is ended, since it may
-// be from before the removal.
-pub fn key_old_invitations(edit tx: Tx) {
-  unkeyed = Invitations.rows().where("email_key is null")
-  invitations = tx.all<OldInvitation>("""
-    select id, workspace_id, email,
-      exists (select 1 from {People.rows()} where person.email = invitation.email) as has_account
-    from {unkeyed} order by has_account desc, id for update
-    """)
-  removals = tx.all<RemovedAddress>("""
-    select workspace_id, email from {Members.rows()} join {People.rows()} on id = person_id
-    where role = 'former' and workspace_id in (select invitation.workspace_id from {unkeyed})
-    """)
-
-  removed = Set.of(removals.map(former => (former.workspace_id, addresses.key(former.email))))
-  var kept = Set<(Int, Text)>()
-  for invitation in invitations {
-    key = addresses.key(invitation.email)
-    invitee = (invitation.workspace_id, copy key)
-    if (invitation.has_account or not removed.has(invitee)) and kept.add(invitee) {
-      tx.must_change("update {unkeyed} set email_key = {key} where id = {invitation.id}")
-    } else {
-      tx.must_change("delete from {unkeyed} where id = {invitation.id}")
-    }
-  }
-}
-
 // ## Channels
 
 // All that a caller reads. Any other channel gets 404, along with all that's in it. The statement
@@ -440,35 +407,7 @@ pub fn set_role(edit tx: Tx, writer: Writer, handle: Str, role: Role) {
     writer.require_above(role)
   }
 
-  if role == colleague.role { return }
-  tx.must_change("""
-    update {Members.rows()} set role = {role}
-    where workspace_id = {viewer.workspace_id} and person_id = {person}
-    """)
-
-  // A new guest starts with no public channels. Someone who is removed loses the private ones too,
-  // so that neither a new invitation nor a merge can give those back.
-  lost = channels_in(viewer.workspace_id).where("not is_private or {role == :former}")
-  tx.execute(
-    "delete from {Listings.rows()} where person_id = {person} and channel_id in (select id from {lost})"
-  )
-
-  // Their reports go for good too.
-  if role == :former {
-    tx.execute("""
-      delete from {MergeMembers.rows()}
-      where person_id = {person}
-        and merge_id in (select id from {Merges.rows()} where workspace_id = {viewer.workspace_id})
-      """)
-  }
-
-  // An old invitation, from them or to them, mustn't undo this.
-  for ended in [
-    Invitations.rows().where("invited_by = {person}"),
-    invitations_to(edit tx, person),
-  ] {
-    tx.execute("delete from {ended} where workspace_id = {viewer.workspace_id}")
-  }
+  if role != colleague.role { change_role(edit tx, viewer.workspace_id, person, role) }
 }
 
 // ## Messages
