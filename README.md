@@ -237,7 +237,7 @@ A choice that breaks the rules for terms counts as not made.
   approval is stored, and that a preview doesn't show who is in a private channel. Their number does
   count toward `full`, so at that limit it can change the preview and its version.
 
-**Both owners agree** (src/main.stet, `accept_offer` in src/access.stet), on every route:
+**Both owners agree** (src/main.stet, `accept_offer` in src/access/merges.stet), on every route:
 - An offer is only saved after checks, in the same transaction, that its maker owns what's offered,
   and that the host is still there once merges of it are held off.
 - A plan is only saved in the transaction in which its offer was accepted. With both workspaces locked,
