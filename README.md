@@ -261,7 +261,7 @@ A choice that breaks the rules for terms counts as not made.
 channels takes two lists, which are proved to give that rule's answers. The statement itself is
 tested against the rule, for every role and kind of channel.
 
-**Reports** (src/changes.stet), which are made from a record that each merge keeps:
+**Reports** (src/reports.stet), which are made from a record that each merge keeps:
 - The new handles, roles and channel names in the record are the planned ones, and so is which channels
   are private. It lists someone in a channel only if they'd been added to it, or the plan adds them.
 - Your report shows a private channel only if the record lists you in it. If you're a guest, that goes
@@ -283,7 +283,7 @@ tested against the rule, for every role and kind of channel.
 |-|-|
 | Addresses are verified, and routes let in only those who should read or write | src/scenes/: accounts, access, channels and others |
 | An invitation reaches just the account that its address signs in to | src/scenes/spellings.tests and src/addresses.tests |
-| A report that's lost stays lost | src/scenes/: changes and histories |
+| A report that's lost stays lost | src/scenes/: reports and histories |
 | An older build's invitations and reports are brought under those two rules | src/scenes/upgrades.tests |
 | Everyone's text, mentions, pins and reports match a plain model, through three merges of random workspaces | src/scenes/histories.tests |
 | So do the answers to random terms, the previews, and the merges that follow them | src/scenes/histories.tests |

@@ -7,9 +7,9 @@ pub const invitations_per_workspace = 20_000
 pub const channels_per_workspace = 5_000
 pub const listings_per_workspace = 200_000  // one for each person who is added to each channel
 
-// For a request that holds both workspaces. At those limits, with the longest addresses, names and
-// terms, it takes about 400 MB (test/largest_preview.py).
-pub const memory_per_merge = 768 << 20
+// For a preview, terms, an approval or a merge. At those limits, with the longest addresses, names
+// and terms, one takes about 400 MB (test/largest_preview.py).
+pub const memory_for_two_workspaces = 768 << 20
 
 // Each keeps one of the server's 16 database connections, and one owner mustn't take them all.
 pub const running_merges_per_person = 4

@@ -12,7 +12,7 @@ import server/session
 import server/session_sql
 import ./access
 import ./accounts
-import ./changes
+import ./reports
 import ./channels
 import ./database
 import ./invitations
@@ -61,7 +61,7 @@ fn add_routes(edit router: http.Router<Text>) {
   offers.add_routes(edit router)
   reviews.add_routes(edit router)
   merges.add_routes(edit router)
-  changes.add_routes(edit router)
+  reports.add_routes(edit router)
   router.health("/healthz", () => true)
 }
 

@@ -6,7 +6,7 @@ import server/db { Tx }
 import server/http
 import server/verbs { Verbs }
 import ./access { Agreement, Owner }
-import ./changes
+import ./reports
 import ./limits
 import ./merge { Plan, Workspace }
 import ./merge_rows
@@ -14,9 +14,12 @@ import ./previews { Draft }
 import ./reviews
 
 pub fn add_routes(edit router: http.Router<Text>) {
-  router.with(http.Options { time_limit: 20m, cpu: 5s, memory: limits.memory_per_merge }, group => {
-    group.change("POST /workspaces/:workspace/merge-offers/:incoming/accept", accept)
-  })
+  router.with(
+    http.Options { time_limit: 20m, cpu: 5s, memory: limits.memory_for_two_workspaces },
+    group => {
+      group.change("POST /workspaces/:workspace/merge-offers/:incoming/accept", accept)
+    },
+  )
 }
 
 data Acceptance is Json { version: Text? = none }
@@ -36,7 +39,7 @@ fn accept(
   access.mark_key_of_merge(edit tx, owner, request)
   draft = agreed_draft(edit tx, agreement, version)
   merge_rows.save(edit tx, agreement, draft.incoming, draft.plan)
-  id = changes.record(edit tx, agreement, draft.host, draft.incoming, draft.plan)
+  id = reports.record(edit tx, agreement, draft.host, draft.incoming, draft.plan)
   agreement.finish(edit tx)
   Merged {
     id,
@@ -93,7 +96,7 @@ fn agreed_draft(edit tx: Tx, agreement: Agreement, version: Text?) -> Draft {
     }
   } else if draft.problems.first() is some(problem) {
     fail problem.refusal()
-  } else if draft.widens_access() {
+  } else if draft.promotes_or_readmits() {
     fail error.conflict(
       "This would promote a guest or let a removed person back in. Read the offer's preview, and accept its version.",
       code: "needs_version",

@@ -3,7 +3,7 @@ import codec
 import error
 import json { Json }
 import sha256
-import ./changes { FormerSeat }
+import ./reports { FormerSeat }
 import ./limits
 import ./merge { Channel, ChannelId, Member, Person, Plan, Workspace, role_in }
 import ./roles { Role }
@@ -184,7 +184,7 @@ fn Flag.applies(self, seat: FormerSeat, after: Member) -> Bool {
 }
 
 // Whether the preview would flag anyone `returns` or `guest_promoted`.
-pub fn Draft.widens_access(self) -> Bool {
+pub fn Draft.promotes_or_readmits(self) -> Bool {
   @plan.merged.members.any((person, after) => {
     @seats(person)
       .any(seat => Flag.returns.applies(seat, after) or Flag.guest_promoted.applies(seat, after))

@@ -120,7 +120,7 @@ pub fn own_merges(me: auth.Owner) -> Rows<Merges> {
     .read_only()
 }
 
-// This includes channels that the caller can't read, which `changes.describe` leaves out.
+// This includes channels that the caller can't read, which `reports.describe` leaves out.
 pub fn channels_of_own_merges(me: auth.Owner) -> Rows<MergeChannels> {
   MergeChannels.rows().where("merge_id in (select id from {own_merges(me)})").read_only()
 }

@@ -176,7 +176,7 @@ fn Scene.merge_two(edit self, is_reviewed: Bool) -> Int {
 fn Scene.accept_unreviewed(self, made: Merge) -> Reply {
   (owner, host, incoming) = (@people[made.host.owner()], made.host.name, made.incoming.name)
   reply = accept_offer(owner, host, incoming)
-  if not made.widens_access() { return reply }
+  if not made.needs_version() { return reply }
   expect refusal(reply) == "409 needs_version"
   accept_version(owner, preview(owner, host, incoming).text_at("version"), host, incoming)
 }

@@ -178,7 +178,7 @@ pub fn Merge.outlook(self, who: Who) -> Text {
 }
 
 // Whether it takes a version, even with no review.
-pub fn Merge.widens_access(self) -> Bool {
+pub fn Merge.needs_version(self) -> Bool {
   @merged.seats.any((who, _) => {
     [" returns", " guest_promoted"].any(flag => @outlook(who).contains(flag))
   })

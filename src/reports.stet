@@ -1,5 +1,5 @@
-// Tells each member what a merge changed for them. A merge records one row for each member and one
-// for each channel, and a member's report is worked out from those when they ask.
+// A report tells a member what a merge changed for them. A merge records one row for each member
+// and one for each channel, and a report is worked out from those when it's asked for.
 import error
 import json { Json }
 import sql { Row }
