@@ -1,20 +1,13 @@
 // Works out what two workspaces become when one, the incoming, is folded into the other, the host.
 // Nothing here touches the database.
+import ./guests { Guests }
 import ./names { Name, Namer }
-import ./roles { Role, may_read, merged_role }
-import ./terms { ChosenRole, Terms, agreed_role, fit, handles_fit, names_fit, roles_fit }
-
-// An account's id. Each stands for one verified email address, so members match if this does.
-pub type Person = Text
-
-pub data Member { handle: Name, role: Role }
-pub type Members = Map<Person, Member>
-
-pub type ChannelId = Int
-pub data Channel { name: Name, is_private: Bool, listed: Set<Person>, messages: Int }
-pub type Channels = Map<ChannelId, Channel>
-
-pub data Workspace { members: Members, channels: Channels }
+import ./roles { ChosenRole, Role, may_read, merged_role }
+import ./sides {
+  Channel, ChannelId, Channels, Member, Members, Person, Workspace, agreed_role, handles_of,
+  has_handle, has_name, is_full_member, names_of, role_after, role_in,
+}
+import ./terms { Terms, fit, handles_fit, names_fit, roles_fit }
 
 // A place for each of these people in each of these channels.
 pub data Places { people: Set<Person>, channels: Set<ChannelId> }
@@ -28,8 +21,6 @@ pub data Plan {
   joined: Map<ChannelId, ChannelId>,
 }
 
-pub fn role_in(members: Members, person: Str) -> Role? { members.get(person)?.role }
-
 spec fn has_distinct_handles(members: Members) -> Bool {
   every a, first in members {
     every b, second in members { a == b or first.handle != second.handle }
@@ -40,14 +31,6 @@ spec fn has_distinct_names(channels: Channels) -> Bool {
   every a, first in channels {
     every b, second in channels { a == b or first.name != second.name }
   }
-}
-
-pub spec fn has_handle(members: Members, handle: Text) -> Bool {
-  any _, member in members { member.handle == handle }
-}
-
-pub spec fn has_name(channels: Channels, name: Text) -> Bool {
-  any _, channel in channels { channel.name == name }
 }
 
 // A newcomer gets the handle that was chosen for them, or else keeps theirs unless the host has it.
@@ -122,10 +105,6 @@ spec fn is_fair_role(in_host: Role?, in_incoming: Role?, role_now: Role) -> Bool
   }
 }
 
-pub spec fn is_full_member(members: Members, person: Person) -> Bool {
-  role_in(members, person) is some(:member) | some(:admin) | some(:owner)
-}
-
 spec fn are_guests_of(guests: Guests, incoming: Members, merged: Members) -> Bool {
   every person: Person {
     guests.all.has(person) == (role_in(merged, person) is some(:guest))
@@ -151,12 +130,6 @@ spec fn have_same_guests(ours: Channel, theirs: Channel, guests: Guests) -> Bool
 
 spec fn is_automatic(chosen: Terms, id: ChannelId) -> Bool {
   not chosen.names.has(id) and not chosen.joins.has(id)
-}
-
-pub fn Workspace.lists_only_members(self) -> Bool {
-  every _, channel in @channels {
-    channel.listed.all(person => role_in(@members, person) is some(role) and role != :former)
-  }
 }
 
 // Returns the id that a channel's messages are under after the merge.
@@ -331,80 +304,6 @@ fn public_and_apart(incoming: Channels, joined: Map<ChannelId, ChannelId>) -> Se
   ids
 }
 
-fn role_after(
-  host: Members,
-  incoming: Members,
-  chosen: Map<Person, ChosenRole>,
-  person: Person,
-) -> Role {
-  claim result == agreed_role(chosen, host, incoming, person)
-
-  if chosen.get(person) is some(role) { return role }
-  merged_role(role_in(host, person), role_in(incoming, person))
-}
-
-pub data Guests {
-  all: Set<Person>,
-  // Those who were full members of the incoming workspace, and so read all its public channels.
-  lowered: Set<Person>,
-}
-
-pub fn Guests.after_merge(
-  host: Members,
-  incoming: Members,
-  chosen: Map<Person, ChosenRole>,
-) -> Guests {
-  proved require roles_fit(chosen, host, incoming)
-
-  claim every person: Person {
-    result.all.has(person) == (agreed_role(chosen, host, incoming, person) == :guest)
-  }
-
-  claim every person: Person {
-    result.lowered.has(person) == (result.all.has(person) and is_full_member(incoming, person))
-  }
-
-  var all = Set<Person>()
-  for person, _ in host {
-    if role_after(host, incoming, chosen, person) == :guest { all.add(person) }
-  }
-
-  for person, _ in incoming {
-    if role_after(host, incoming, chosen, person) == :guest { all.add(person) }
-  }
-
-  Guests { all, lowered: all.filter(person => may_read(role_in(incoming, person), false, false)) }
-}
-
-// Those of the guests who read one of the host's public channels.
-pub data Audience { has_all_lowered: Bool, others: Set<Person> }
-
-pub spec fn is_audience(audience: Audience, guests: Guests, ours: Channel) -> Bool {
-  audience.has_all_lowered == (every person in guests.lowered { ours.listed.has(person) })
-    and every person: Person {
-      audience.others.has(person)
-        == (ours.listed.has(person) and guests.all.has(person) and not guests.lowered.has(person))
-    }
-}
-
-pub fn Guests.in_host(self, ours: Channel) -> Audience {
-  claim is_audience(result, self, ours)
-
-  Audience {
-    has_all_lowered: ours.listed.has_all(@lowered),
-    others: ours.listed.filter(person => @is_other(person)),
-  }
-}
-
-// Says whether just those guests read an incoming public channel.
-pub fn Guests.are_same_in(self, audience: Audience, theirs: Channel) -> Bool {
-  audience.has_all_lowered
-    and audience.others.all(person => theirs.listed.has(person))
-    and theirs.listed.all(person => audience.others.has(person) or not @is_other(person))
-}
-
-fn Guests.is_other(self, person: Str) -> Bool { @all.has(person) and not @lowered.has(person) }
-
 // Joining shows each channel's past to the other's readers. So both have to be public, and every
 // guest has to be in both or in neither.
 fn can_join(ours: Channel, theirs: Channel, guests: Guests) -> Bool {
@@ -555,15 +454,6 @@ spec fn has_same_access(a: Channel, b: Channel) -> Bool {
   a.is_private == b.is_private and identical(a.listed, b.listed)
 }
 
-pub fn names_of(channels: Channels) -> Set<Text> {
-  claim every _, channel in channels { result.has(channel.name) }
-  claim every name in result { has_name(channels, name) }
-
-  var taken = Set<Text>()
-  for _, channel in channels { taken.add(channel.name) }
-  taken
-}
-
 fn merge_members(
   host: Members,
   incoming: Members,
@@ -637,13 +527,4 @@ fn merge_members(
   }
 
   merged
-}
-
-pub fn handles_of(members: Members) -> Set<Text> {
-  claim every _, member in members { result.has(member.handle) }
-  claim every handle in result { has_handle(members, handle) }
-
-  var handles = Set<Text>()
-  for _, member in members { handles.add(member.handle) }
-  handles
 }

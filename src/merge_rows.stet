@@ -2,9 +2,10 @@
 import sql { Row }
 import server/db { Tx }
 import ./access { Agreement, Review }
-import ./merge { Channel, ChannelId, Member, Places, Plan, Workspace }
+import ./merge { Places, Plan }
 import ./names { Name }
 import ./roles { Role }
+import ./sides { Channel, ChannelId, Member, Workspace }
 
 data MemberRow is Row { workspace_id: Int, person_id: Text, handle: Name, role: Role }
 data ChannelRow is Row { id: Int, name: Name, is_private: Bool, listed: Set<Text> }

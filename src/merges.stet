@@ -6,12 +6,13 @@ import server/db { Tx }
 import server/http
 import server/verbs { Verbs }
 import ./access { Agreement, Owner }
-import ./reports
 import ./limits
-import ./merge { Plan, Workspace }
+import ./merge { Plan }
 import ./merge_rows
 import ./previews { Draft }
+import ./reports
 import ./reviews
+import ./sides { Workspace }
 
 pub fn add_routes(edit router: http.Router<Text>) {
   router.with(

@@ -3,10 +3,11 @@ import codec
 import error
 import json { Json }
 import sha256
-import ./reports { FormerSeat }
 import ./limits
-import ./merge { Channel, ChannelId, Member, Person, Plan, Workspace, role_in }
+import ./merge { Plan }
+import ./reports { FormerSeat }
 import ./roles { Role }
+import ./sides { Channel, ChannelId, Member, Person, Workspace, role_in }
 import ./terms { Problem, Terms, Written, has_choices_of }
 
 // An offer as it stands. It has no terms until the host's owner has set some.

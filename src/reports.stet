@@ -9,8 +9,9 @@ import server/owned
 import server/row
 import server/verbs { Verbs }
 import ./access { Agreement }
-import ./merge { Plan, Workspace, role_in }
+import ./merge { Plan }
 import ./roles { Role, may_read }
+import ./sides { Workspace, role_in }
 
 pub fn add_routes(edit router: http.Router<Text>) {
   router.query("GET /merges", list)

@@ -8,6 +8,9 @@ pub type Role = former | guest | member | admin | owner
 pub Role is Json
 pub Role is Row
 
+// One that a merge's terms can give.
+pub type ChosenRole = Role where it is :guest | :member | :admin
+
 pub fn Role.is_at_least(self, least: Role) -> Bool { Int(self) >= Int(least) }
 
 // The role after a merge of someone who had these roles, where none means that they weren't there.

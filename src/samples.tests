@@ -1,7 +1,8 @@
 // Builds workspaces as plain values, for the tests of plans, terms and previews.
-import ./merge { Channel, ChannelId, Member, Members, Plan, Workspace }
+import ./merge { Plan }
 import ./names { Name }
 import ./roles { Role }
+import ./sides { Channel, ChannelId, Member, Members, Workspace }
 
 // Each is a person, their handle and their role.
 pub fn members_of(seats: [(Str, Str, Role)]) -> Members {

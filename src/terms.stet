@@ -1,14 +1,13 @@
 // What the owners have chosen for a merge, and which of those choices can be followed.
 import error
 import json { Json }
-import ./merge {
-  Audience, ChannelId, Channels, Guests, Members, Person, Workspace, handles_of, has_handle,
-  has_name, is_audience, is_full_member, names_of, role_in,
-}
+import ./guests { Audience, Guests, is_audience }
 import ./names { Name }
-import ./roles { Role, merged_role }
-
-pub type ChosenRole = Role where it is :guest | :member | :admin
+import ./roles { ChosenRole, Role, merged_role }
+import ./sides {
+  ChannelId, Channels, Members, Person, Workspace, agreed_role, handles_of, has_handle, has_name,
+  is_full_member, names_of, role_in,
+}
 
 // Each key is one of the incoming workspace's people or channels, but a role's may be the host's.
 pub data Terms {
@@ -76,20 +75,6 @@ pub fn Terms.written(self) -> Written {
 }
 
 // ## The rules for a choice
-
-// The role that someone has afterward.
-pub spec fn agreed_role(
-  roles: Map<Person, ChosenRole>,
-  host: Members,
-  incoming: Members,
-  person: Person,
-) -> Role {
-  if roles.has(person) {
-    roles[person]
-  } else {
-    merged_role(role_in(host, person), role_in(incoming, person))
-  }
-}
 
 spec fn may_have_role(in_host: Role?, in_incoming: Role?, role: Role) -> Bool {
   (in_host is not none or in_incoming is not none)
