@@ -4,8 +4,9 @@ import ./sides { Channel, Members, Person, agreed_role, is_full_member, role_aft
 
 pub data Guests {
   all: Set<Person>,
-  // Those who were full members of the incoming workspace, and so read all its public channels.
-  lowered: Set<Person>,
+  // Those whom the terms bring in as guests. They were full members of the incoming workspace, so
+  // they read all its public channels without being listed in them.
+  brought_in: Set<Person>,
 }
 
 pub fn Guests.after_merge(
@@ -20,7 +21,7 @@ pub fn Guests.after_merge(
   }
 
   claim every person: Person {
-    result.lowered.has(person) == (result.all.has(person) and is_full_member(incoming, person))
+    result.brought_in.has(person) == (result.all.has(person) and is_full_member(incoming, person))
   }
 
   var all = Set<Person>()
@@ -32,17 +33,17 @@ pub fn Guests.after_merge(
     if role_after(host, incoming, chosen, person) == :guest { all.add(person) }
   }
 
-  Guests { all, lowered: all.filter(person => may_read(role_in(incoming, person), false, false)) }
+  Guests { all, brought_in: all.filter(person => may_read(role_in(incoming, person), false, false)) }
 }
 
 // Those of the guests who read one of the host's public channels.
-pub data Audience { has_all_lowered: Bool, others: Set<Person> }
+pub data Audience { has_all_brought_in: Bool, others: Set<Person> }
 
 pub spec fn is_audience(audience: Audience, guests: Guests, ours: Channel) -> Bool {
-  audience.has_all_lowered == (every person in guests.lowered { ours.listed.has(person) })
+  audience.has_all_brought_in == (every person in guests.brought_in { ours.listed.has(person) })
     and every person: Person {
       audience.others.has(person)
-        == (ours.listed.has(person) and guests.all.has(person) and not guests.lowered.has(person))
+        == (ours.listed.has(person) and guests.all.has(person) and not guests.brought_in.has(person))
     }
 }
 
@@ -50,16 +51,16 @@ pub fn Guests.in_host(self, ours: Channel) -> Audience {
   claim is_audience(result, self, ours)
 
   Audience {
-    has_all_lowered: ours.listed.has_all(@lowered),
+    has_all_brought_in: ours.listed.has_all(@brought_in),
     others: ours.listed.filter(person => @is_other(person)),
   }
 }
 
 // Says whether just those guests read an incoming public channel.
 pub fn Guests.are_same_in(self, audience: Audience, theirs: Channel) -> Bool {
-  audience.has_all_lowered
+  audience.has_all_brought_in
     and audience.others.all(person => theirs.listed.has(person))
     and theirs.listed.all(person => audience.others.has(person) or not @is_other(person))
 }
 
-fn Guests.is_other(self, person: Str) -> Bool { @all.has(person) and not @lowered.has(person) }
+fn Guests.is_other(self, person: Str) -> Bool { @all.has(person) and not @brought_in.has(person) }

@@ -9,16 +9,17 @@ import ./sides {
 }
 import ./terms { Terms, fit, handles_fit, names_fit, roles_fit }
 
-// A place for each of these people in each of these channels.
-pub data Places { people: Set<Person>, channels: Set<ChannelId> }
-
+// What a merge decides. `outcome` makes the merged workspace from it.
 pub data Plan {
-  // Its channels don't list the places in `added`, since terms can ask for too many to hold.
-  merged: Workspace,
-  // What those who are brought in as guests need, to go on reading their public channels.
-  added: Places,
+  members: Members,
+  // Each lists only those who were added to it before the merge.
+  channels: Channels,
   // For each incoming channel that's joined, the host's channel that takes its messages.
   joined: Map<ChannelId, ChannelId>,
+  guests: Guests,
+  // Each of `guests.brought_in` gets a place in each of these, to go on reading it. Those places
+  // aren't spelled out, since terms can ask for too many to hold.
+  adds_guests_to: Set<ChannelId>,
 }
 
 spec fn has_distinct_handles(members: Members) -> Bool {
@@ -79,19 +80,19 @@ spec fn is_fair(role_now: Role?, is_private: Bool, could: Bool, can: Bool) -> Bo
 
 // Whether they've been added to that channel of the merged workspace.
 pub spec fn Plan.lists(self, id: ChannelId, person: Person) -> Bool {
-  @merged.channels.get(id) is some(channel)
-    and (channel.listed.has(person) or (@added.channels.has(id) and @added.people.has(person)))
+  @channels.get(id) is some(channel)
+    and (channel.listed.has(person) or (@adds_guests_to.has(id) and @guests.brought_in.has(person)))
 }
 
 // A channel of `side` has become the plan's channel `id`. If it's private, the same people read it.
 // A guest reads it only if they did before, and nobody loses it.
 spec fn keeps_access(side: Members, before: Channel, plan: Plan, id: ChannelId) -> Bool {
-  plan.merged.channels.get(id) is some(after) and every person: Person {
+  plan.channels.get(id) is some(after) and every person: Person {
     is_fair(
-      role_in(plan.merged.members, person),
+      role_in(plan.members, person),
       before.is_private,
       reads(side, person, before),
-      may_read(role_in(plan.merged.members, person), after.is_private, plan.lists(id, person)),
+      may_read(role_in(plan.members, person), after.is_private, plan.lists(id, person)),
     )
   }
 }
@@ -108,7 +109,7 @@ spec fn is_fair_role(in_host: Role?, in_incoming: Role?, role_now: Role) -> Bool
 spec fn are_guests_of(guests: Guests, incoming: Members, merged: Members) -> Bool {
   every person: Person {
     guests.all.has(person) == (role_in(merged, person) is some(:guest))
-      and guests.lowered.has(person)
+      and guests.brought_in.has(person)
         == (guests.all.has(person) and is_full_member(incoming, person))
   }
 }
@@ -124,7 +125,7 @@ spec fn belong_together(ours: Channel, theirs: Channel, guests: Guests) -> Bool 
 
 spec fn have_same_guests(ours: Channel, theirs: Channel, guests: Guests) -> Bool {
   every person in guests.all {
-    ours.listed.has(person) == (theirs.listed.has(person) or guests.lowered.has(person))
+    ours.listed.has(person) == (theirs.listed.has(person) or guests.brought_in.has(person))
   }
 }
 
@@ -135,29 +136,29 @@ spec fn is_automatic(chosen: Terms, id: ChannelId) -> Bool {
 // Returns the id that a channel's messages are under after the merge.
 pub fn Plan.destination(self, id: ChannelId) -> ChannelId { @joined.get(id) else id }
 
-// Returns the workspace that's saved. Only call it for a plan that's within the limits.
+// Returns the merged workspace. Only call it for a plan that's within the limits.
 pub fn Plan.outcome(self) -> Workspace {
-  claim identical(result.members, @merged.members)
-  claim every id: ChannelId { result.channels.has(id) == @merged.channels.has(id) }
+  claim identical(result.members, @members)
+  claim every id: ChannelId { result.channels.has(id) == @channels.has(id) }
   claim every id, channel in result.channels {
     every person: Person { channel.listed.has(person) == @lists(id, person) }
   }
 
-  var outcome = copy @merged
-  for id in @added.channels {
-    invariant every other: ChannelId { outcome.channels.has(other) == @merged.channels.has(other) }
+  var outcome = Workspace { members: @members, channels: @channels }
+  for id in @adds_guests_to {
+    invariant every other: ChannelId { outcome.channels.has(other) == @channels.has(other) }
     invariant every other, channel in outcome.channels {
       every person: Person {
         channel.listed.has(person)
           == if _rest.has(other) {
-            @merged.channels[other].listed.has(person)
+            @channels[other].listed.has(person)
           } else {
             @lists(other, person)
           }
       }
     }
 
-    outcome.channels[id].listed.add_all(@added.people)
+    outcome.channels[id].listed.add_all(@guests.brought_in)
   }
 
   outcome
@@ -165,9 +166,9 @@ pub fn Plan.outcome(self) -> Workspace {
 
 // Counts the outcome's places in channels, without making it.
 pub fn Plan.place_count(self) -> Int {
-  @merged.channels
-    .map((id, channel) => if @added.channels.has(id) {
-      @added.people.size + channel.listed.count(person => not @added.people.has(person))
+  @channels
+    .map((id, channel) => if @adds_guests_to.has(id) {
+      @guests.brought_in.size + channel.listed.count(person => not @guests.brought_in.has(person))
     } else {
       channel.listed.size
     })
@@ -190,17 +191,17 @@ pub fn plan(host: Workspace, incoming: Workspace, chosen: Terms, suffix: Str) ->
     keeps_access(incoming.members, channel, result, result.destination(id))
   }
 
-  claim every person, member in result.merged.members {
+  claim every person, member in result.members {
     member.role == agreed_role(chosen.roles, host.members, incoming.members, person)
   }
 
   // No terms raise anyone, lower what they are in the host, remove them or apply to an owner.
-  claim every person, member in result.merged.members {
+  claim every person, member in result.members {
     is_fair_role(role_in(host.members, person), role_in(incoming.members, person), member.role)
   }
 
   // Every channel comes from one of those, and no private one is joined.
-  claim every id, _ in result.merged.channels {
+  claim every id, _ in result.channels {
     host.channels.has(id) or (incoming.channels.has(id) and not result.joined.has(id))
   }
 
@@ -208,33 +209,32 @@ pub fn plan(host: Workspace, incoming: Workspace, chosen: Terms, suffix: Str) ->
     not incoming.channels[id].is_private and not host.channels[into].is_private
   }
 
-  spec its_guests = Guests.after_merge(host.members, incoming.members, chosen.roles)
-  claim are_guests_of(its_guests, incoming.members, result.merged.members)
+  claim are_guests_of(result.guests, incoming.members, result.members)
 
   // Two channels are joined exactly when that was chosen, or nothing was and they belong together.
   claim every id, into in chosen.joins { result.joined.get(id) == some(into) }
   claim every id, into in result.joined {
     chosen.joins.has(id)
       or (not chosen.names.has(id)
-        and belong_together(host.channels[into], incoming.channels[id], its_guests))
+        and belong_together(host.channels[into], incoming.channels[id], result.guests))
   }
 
   claim if has_distinct_names(host.channels) {
     every id, theirs in incoming.channels {
       every into, ours in host.channels {
-        if is_automatic(chosen, id) and belong_together(ours, theirs, its_guests) {
+        if is_automatic(chosen, id) and belong_together(ours, theirs, result.guests) {
           result.destination(id) == into
         }
       }
     }
   }
 
-  claim message_count(result.merged.channels)
+  claim message_count(result.channels)
     == message_count(host.channels) + message_count(incoming.channels)
-  claim if has_distinct_names(host.channels) { has_distinct_names(result.merged.channels) }
+  claim if has_distinct_names(host.channels) { has_distinct_names(result.channels) }
 
   // Nothing of the host's is renamed, and nothing else is unless it clashes or that was chosen.
-  claim every id, channel in host.channels { result.merged.channels[id].name == channel.name }
+  claim every id, channel in host.channels { result.channels[id].name == channel.name }
   claim if has_distinct_names(incoming.channels) {
     every id, channel in incoming.channels {
       result.joined.has(id)
@@ -243,7 +243,7 @@ pub fn plan(host: Workspace, incoming: Workspace, chosen: Terms, suffix: Str) ->
           incoming.channels,
           chosen.names.get(id),
           channel.name,
-          result.merged.channels[id].name,
+          result.channels[id].name,
         )
     }
   }
@@ -256,7 +256,7 @@ pub fn plan(host: Workspace, incoming: Workspace, chosen: Terms, suffix: Str) ->
           incoming.members,
           chosen.handles.get(person),
           member.handle,
-          result.merged.members[person].handle,
+          result.members[person].handle,
         )
     }
   }
@@ -265,14 +265,13 @@ pub fn plan(host: Workspace, incoming: Workspace, chosen: Terms, suffix: Str) ->
   claim every person: Person {
     if has_distinct_handles(host.members)
         and (host.members.has(person) or incoming.members.has(person)) {
-      result.merged.members.get(person) is some(mentioned)
-        and every other, member in result.merged.members {
-          other == person or member.handle != mentioned.handle
-        }
+      result.members.get(person) is some(mentioned) and every other, member in result.members {
+        other == person or member.handle != mentioned.handle
+      }
     }
   }
 
-  claim result.merged.members
+  claim result.members
     == merge_members(host.members, incoming.members, chosen.handles, chosen.roles, suffix)
 
   members = merge_members(host.members, incoming.members, chosen.handles, chosen.roles, suffix)
@@ -285,9 +284,9 @@ pub fn plan(host: Workspace, incoming: Workspace, chosen: Terms, suffix: Str) ->
 
   channels = merge_channels(host.channels, incoming.channels, joined, chosen.names, suffix)
 
-  // A channel is only joined to one that those guests are in already.
-  added = Places { people: guests.lowered, channels: public_and_apart(incoming.channels, joined) }
-  Plan { merged: Workspace { members, channels }, added, joined }
+  // A channel is only joined to one that those who are brought in as guests are in already.
+  adds_guests_to = public_and_apart(incoming.channels, joined)
+  Plan { members, channels, joined, guests, adds_guests_to }
 }
 
 fn public_and_apart(incoming: Channels, joined: Map<ChannelId, ChannelId>) -> Set<ChannelId> {
@@ -307,7 +306,7 @@ fn public_and_apart(incoming: Channels, joined: Map<ChannelId, ChannelId>) -> Se
 // Joining shows each channel's past to the other's readers. So both have to be public, and every
 // guest has to be in both or in neither.
 fn can_join(ours: Channel, theirs: Channel, guests: Guests) -> Bool {
-  proved require every person in guests.lowered { guests.all.has(person) }
+  proved require every person in guests.brought_in { guests.all.has(person) }
 
   claim result == belong_together(ours, theirs, guests)
 
@@ -323,7 +322,7 @@ fn find_joins(
   chosen: Terms,
   guests: Guests,
 ) -> Map<ChannelId, ChannelId> {
-  proved require every person in guests.lowered { guests.all.has(person) }
+  proved require every person in guests.brought_in { guests.all.has(person) }
 
   claim every id, into in chosen.joins { result.get(id) == some(into) }
   claim every id, into in result {

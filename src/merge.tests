@@ -38,7 +38,7 @@ fn plan_for(ours: Channel, theirs: Channel) -> Plan {
 test "public channels with one name are joined, and their messages add up" {
   made = plan_for(channel("general"), channel("general"))
   expect channel_names(made) == ["general"] and made.destination(2) == 1
-  expect made.merged.channels[1].messages == 6
+  expect made.channels[1].messages == 6
 }
 
 test "channels with different names are left as they are" {

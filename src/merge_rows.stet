@@ -2,7 +2,7 @@
 import sql { Row }
 import server/db { Tx }
 import ./access { Agreement, Review }
-import ./merge { Places, Plan }
+import ./merge { Plan }
 import ./names { Name }
 import ./roles { Role }
 import ./sides { Channel, ChannelId, Member, Workspace }
@@ -77,12 +77,12 @@ pub fn save(edit tx: Tx, agreement: Agreement, incoming: Workspace, plan: Plan) 
     } else {
       tx.must_change("""
         update {agreement.channels()}
-        set workspace_id = {agreement.host_id}, name = {plan.merged.channels[id].name} where id = {id}
+        set workspace_id = {agreement.host_id}, name = {plan.channels[id].name} where id = {id}
         """)
     }
   }
 
-  add_places(edit tx, agreement, plan.added)
+  add_guests(edit tx, agreement, plan)
 
   if load(edit tx, agreement, agreement.host_id) != plan.outcome() {
     panic("the merged workspace isn't the one that was planned")
@@ -121,7 +121,7 @@ fn planned_digests(before: Digests, plan: Plan) -> Digests {
 
 fn move_members(edit tx: Tx, agreement: Agreement, incoming: Workspace, plan: Plan) {
   rows = incoming.members.map((person, _) => {
-    after = plan.merged.members[person]
+    after = plan.members[person]
     MemberRow {
       workspace_id: agreement.host_id,
       person_id: person,
@@ -139,9 +139,9 @@ fn move_members(edit tx: Tx, agreement: Agreement, incoming: Workspace, plan: Pl
 }
 
 // Someone whom an earlier merge promoted may still have a place from when they were a guest.
-fn add_places(edit tx: Tx, agreement: Agreement, added: Places) {
-  rows = added.channels.keys()
-    .flat_map(channel_id => added.people.map(person_id => ListingRow { channel_id, person_id }))
+fn add_guests(edit tx: Tx, agreement: Agreement, plan: Plan) {
+  rows = plan.adds_guests_to.keys()
+    .flat_map(channel_id => plan.guests.brought_in.map(person_id => ListingRow { channel_id, person_id }))
   _ = tx.insert_all(agreement.listings(), rows, on_conflict: "do nothing")
 }
 

@@ -12,7 +12,7 @@ import ./merge_rows
 import ./previews { Draft }
 import ./reports
 import ./reviews
-import ./sides { Workspace }
+import ./sides { Channels, Workspace }
 
 pub fn add_routes(edit router: http.Router<Text>) {
   router.with(
@@ -45,15 +45,15 @@ fn accept(
   Merged {
     id,
     messages: Counts {
-      host: messages(draft.host),
-      incoming: messages(draft.incoming),
-      merged: messages(draft.plan.merged),
+      host: messages(draft.host.channels),
+      incoming: messages(draft.incoming.channels),
+      merged: messages(draft.plan.channels),
     },
   }
 }
 
 spec fn raises_no_outsider(side: Workspace, plan: Plan) -> Bool {
-  every person, after in plan.merged.members {
+  every person, after in plan.members {
     if side.members.get(person) is some(before) and before.role is :former | :guest {
       Int(after.role) <= Int(before.role)
     }
@@ -107,6 +107,4 @@ fn agreed_draft(edit tx: Tx, agreement: Agreement, version: Text?) -> Draft {
   draft
 }
 
-fn messages(workspace: Workspace) -> Int {
-  workspace.channels.map((_, channel) => channel.messages).sum()
-}
+fn messages(channels: Channels) -> Int { channels.map((_, channel) => channel.messages).sum() }

@@ -52,8 +52,8 @@ pub fn draft(take proposal: Proposal, take host: Workspace, take incoming: Works
 }
 
 fn is_within_limits(plan: Plan) -> Bool {
-  plan.merged.members.size <= limits.members_per_workspace
-    and plan.merged.channels.size <= limits.channels_per_workspace
+  plan.members.size <= limits.members_per_workspace
+    and plan.channels.size <= limits.channels_per_workspace
     and plan.place_count() <= limits.listings_per_workspace
 }
 
@@ -120,11 +120,11 @@ pub data ShownMember is Json {
 // Everyone is shown, with the handle and the role that they're planned to have.
 spec fn shows_members(members: [ShownMember], plan: Plan) -> Bool {
   (every shown in members {
-    plan.merged.members.get(shown.person) is some(planned)
+    plan.members.get(shown.person) is some(planned)
       and shown.handle == planned.handle
       and shown.role == planned.role
   })
-    and every person, _ in plan.merged.members {
+    and every person, _ in plan.members {
       any shown in members { shown.person == person }
     }
 }
@@ -143,7 +143,7 @@ fn Draft.members(self, emails: Map<Person, Text>) -> List<ShownMember> {
   claim shows_members(result, @plan)
   claim every shown in result { warns_of(shown, @host) and warns_of(shown, @incoming) }
 
-  var shown = @plan.merged.members.map((person, after) => {
+  var shown = @plan.members.map((person, after) => {
     was = @seats(person)
     ShownMember {
       person,
@@ -186,7 +186,7 @@ fn Flag.applies(self, seat: FormerSeat, after: Member) -> Bool {
 
 // Whether the preview would flag anyone `returns` or `guest_promoted`.
 pub fn Draft.promotes_or_readmits(self) -> Bool {
-  @plan.merged.members.any((person, after) => {
+  @plan.members.any((person, after) => {
     @seats(person)
       .any(seat => Flag.returns.applies(seat, after) or Flag.guest_promoted.applies(seat, after))
   })
@@ -215,7 +215,7 @@ spec fn is_shown_right(shown: ShownChannel, side: Workspace, plan: Plan) -> Bool
     and not channel.is_private
     and shown.name == channel.name
     and shown.joins == plan.joined.get(shown.id)
-    and plan.merged.channels.get(shown.joins else shown.id) is some(planned)
+    and plan.channels.get(shown.joins else shown.id) is some(planned)
     and shown.new_name == planned.name
 }
 
@@ -237,7 +237,7 @@ fn Draft.incoming_channels(self) -> List<ShownChannel> {
   claim shows_public(result, @incoming)
 
   by_name = Map.of_pairs(@host.channels.map((id, channel) => (Text(channel.name), id)))
-  new_guests = @new_guests_to_show(by_name)
+  brought_in = @brought_in_to_show(by_name)
   @incoming.channels.filter_map((id, channel) => {
     var shown = try @show(@proposal.incoming, id, channel)
     if shown.joins is none and by_name.get(channel.name) is some(namesake_id) {
@@ -248,7 +248,7 @@ fn Draft.incoming_channels(self) -> List<ShownChannel> {
         shown.reason = some(:name_taken)
       } else {
         shown.reason = some(:guests_differ)
-        shown.guests = some(guests_in_just_one(namesake, channel, new_guests, @plan))
+        shown.guests = some(guests_in_just_one(namesake, channel, brought_in, @plan))
       }
     }
 
@@ -263,34 +263,36 @@ fn Draft.show(self, workspace: Str, id: ChannelId, channel: Channel) -> ShownCha
     id,
     workspace,
     name: channel.name,
-    new_name: @plan.merged.channels[@plan.destination(id)].name,
+    new_name: @plan.channels[@plan.destination(id)].name,
     joins: @plan.joined.get(id),
   }
 }
 
 // Those who are brought in as guests are shown for every namesake that's kept apart. Some are left
 // out if that alone would pass the limit on places, since it could take gigabytes.
-fn Draft.new_guests_to_show(self, host_names: Map<Text, ChannelId>) -> Set<Person> {
-  namesakes = @plan.added.channels.count(id => host_names.has(@incoming.channels[id].name))
-  Set.of(@plan.added.people.keys().first_items(limits.listings_per_workspace / max(namesakes, 1)))
+fn Draft.brought_in_to_show(self, host_names: Map<Text, ChannelId>) -> Set<Person> {
+  namesakes = @plan.adds_guests_to.count(id => host_names.has(@incoming.channels[id].name))
+  Set.of(
+    @plan.guests.brought_in.keys().first_items(limits.listings_per_workspace / max(namesakes, 1))
+  )
 }
 
 fn guests_in_just_one(
   ours: Channel,
   theirs: Channel,
-  new_guests: Set<Person>,
+  brought_in: Set<Person>,
   plan: Plan,
 ) -> List<Person> {
   proved require not ours.is_private and not theirs.is_private
 
   ours.listed
     .union(theirs.listed)
-    .union(new_guests)
+    .union(brought_in)
     .filter(
       person => ours.listed.has(person)
-        != (theirs.listed.has(person) or plan.added.people.has(person))
+        != (theirs.listed.has(person) or plan.guests.brought_in.has(person))
     )
-    .filter(person => role_in(plan.merged.members, person) is some(:guest))
+    .filter(person => role_in(plan.members, person) is some(:guest))
     .keys()
     .sorted()
 }

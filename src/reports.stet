@@ -66,7 +66,7 @@ fn member_records(
   // It has each person's own new handle and role, and lists them in no channel that they weren't
   // in, unless the plan adds them.
   claim every saved in result {
-    plan.merged.members.get(saved.person_id) is some(member)
+    plan.members.get(saved.person_id) is some(member)
       and saved.handle == member.handle
       and saved.role == member.role
   }
@@ -75,15 +75,15 @@ fn member_records(
     every id in saved.listed_in {
       is_listed(host, saved.person_id, id)
         or is_listed(incoming, saved.person_id, id)
-        or (plan.added.people.has(saved.person_id) and plan.added.channels.has(id))
+        or (plan.guests.brought_in.has(saved.person_id) and plan.adds_guests_to.has(id))
     }
   }
 
   var listed_in = Map<Text, List<Int>>()
   note_listings(edit listed_in, host)
   note_listings(edit listed_in, incoming)
-  added_to = plan.added.channels.keys()
-  plan.merged.members.filter_map((person, member) => {
+  added_to = plan.adds_guests_to.keys()
+  plan.members.filter_map((person, member) => {
     if member.role == :former { return none }
     before = listed_in.get(person) else []
     MemberRecord {
@@ -94,7 +94,7 @@ fn member_records(
       host_role: role_in(host.members, person),
       incoming_handle: incoming.members.get(person)?.handle,
       incoming_role: role_in(incoming.members, person),
-      listed_in: if plan.added.people.has(person) { before + added_to } else { before },
+      listed_in: if plan.guests.brought_in.has(person) { before + added_to } else { before },
     }
   })
 }
@@ -137,7 +137,7 @@ fn channel_records(
 ) -> List<ChannelRecord> {
   // A private channel is never recorded as a public one, which every full member would be told of.
   claim every saved in result {
-    plan.merged.channels.get(saved.id) is some(channel)
+    plan.channels.get(saved.id) is some(channel)
       and saved.is_private == channel.is_private
       and saved.name == channel.name
   }
@@ -146,7 +146,7 @@ fn channel_records(
   for id, _ in incoming.channels { sources.get_or_insert(plan.destination(id), []).push(id) }
 
   var records = List<ChannelRecord>()
-  for id, channel in plan.merged.channels {
+  for id, channel in plan.channels {
     for source in sources.get(id) else [none] {
       records.push(ChannelRecord {
         merge_id,

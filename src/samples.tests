@@ -19,5 +19,5 @@ pub fn workspace(seats: [(Str, Str, Role)], channels: [(ChannelId, Channel)]) ->
 }
 
 pub fn channel_names(plan: Plan) -> List<Text> {
-  plan.merged.channels.map((_, planned) => Text(planned.name))
+  plan.channels.map((_, planned) => Text(planned.name))
 }

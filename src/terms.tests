@@ -76,7 +76,7 @@ test "a join goes by who will be a guest afterward" {
 }
 
 test "automatic handles and names avoid those chosen, even for a private channel" {
-  members = handles([("gil", "sam-beta")]).plan().merged.members
+  members = handles([("gil", "sam-beta")]).plan().members
   expect (members["gil"].handle, members["sam2"].handle) == ("sam-beta", "sam-beta-2")
   expect channel_names(names([(7, "leads-beta")]).plan())[3..]
     == ["eng", "leads-beta-2", "leads-beta"]
@@ -86,7 +86,7 @@ test "a chosen name keeps a channel apart, and a chosen join comes before its na
   expect channel_names(names([(4, "lobby")]).plan())[3] == "lobby"
   made = joins([(4, 2), (5, 2)]).plan()
   expect channel_names(made) == ["general", "engineering", "leads", "leads-beta", "help"]
-  expect made.merged.channels[2].messages == 9 and made.merged.channels[1].messages == 3
+  expect made.channels[2].messages == 9 and made.channels[1].messages == 3
 }
 
 test "a bad choice is as if it weren't made, and reserves nothing" {
@@ -110,7 +110,7 @@ test "no role can be chosen for an owner, for someone who stays removed, or for 
 
 test "someone who is brought in as a guest is added to just the public channels that they read" {
   made = ranks([("sam2", :guest)]).plan()
-  expect made.merged.members["sam2"].role == :guest and made.joined.is_empty()
+  expect made.members["sam2"].role == :guest and made.joined.is_empty()
   expect made.outcome().channels.filter((_, planned) => planned.listed.has("sam2")).keys()
     == [4, 5, 7]
   expect made.place_count() == 6
