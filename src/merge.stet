@@ -1,6 +1,6 @@
 // Works out what two workspaces become when one, the incoming, is folded into the other, the host.
 // Nothing here touches the database.
-import ./guests { Guests }
+import ./guests { Guests, have_same_guests }
 import ./names { Name, Namer }
 import ./roles { ChosenRole, Role, may_read, merged_role }
 import ./sides {
@@ -121,12 +121,6 @@ spec fn belong_together(ours: Channel, theirs: Channel, guests: Guests) -> Bool 
     and not ours.is_private
     and not theirs.is_private
     and have_same_guests(ours, theirs, guests)
-}
-
-spec fn have_same_guests(ours: Channel, theirs: Channel, guests: Guests) -> Bool {
-  every person in guests.all {
-    ours.listed.has(person) == (theirs.listed.has(person) or guests.brought_in.has(person))
-  }
 }
 
 spec fn is_automatic(chosen: Terms, id: ChannelId) -> Bool {
@@ -306,14 +300,12 @@ fn public_and_apart(incoming: Channels, joined: Map<ChannelId, ChannelId>) -> Se
 // Joining shows each channel's past to the other's readers. So both have to be public, and every
 // guest has to be in both or in neither.
 fn can_join(ours: Channel, theirs: Channel, guests: Guests) -> Bool {
-  proved require every person in guests.brought_in { guests.all.has(person) }
-
   claim result == belong_together(ours, theirs, guests)
 
   ours.name == theirs.name
     and not ours.is_private
     and not theirs.is_private
-    and guests.are_same_in(guests.in_host(ours), theirs)
+    and guests.are_same_in(ours, theirs, guests.shortlist(ours))
 }
 
 fn find_joins(
@@ -322,8 +314,6 @@ fn find_joins(
   chosen: Terms,
   guests: Guests,
 ) -> Map<ChannelId, ChannelId> {
-  proved require every person in guests.brought_in { guests.all.has(person) }
-
   claim every id, into in chosen.joins { result.get(id) == some(into) }
   claim every id, into in result {
     chosen.joins.has(id)

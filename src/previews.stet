@@ -248,7 +248,7 @@ fn Draft.incoming_channels(self) -> List<ShownChannel> {
         shown.reason = some(:name_taken)
       } else {
         shown.reason = some(:guests_differ)
-        shown.guests = some(guests_in_just_one(namesake, channel, brought_in, @plan))
+        shown.guests = some(@plan.guests.in_just_one(namesake, channel, brought_in))
       }
     }
 
@@ -275,24 +275,4 @@ fn Draft.brought_in_to_show(self, host_names: Map<Text, ChannelId>) -> Set<Perso
   Set.of(
     @plan.guests.brought_in.keys().first_items(limits.listings_per_workspace / max(namesakes, 1))
   )
-}
-
-fn guests_in_just_one(
-  ours: Channel,
-  theirs: Channel,
-  brought_in: Set<Person>,
-  plan: Plan,
-) -> List<Person> {
-  proved require not ours.is_private and not theirs.is_private
-
-  ours.listed
-    .union(theirs.listed)
-    .union(brought_in)
-    .filter(
-      person => ours.listed.has(person)
-        != (theirs.listed.has(person) or plan.guests.brought_in.has(person))
-    )
-    .filter(person => role_in(plan.members, person) is some(:guest))
-    .keys()
-    .sorted()
 }

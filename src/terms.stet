@@ -1,7 +1,7 @@
 // What the owners have chosen for a merge, and which of those choices can be followed.
 import error
 import json { Json }
-import ./guests { Audience, Guests, is_audience }
+import ./guests { Guests, Shortlist, is_shortlist }
 import ./names { Name }
 import ./roles { ChosenRole, Role, merged_role }
 import ./sides {
@@ -341,11 +341,11 @@ fn sift_joins(
   }
 
   guests = Guests.after_merge(host.members, incoming.members, roles)
-  var audiences = Map<ChannelId, Audience>()  // since thousands may join one large channel
+  var shortlists = Map<ChannelId, Shortlist>()
   var kept = Map<ChannelId, ChannelId>()
   for id, into in wanted {
-    invariant every target, audience in audiences {
-      host.channels.get(target) is some(ours) and is_audience(audience, guests, ours)
+    invariant every target, shortlist in shortlists {
+      host.channels.get(target) is some(ours) and is_shortlist(shortlist, guests, ours)
     }
 
     invariant joins_fit(kept, roles, host, incoming)
@@ -364,8 +364,9 @@ fn sift_joins(
       continue
     }
 
-    if not audiences.has(into) { audiences[into] = guests.in_host(host.channels[into]) }
-    if not guests.are_same_in(audiences[into], incoming.channels[id]) {
+    ours = host.channels[into]
+    if not shortlists.has(into) { shortlists[into] = guests.shortlist(ours) }
+    if not guests.are_same_in(ours, incoming.channels[id], shortlists[into]) {
       problems.push(Problem { code: :guests_differ, channel: id })
     } else {
       kept[id] = into
