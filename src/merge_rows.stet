@@ -12,6 +12,13 @@ data ChannelRow is Row { id: Int, name: Name, is_private: Bool, listed: Set<Text
 data ListingRow is Row { channel_id: Int, person_id: Text }
 data CountRow is Row { id: Int, messages: Int }
 
+// A handler calls this before it loads a workspace. It has Postgres use the indexes for all the rest
+// of the transaction, the saving included. Otherwise, if its statistics say that a few channels have
+// nearly all of a table's rows, it would scan that whole table once for each channel.
+pub fn avoid_table_scans(edit tx: Tx) {
+  _ = tx.one<Text>("select set_config('enable_seqscan', 'off', true)")
+}
+
 pub fn load(edit tx: Tx, agreement: Agreement, id: Int) -> Workspace {
   var workspace = load_without_messages(edit tx, agreement.review(), id)
   counts = tx.all<CountRow>("""
@@ -34,15 +41,7 @@ pub fn load_for_review(edit tx: Tx, review: Review, id: Int) -> Workspace {
   workspace
 }
 
-// If its statistics say that a few channels have nearly all of a table's rows, Postgres would scan
-// that whole table once for each channel. This has it use the indexes until the transaction ends.
-fn avoid_table_scans(edit tx: Tx) {
-  _ = tx.one<Text>("select set_config('enable_seqscan', 'off', true)")
-}
-
 fn load_without_messages(edit tx: Tx, review: Review, id: Int) -> Workspace {
-  avoid_table_scans(edit tx)
-
   // The order decides who gets which new name, so it's fixed.
   channels = tx.all<ChannelRow>("""
     select id, name, is_private,

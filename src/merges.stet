@@ -38,6 +38,7 @@ fn accept(
   version = if body.bytes.is_empty() { none } else { acceptance.read().version }
   agreement = access.accept_offer(edit tx, owner, incoming)
   access.mark_key_of_merge(edit tx, owner, request)
+  merge_rows.avoid_table_scans(edit tx)
   draft = agreed_draft(edit tx, agreement, version)
   merge_rows.save(edit tx, agreement, draft.incoming, draft.plan)
   id = reports.record(edit tx, agreement, draft.host, draft.incoming, draft.plan)

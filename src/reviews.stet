@@ -34,13 +34,18 @@ pub fn add_routes(edit router: http.Router<Text>) {
 // for another workspace don't wait behind it.
 fn show(viewer: Viewer, incoming: Str) -> Preview {
   slots.run_when_free("previews {viewer.workspace_id} {viewer.person}", () => 2, 20s, () => {
-    db.snapshot(tx => current_preview(edit tx, access.open_review(edit tx, viewer, incoming)))
+    db.snapshot(tx => {
+      review = access.open_review(edit tx, viewer, incoming)
+      merge_rows.avoid_table_scans(edit tx)
+      current_preview(edit tx, review)
+    })
   }) else fail error.with_retry_after(error.unavailable("too many previews are waiting"), 1s)
 }
 
 fn set_terms(owner: Owner, edit tx: Tx, incoming: Str, written: http.Later<Written>) {
   held = access.hold_review(edit tx, owner, incoming)
   wanted = written.read().terms()
+  merge_rows.avoid_table_scans(edit tx)
   ours = merge_rows.load_for_review(edit tx, held.review, held.review.host_id)
   theirs = merge_rows.load_for_review(edit tx, held.review, held.review.incoming_id)
   (_, problems) = wanted.sift(ours, theirs)
@@ -53,6 +58,7 @@ data Approval is Json { version: Text }
 fn approve(owner: Owner, edit tx: Tx, incoming: Str, approval: http.Later<Approval>) {
   approver = access.hold_for_approval(edit tx, owner, incoming)
   version = approval.read().version
+  merge_rows.avoid_table_scans(edit tx)
   current_preview(edit tx, approver.review).check_agreeable(version)
   approver.set_approval(edit tx, version)
 }
