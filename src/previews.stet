@@ -5,8 +5,9 @@ import json { Json }
 import sha256
 import ./limits
 import ./merge { Plan }
+import ./names { Name }
 import ./reports { FormerSeat }
-import ./roles { Role }
+import ./roles { ChosenRole, Role }
 import ./sides { Channel, ChannelId, Member, Person, Workspace, role_in }
 import ./terms { Problem, Terms, Written, has_choices_of }
 
@@ -82,13 +83,36 @@ pub fn Draft.preview(self, emails: Map<Person, Text>) -> Preview {
   members = @members(emails)
   channels = @host_channels() + @incoming_channels()
   written = @proposal.terms.map(chosen => chosen.written())
-
-  // The version is a hash of just what's shown, so it gives away nothing more. Empty roles are left
-  // out, so that an approval from before terms had them is still current.
-  content = json.encode((members, channels, written, @problems)).replace(`,"roles":{}`, "")
-  version = codec.hex(sha256.sha256(content))
+  version = version_of(members, channels, written, @problems)
   approved = @proposal.approved_version == some(version)
   Preview { members, channels, terms: written, problems: @problems, approved, version }
+}
+
+// ## The version
+
+// It's a hash of just what's shown, so it gives away nothing more. An approval is saved as a
+// version, so changing what's hashed would make those of an earlier build stale.
+fn version_of(
+  members: [ShownMember],
+  channels: [ShownChannel],
+  terms: Written?,
+  problems: [Problem],
+) -> Text {
+  content = json.encode((members, channels, terms.map(written => as_hashed(written)), problems))
+  codec.hex(sha256.sha256(content))
+}
+
+// Terms once had no `roles`, so it's left out unless one is chosen.
+data HashedTerms is Json {
+  handles: Map<Person, Name>,
+  names: Map<Text, Name>,
+  joins: Map<Text, ChannelId>,
+  roles: Map<Person, ChosenRole>? = none,
+}
+
+fn as_hashed(terms: Written) -> HashedTerms {
+  Written { handles, names, joins, roles } = terms
+  HashedTerms { handles, names, joins, roles: if roles.is_empty() { none } else { roles } }
 }
 
 // Fails unless an owner who was shown `version` may agree to this.
