@@ -48,8 +48,7 @@ fn set_terms(owner: Owner, edit tx: Tx, incoming: Str, written: http.Later<Writt
   merge_rows.avoid_table_scans(edit tx)
   ours = merge_rows.load_for_review(edit tx, held.review, held.review.host_id)
   theirs = merge_rows.load_for_review(edit tx, held.review, held.review.incoming_id)
-  (_, problems) = wanted.sift(ours, theirs)
-  if problems.min_by(problem => problem.code != :not_found) is some(first) { fail first.refusal() }
+  wanted.check(ours, theirs)
   held.set_terms(edit tx, json.AsText(wanted))
 }
 

@@ -161,7 +161,21 @@ pub spec fn has_choices_of(terms: Terms, other: Terms) -> Bool {
 
 // ## Applying them
 
-// Returns the choices that can be followed, and a problem for each of the rest.
+// Fails unless every choice can be followed. Of several bad ones, the refusal is for the first that
+// has the lowest `precedence`.
+pub fn Terms.check(self, host: Workspace, incoming: Workspace) {
+  (_, problems) = @sift(host, incoming)
+  if problems.min_by(problem => precedence(problem.code)) is some(first) { fail first.refusal() }
+}
+
+table precedence(code: Code) -> Int {
+  :not_found        => 1
+  :role_not_allowed => 2
+  :host_member or :name_taken or :guests_differ or :full => 3
+}
+
+// Returns the choices that can be followed, and a problem for each of the rest. A preview lists
+// those as they come here: roles, handles, names and then joins.
 pub fn Terms.sift(self, host: Workspace, incoming: Workspace) -> (Terms, List<Problem>) {
   claim fit(result.0, host, incoming)
 

@@ -41,6 +41,11 @@ fn ranks(pairs: [(Text, ChosenRole)]) -> Terms { Terms { roles: Map.of_pairs(pai
 
 fn Terms.codes(self) -> List<Code> { @sift(acme(), beta()).1.map(problem => problem.code) }
 
+fn Terms.refusal(self) -> Text {
+  @check(acme(), beta()) catch refused { return "{refused.status} {refused.code}".trim() }
+  "none"
+}
+
 fn Terms.plan(self) -> Plan {
   (host, incoming) = (acme(), beta())
   merge.plan(host, incoming, @sift(host, incoming).0, "beta")
@@ -121,4 +126,17 @@ test "a channel of theirs joins only one that they're in already" {
   expect Terms { ..lowered, joins: Map.of_pairs([(5, 1)]) }.codes() == [:guests_differ]
   made = Terms { ..lowered, joins: Map.of_pairs([(5, 2)]) }.plan()
   expect made.destination(5) == 2 and made.place_count() == 5
+}
+
+test "bad terms are refused for something unknown, or else for a role, or else for the first choice" {
+  var terms = joins([(7, 1)])
+  expect terms.refusal() == "409 guests_differ"
+  terms.names[4] = "eng"
+  expect terms.refusal() == "409 name_taken"
+  terms.handles["gus"] = "kim"
+  expect terms.refusal() == "409 host_member"
+  terms.roles["gil"] = :admin
+  expect terms.refusal() == "409 role_not_allowed"
+  terms.joins[99] = 1
+  expect terms.refusal() == "404"
 }
