@@ -9,18 +9,16 @@ import ./access { Agreement, Owner }
 import ./limits
 import ./merge { Plan }
 import ./merge_rows
-import ./previews { Draft }
+import ./previews { Draft, Proposal }
 import ./reports
 import ./reviews
-import ./sides { Channels, Workspace }
+import ./sides { Channels, Person, Workspace }
 
 pub fn add_routes(edit router: http.Router<Text>) {
-  router.with(
-    http.Options { time_limit: 20m, cpu: 5s, memory: limits.memory_for_two_workspaces },
-    group => {
-      group.change("POST /workspaces/:workspace/merge-offers/:incoming/accept", accept)
-    },
-  )
+  options = http.Options { time_limit: 20m, cpu: 5s, memory: limits.memory_for_two_workspaces }
+  router.with(options, group => {
+    group.change("POST /workspaces/:workspace/merge-offers/:incoming/accept", accept)
+  })
 }
 
 data Acceptance is Json { version: Text? = none }
@@ -52,6 +50,10 @@ fn accept(
     },
   }
 }
+
+fn messages(channels: Channels) -> Int { channels.map((_, channel) => channel.messages).sum() }
+
+// ## What the owners agreed to
 
 spec fn raises_no_outsider(side: Workspace, plan: Plan) -> Bool {
   every person, after in plan.members {
@@ -86,26 +88,43 @@ fn agreed_draft(edit tx: Tx, agreement: Agreement, version: Text?) -> Draft {
   }
 
   proposal = reviews.proposal(edit tx, agreement.review())
-  error.check(version is not none or not proposal.is_reviewed(), "This offer needs a version.")
-  ours = merge_rows.load(edit tx, agreement, agreement.host_id)
-  theirs = merge_rows.load(edit tx, agreement, agreement.incoming_id)
-  draft = previews.draft(proposal, ours, theirs)
-  if version is some(seen) {
-    preview = draft.preview(reviews.emails(edit tx, agreement.review()))
-    preview.check_agreeable(seen)
-    if draft.proposal.is_reviewed() and not preview.approved {
-      fail error.conflict("The other owner hasn't approved this version.", code: "not_approved")
-    }
-  } else if draft.problems.first() is some(problem) {
-    fail problem.refusal()
-  } else if draft.promotes_or_readmits() {
-    fail error.conflict(
-      "This would promote a guest or let a removed person back in. Read the offer's preview, and accept its version.",
-      code: "needs_version",
-    )
+  check_version_is_given(proposal, version)
+  draft = load_draft(edit tx, agreement, proposal)
+  match version {
+    some(seen) => check_with_version(draft, reviews.emails(edit tx, agreement.review()), seen)
+    none => check_without_version(draft)
   }
 
   draft
 }
 
-fn messages(channels: Channels) -> Int { channels.map((_, channel) => channel.messages).sum() }
+fn load_draft(edit tx: Tx, agreement: Agreement, take proposal: Proposal) -> Draft {
+  ours = merge_rows.load(edit tx, agreement, agreement.host_id)
+  theirs = merge_rows.load(edit tx, agreement, agreement.incoming_id)
+  previews.draft(proposal, ours, theirs)
+}
+
+// ## An acceptance's refusals, in the order that they come
+
+fn check_version_is_given(proposal: Proposal, version: Text?) {
+  error.check(version is not none or not proposal.is_reviewed(), "This offer needs a version.")
+}
+
+fn check_with_version(draft: Draft, emails: Map<Person, Text>, version: Str) {
+  preview = draft.preview(emails)
+  preview.check_agreeable(version)
+  if draft.proposal.is_reviewed() and not preview.approved {
+    fail error.conflict("The other owner hasn't approved this version.", code: "not_approved")
+  }
+}
+
+// The offer has no terms, so its only problem can be `full`.
+fn check_without_version(draft: Draft) {
+  if draft.problems.first() is some(problem) { fail problem.refusal() }
+  if draft.promotes_or_readmits() {
+    fail error.conflict(
+      "This would promote a guest or let a removed person back in. Read the offer's preview, and accept its version.",
+      code: "needs_version",
+    )
+  }
+}

@@ -15,19 +15,17 @@ import ./previews { Preview, Proposal }
 import ./terms { Terms, Written }
 
 pub fn add_routes(edit router: http.Router<Text>) {
-  router.with(
-    http.Options { time_limit: 30s, cpu: 5s, memory: limits.memory_for_two_workspaces },
-    group => {
-      group.read("GET /workspaces/:workspace/merge-offers/:incoming/preview", show)
-      group.change("PUT /workspaces/:workspace/merge-offers/:incoming/approval", approve)
-      group.change("DELETE /workspaces/:workspace/merge-offers/:incoming/approval", take_back)
+  options = http.Options { time_limit: 30s, cpu: 5s, memory: limits.memory_for_two_workspaces }
+  router.with(options, group => {
+    group.read("GET /workspaces/:workspace/merge-offers/:incoming/preview", show)
+    group.change("PUT /workspaces/:workspace/merge-offers/:incoming/approval", approve)
+    group.change("DELETE /workspaces/:workspace/merge-offers/:incoming/approval", take_back)
 
-      // There's room to choose every role, and the longest name for every member and every channel.
-      group.with(http.Options { max_body: 4 << 20 }, large => {
-        large.change("PUT /workspaces/:workspace/merge-offers/:incoming/terms", set_terms)
-      })
-    },
-  )
+    // There's room to choose every role, and the longest name for every member and every channel.
+    group.with(http.Options { max_body: 4 << 20 }, large => {
+      large.change("PUT /workspaces/:workspace/merge-offers/:incoming/terms", set_terms)
+    })
+  })
 }
 
 // A large preview keeps a database connection for a second, so a flood of them takes turns. Those
