@@ -292,8 +292,8 @@ tested against the rule, for every role and kind of channel.
 | Terms that were approved before they could have `roles` keep their version | src/previews.tests |
 | No reply to an outsider depends on a private channel's text, pins or readers, in one scene that has a preview and a merge | src/scenes/secrets.tests |
 | A merge is all or nothing through races, crashes and lost replies, and a reviewed one is just what was agreed | src/scenes/races.tests |
-| Writes and sign-outs don't wait for a long merge, and nothing that its owner sends holds up another workspace | src/scenes/long_merges.tests |
-| No write is saved after its sender is told that they've signed out | src/scenes/long_merges.tests |
+| Writes and sign-outs don't wait for a long merge, and nothing that its owner sends holds up another workspace | src/scenes/long_merges/ |
+| No write is saved after its sender is told that they've signed out | src/scenes/long_merges/sign_outs.tests |
 | The run-time checks catch what they should | src/scenes/: read_back and constraints |
 | What may come before and after a mention, for every letter, punctuation mark and symbol | src/mentions.tests |
 | The built server works at its limits | test/largest_merge.py and test/largest_preview.py |
