@@ -11,7 +11,7 @@ import time
 from pathlib import Path
 
 sys.path.append(str(Path(__file__).resolve().parent.parent / "test"))
-from built_server import OURS, expect, found_workspace, running, scratch_database, sql
+from built_server import OURS, add_crowd, expect, found_workspace, person, running, scratch_database, sql
 
 CHANNELS, MESSAGES = int(os.environ.get("CHANNELS", 1000)), int(os.environ.get("MESSAGES", 500_000))
 
@@ -19,19 +19,16 @@ CHANNELS, MESSAGES = int(os.environ.get("CHANNELS", 1000)), int(os.environ.get("
 def time_merge(in_every_channel):
     with scratch_database(), running():
         ann, bo = found_workspace("acme", "ann"), found_workspace("beta", "bo")
+        for side in [1, 2]:
+            add_crowd(side, 200)
         sql(f"""
-            create temp table staff as
-              select side, n, md5(side || ' ' || n) as id from generate_series(1, 2) side, generate_series(1, 200) n;
-            insert into st_member (id, name, login_name, stamp) select id, id, id, '' from staff;
-            insert into person select id, id || '@example.com' from staff;
-            insert into member select side, id, 'p' || n, 'member' from staff;
             insert into channel (workspace_id, name, is_private)
               select side, 'c' || n, false from generate_series(1, 2) side, generate_series(1, {CHANNELS}) n order by side, n;
             insert into message (channel_id, author_id, body)
-              select 1 + n % 2 * {CHANNELS}, md5(1 + n % 2 || ' ' || 1 + n / 2 % 200), repeat('words ', 15)
+              select 1 + n % 2 * {CHANNELS}, {person("1 + n % 2", "1 + n / 2 % 200")}, repeat('words ', 15)
               from generate_series(1, {2 * MESSAGES}) n;
             insert into message (channel_id, author_id, body)
-              select id, md5(workspace_id || ' 1'), 'one more' from channel, generate_series(1, {in_every_channel});
+              select id, {person("workspace_id", 1)}, 'one more' from channel, generate_series(1, {in_every_channel});
             vacuum analyze person, workspace, member, channel, listing, message, mention;
             """)
         expect(204, bo, "PUT", "/workspaces/beta/merge-offer", {"host": "acme"})

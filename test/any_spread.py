@@ -6,7 +6,7 @@ and not seconds, since other scripts run beside it.
 """
 import time
 
-from built_server import OURS, expect, found_workspace, running, scratch_database, sql
+from built_server import OURS, add_crowd, expect, found_workspace, person, running, scratch_database, sql
 
 CHANNELS, PEOPLE, MESSAGES = 300, 4000, 12_000
 
@@ -26,7 +26,7 @@ def rows_read():
 def fill(busy_channels, statistics):
     """The two sides write in turn, each to its first few channels."""
     def rows(count):
-        return f"""(select (side - 1) * {CHANNELS} + 1 + n % busy, md5((n % {PEOPLE})::text)
+        return f"""(select (side - 1) * {CHANNELS} + 1 + n % busy, {person(1, f'1 + n % {PEOPLE}')}
                     from generate_series(1, {count}) n, unnest(array{busy_channels}) with ordinality sides (busy, side)
                     where busy > 0 order by n, side) spread"""
 
@@ -36,6 +36,8 @@ def fill(busy_channels, statistics):
         "stale": "analyze member, listing, message",
         "missing": "",
     }
+    for side in [1, 2]:
+        add_crowd(side, PEOPLE, crowd=1)
     sql(f"""
         insert into workspace (name, created_by) select 'core', min(id) from person;
         insert into channel select -n, 3, 'c' || n, false from generate_series(1, 3) n;
@@ -43,17 +45,13 @@ def fill(busy_channels, statistics):
         alter table channel set (autovacuum_enabled = false);
         alter table message set (autovacuum_enabled = false);
         alter table listing set (autovacuum_enabled = false);
-        create temp table staff as select n, md5(n::text) as id from generate_series(0, {PEOPLE - 1}) n;
-        insert into st_member (id, name, login_name, stamp) select id, id, id, '' from staff;
-        insert into person select id, id || '@example.com' from staff;
-        insert into member select side, id, 'p' || n, 'member' from staff, generate_series(1, 2) side;
         insert into channel (workspace_id, name, is_private)
           select side, 'c' || n, false from generate_series(1, 2) side, generate_series(1, {CHANNELS}) n order by side, n;
         insert into listing select * from {rows(PEOPLE)};
         insert into message (channel_id, author_id, body) select *, 'words' from {rows(MESSAGES)};
         {analyze[statistics]};
         insert into message (channel_id, author_id, body)
-          select id, md5('1'), 'later' from channel where id > 0 and {statistics == "stale"};
+          select id, {person(1, 1)}, 'later' from channel where id > 0 and {statistics == "stale"};
         """)
 
 

@@ -56,6 +56,24 @@ def found_workspace(workspace, name):
     return token
 
 
+def person(crowd, n):
+    """Returns SQL for the id of a crowd's nth person, which is as long as a real one. Both arguments are SQL."""
+    return f"'m' || md5(({crowd}) || ' ' || ({n}))"
+
+
+def add_crowd(workspace_id, size, crowd=None, role="'member'", handle="'p' || n"):
+    """Adds people 1 to `size` of a crowd, which is the workspace's own unless another's id is given.
+
+    `role` and `handle` are SQL, in which n is the person's number.
+    """
+    sql(f"""
+        create temp table crowd as select n, {person(crowd or workspace_id, "n")} as id from generate_series(1, {size}) n;
+        insert into st_member (id, name, login_name, stamp) select id, id, id, '' from crowd on conflict do nothing;
+        insert into person select id, id || '@example.com' from crowd on conflict do nothing;
+        insert into member select {workspace_id}, id, {handle}, {role} from crowd;
+        """)
+
+
 def channel_id(workspace, name):
     return sql(f"""select channel.id from channel join workspace on workspace.id = workspace_id
                    where workspace.name = '{workspace}' and channel.name = '{name}'""")

@@ -7,33 +7,28 @@ import os
 import time
 from concurrent.futures import ThreadPoolExecutor, as_completed
 
-from built_server import OURS, THEIRS, call, channel_id, expect, found_workspace, running, sql
+from built_server import OURS, THEIRS, add_crowd, call, channel_id, expect, found_workspace, person, running, sql
 
 MESSAGES = int(os.environ.get("MESSAGES", 50_000))
 
 
-def fill(workspace):
-    """Gives it half of each limit, with the same handles and channel names as the other."""
+def fill(side):
+    """Gives that workspace half of each limit, with the same handles and channel names as the other."""
+    add_crowd(side, 9999)
     sql(f"""
-        select id as workspace from workspace where name = '{workspace}' \\gset
-        create temp table staff as select n, md5('{workspace}' || n) as id from generate_series(1, 9999) n;
-        insert into st_member (id, name, login_name, stamp) select id, id, id, '' from staff;
-        insert into person select id, id || '@example.com' from staff;
-        insert into member select :workspace, id, 'p' || n, 'member' from staff;
-
         insert into channel (workspace_id, name, is_private)
-          select :workspace, 'c' || n, n > 1500 from generate_series(1, 2500) n;
-        select min(id) as first from channel where workspace_id = :workspace \\gset
+          select {side}, 'c' || n, n > 1500 from generate_series(1, 2500) n;
+        select min(id) as first from channel where workspace_id = {side} \\gset
+        insert into listing select :first + 1500 + c, {person(side, "n")}
+          from generate_series(0, 999) c join generate_series(1, 9999) n on n % 100 = c % 100;
         insert into listing
-          select :first + 1500 + c, id from generate_series(0, 999) c join staff on n % 100 = c % 100;
-        insert into listing
-          select :first + 1500 + c, created_by from generate_series(0, 999, 100) c, workspace where id = :workspace;
+          select :first + 1500 + c, created_by from generate_series(0, 999, 100) c, workspace where id = {side};
 
         insert into message (channel_id, author_id, body, is_pinned)
-          select :first + case when n % 2 = 0 then 0 else n % 2500 end, md5('{workspace}' || 1 + n % 9999),
+          select :first + case when n % 2 = 0 then 0 else n % 2500 end, {person(side, "1 + n % 9999")},
             '@p1 ' || repeat('words ', 15), n % 1000 = 0
           from generate_series(1, {MESSAGES}) n;
-        insert into mention select id, 0, 3, md5('{workspace}1') from message where channel_id >= :first;
+        insert into mention select id, 0, 3, {person(side, 1)} from message where channel_id >= :first;
         analyze person, member, channel, listing, message, mention;
         """)
 
@@ -111,7 +106,7 @@ def check_merge(ann, bo, cy, each_side):
     extra = f"/workspaces/beta/channels/{channel_id('beta', 'c1501')}/members/p1"
     expect(204, bo, "PUT", extra)
     assert expect(409, ann, "POST", accept)["code"] == "full"
-    sql("insert into member select id, md5('acme1'), 'visitor', 'guest' from workspace where name = 'beta'")
+    add_crowd(2, 1, crowd=1, role="'guest'", handle="'visitor'")
     assert expect(409, ann, "POST", accept)["code"] == "full"
     expect(204, bo, "DELETE", extra)
     assert expect(409, ann, "POST", accept)["code"] == "needs_version"
@@ -183,9 +178,8 @@ def check_new_guests(guests, channels):
     """Brings in guests whose new places are just at the limit. It reuses the people that `fill` made."""
     host, incoming = f"host{guests}", f"incoming{guests}"
     di, ed = found_workspace(host, f"di{guests}"), found_workspace(incoming, f"ed{guests}")
+    add_crowd(sql(f"select id from workspace where name = '{incoming}'"), guests + 1, crowd=2)
     sql(f"""
-        select id as workspace from workspace where name = '{incoming}' \\gset
-        insert into member select :workspace, md5('beta' || n), 'p' || n, 'member' from generate_series(1, {guests + 1}) n;
         insert into channel (workspace_id, name, is_private)
           select id, 'c' || n, false from workspace, generate_series(1, {channels}) n
           where name in ('{host}', '{incoming}');
@@ -209,15 +203,13 @@ def check_new_guests(guests, channels):
 def check_joins_with_new_guests():
     """Joins 5,000 channels to one whose 19,998 guests are all the incoming workspace's members."""
     di, ed = found_workspace("hall", "di"), found_workspace("rooms", "ed")
-    sql("""
-        select id as hall from workspace where name = 'hall' \\gset
-        select id as rooms from workspace where name = 'rooms' \\gset
-        insert into member select :hall, md5(side || n), side || n, 'guest'
-          from unnest(array['acme', 'beta']) side, generate_series(1, 9999) n;
-        insert into member select :rooms, person_id, handle, 'member' from member where workspace_id = :hall and role = 'guest';
-        insert into channel (workspace_id, name, is_private) values (:hall, 'all', false) returning id as target \\gset
-        insert into listing select :target, person_id from member where workspace_id = :hall and role = 'guest';
-        insert into channel (workspace_id, name, is_private) select :rooms, 'c' || n, false from generate_series(1, 5000) n;
+    hall, rooms = (sql(f"select id from workspace where name = '{name}'") for name in ["hall", "rooms"])
+    add_crowd(hall, 19_998, role="'guest'")
+    add_crowd(rooms, 19_998, crowd=hall)
+    sql(f"""
+        insert into channel (workspace_id, name, is_private) values ({hall}, 'all', false) returning id as target \\gset
+        insert into listing select :target, person_id from member where workspace_id = {hall} and role = 'guest';
+        insert into channel (workspace_id, name, is_private) select {rooms}, 'c' || n, false from generate_series(1, 5000) n;
         """)
     offer = "/workspaces/hall/merge-offers/rooms"
     expect(204, ed, "PUT", "/workspaces/rooms/merge-offer", {"host": "hall"})
@@ -232,8 +224,8 @@ def check_joins_with_new_guests():
 def main():
     with running():
         ann, bo, cy = found_workspace("acme", "ann"), found_workspace("beta", "bo"), found_workspace("core", "cy")
-        fill("acme")
-        fill("beta")
+        fill(1)
+        fill(2)
         check_review(ann, bo)
         each_side = MESSAGES + int(sql("select count(*) from message where body = 'meanwhile'")) // 2
         check_merge(ann, bo, cy, each_side)

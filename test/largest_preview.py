@@ -2,7 +2,7 @@
 """Reviews merges of two workspaces that are each at every limit. The bulk of the rows are put in by psql."""
 from dataclasses import dataclass
 
-from built_server import expect, found_workspace, running, sql
+from built_server import add_crowd, expect, found_workspace, running, sql
 
 MEMBERS, CHANNELS, GUESTS = 20_000, 5_000, 40
 HOST, INCOMING = "a" * 64, "b" * 64
@@ -13,15 +13,13 @@ FULL = {"code": "full"}
 def fill(side):
     """Besides its owner it gets guests, who are in every channel, and members. Every name is the
     longest, and clashes with one of the other side's."""
+    role = f"case when n <= {GUESTS} then 'guest' else 'member' end"
+    add_crowd(side, MEMBERS - 1, role=role, handle="lpad(n::text, 64, 'p')")
     sql(f"""
-        create temp table staff as select n, 'm' || md5('{side} ' || n) as id from generate_series(1, {MEMBERS - 1}) n;
-        insert into st_member (id, name, login_name, stamp) select id, id, id, '' from staff;
-        insert into person select id, id from staff;
-        insert into member
-          select {side}, id, lpad(n::text, 64, 'p'), case when n <= {GUESTS} then 'guest' else 'member' end from staff;
         insert into channel (workspace_id, name, is_private)
           select {side}, lpad(n::text, 64, 'c'), false from generate_series(1, {CHANNELS}) n;
-        insert into listing select channel.id, staff.id from channel, staff where workspace_id = {side} and n <= {GUESTS};
+        insert into listing select channel.id, person_id from channel join member using (workspace_id)
+          where workspace_id = {side} and role = 'guest';
         analyze person, member, channel, listing;
         """)
 
