@@ -296,5 +296,5 @@ tested against the rule, for every role and kind of channel.
 | No write is saved after its sender is told that they've signed out | src/scenes/long_merges/sign_outs.tests |
 | The run-time checks catch what they should | src/scenes/: read_back and constraints |
 | What may come before and after a mention, for every letter, punctuation mark and symbol | src/mentions.tests |
-| The built server works at its limits | test/largest_merge.py and test/largest_preview.py |
+| The built server works at its limits | test/: largest_preview, busy_review, largest_merge, full_workspace and most_guests |
 | A merge takes about as long however its messages are spread | test/any_spread.py, and slow/lopsided_merge.py, which is run by hand |
