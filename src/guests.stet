@@ -34,7 +34,10 @@ pub fn Guests.after_merge(
     if role_after(host, incoming, chosen, person) == :guest { all.add(person) }
   }
 
-  Guests { all, brought_in: all.filter(person => may_read(role_in(incoming, person), false, false)) }
+  Guests {
+    all,
+    brought_in: all.filter(person => may_read(role_in(incoming, person), false, false)),
+  }
 }
 
 // ## Comparing a public channel of the host's, `ours`, with an incoming one, `theirs`
@@ -48,12 +51,13 @@ pub spec fn have_same_guests(ours: Channel, theirs: Channel, guests: Guests) -> 
 
 // Two channels' guests differ if this is true of anyone.
 fn Guests.reads_just_one(self, person: Str, ours: Channel, theirs: Channel) -> Bool {
-  @all.has(person) and ours.listed.has(person) != (theirs.listed.has(person) or @brought_in.has(person))
+  @all.has(person)
+    and ours.listed.has(person) != (theirs.listed.has(person) or @brought_in.has(person))
 }
 
 // The guests who have to be looked at, besides those listed in `theirs`, to tell whether `ours` has
-// the same ones. Thousands of channels may be joined to one that has thousands of guests, so this is
-// worked out once for that channel, and not for each pair.
+// the same ones. Thousands of channels may be joined to one that has thousands of guests, so this
+// is worked out once for that channel, and not for each pair.
 pub data Shortlist { people: Set<Person> }
 
 // Those who are brought in read every `theirs`, so it's enough to have one who isn't in `ours`.
@@ -62,7 +66,9 @@ pub spec fn is_shortlist(shortlist: Shortlist, guests: Guests, ours: Channel) ->
     shortlist.people.has(person) or guests.brought_in.has(person) or not guests.all.has(person)
   })
     and ((every person in guests.brought_in { ours.listed.has(person) })
-      or any person in shortlist.people { guests.brought_in.has(person) and not ours.listed.has(person) })
+      or any person in shortlist.people {
+        guests.brought_in.has(person) and not ours.listed.has(person)
+      })
 }
 
 pub fn Guests.shortlist(self, ours: Channel) -> Shortlist {
@@ -90,7 +96,12 @@ pub fn Guests.are_same_in(self, ours: Channel, theirs: Channel, shortlist: Short
 
 // Returns the guests who read just one of the two. One who is listed in neither is left out, unless
 // they're in `unlisted`.
-pub fn Guests.in_just_one(self, ours: Channel, theirs: Channel, unlisted: Set<Person>) -> List<Person> {
+pub fn Guests.in_just_one(
+  self,
+  ours: Channel,
+  theirs: Channel,
+  unlisted: Set<Person>,
+) -> List<Person> {
   proved require not ours.is_private and not theirs.is_private
 
   ours.listed

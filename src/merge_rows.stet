@@ -12,9 +12,9 @@ data ChannelRow is Row { id: Int, name: Name, is_private: Bool, listed: Set<Text
 data ListingRow is Row { channel_id: Int, person_id: Text }
 data CountRow is Row { id: Int, messages: Int }
 
-// A handler calls this before it loads a workspace. It has Postgres use the indexes for all the rest
-// of the transaction, the saving included. Otherwise, if its statistics say that a few channels have
-// nearly all of a table's rows, it would scan that whole table once for each channel.
+// A handler calls this before it loads a workspace. It has Postgres use the indexes for all the
+// rest of the transaction, the saving included. Otherwise, if its statistics say that a few
+// channels have nearly all of a table's rows, it would scan that whole table once for each channel.
 pub fn avoid_table_scans(edit tx: Tx) {
   _ = tx.one<Text>("select set_config('enable_seqscan', 'off', true)")
 }
@@ -140,7 +140,11 @@ fn move_members(edit tx: Tx, agreement: Agreement, incoming: Workspace, plan: Pl
 // Someone whom an earlier merge promoted may still have a place from when they were a guest.
 fn add_guests(edit tx: Tx, agreement: Agreement, plan: Plan) {
   rows = plan.adds_guests_to.keys()
-    .flat_map(channel_id => plan.guests.brought_in.map(person_id => ListingRow { channel_id, person_id }))
+    .flat_map(channel_id => plan.guests.brought_in.map(person_id => ListingRow {
+      channel_id,
+      person_id,
+    }))
+
   _ = tx.insert_all(agreement.listings(), rows, on_conflict: "do nothing")
 }
 

@@ -28,7 +28,7 @@
 part of access
 
 // ## The advisory locks
-// Servers of different builds can share a database, so these numbers mustn't change.
+// Postgres knows each by two numbers, or by one hash.
 
 type Lock {}
 

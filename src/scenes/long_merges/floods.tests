@@ -4,8 +4,8 @@ import tasks
 import server/scenarios { wait }
 import server/test_db
 import ../steps {
-  accept_offer, create_channel, found_workspace, hire, invite, log_in, offer, post,
-  sign_up, try_create_workspace, try_post, with_server_after,
+  accept_offer, create_channel, found_workspace, hire, invite, log_in, offer, post, sign_up,
+  try_create_workspace, try_post, with_server_after,
 }
 import ./pausing { agree_to_merge, at_once, during_merge, hold_up, pause, pause_at_work, with_key }
 
