@@ -1,9 +1,11 @@
 # Joining Two Workspaces
 
-A team messaging service, on Postgres, that can fold one workspace (the *incoming* one) into another
-(the *host*) without widening anyone's access to private talk.
+This is a team messaging service for companies that combine. It's an HTTP API, written in Stet, that keeps
+its data in Postgres. People talk in the channels of a workspace, and its main job is to fold one workspace
+(the *incoming* one) into another (the *host*) without widening anyone's access to private talk.
 
-The incoming workspace's owner offers, and the host's owner accepts. Then, in one transaction:
+The incoming workspace's owner makes an offer. Both owners can preview the merge and set its terms, and the
+host's owner accepts it. Then all of this happens in one transaction:
 - **Members** with the same verified email address become one, with the host's handle and the higher
   role, unless the terms lower it. The incoming owner becomes an admin. A newcomer whose handle is taken
   gets a new one, so beta's `sam` becomes `sam-beta`, or else `sam-beta-2`.
@@ -11,83 +13,112 @@ The incoming workspace's owner offers, and the host's owner accepts. Then, in on
   the incoming one is renamed in the same way.
 - **Messages** move with their pins and mentions, and are shown with everyone's new handles.
 
-Before that, both owners can preview the merge, set its terms and agree to exactly that (see *A reviewed
-merge*). Each member can then ask what changed for them. NOTES.md has the finer rules.
+Each member can then ask for a report of what changed for them.
 
-## Mentions
-An `@handle` is a mention wherever it stands, unless the `@` comes straight after a letter or a digit
-of any script, or is in a link. It's in a link if the text before it, back to the nearest white space
-or the start of the message, holds `://`, or holds a `.` with a `/` anywhere after it. So `cc:@sam`,
-`@bo/@sam` and `👋@sam` mention sam, and `josé@sam.com` and `example.com/@sam` don't.
+It's proved that a merge's plan joins no private channel, changes nobody's access to one, and shows no channel
+to someone who is a guest afterward unless they read it before. The SQL that saves the plan isn't proved, so
+each merge reads back what it saved, and is undone if that differs. Signing in, the locks and most of what the
+routes do are only tested. [What's sure](#whats-sure) has the details, and NOTES.md has the finer rules.
 
-A letter includes its accents and vowel signs, and an emoji such as ℹ️ or 1️⃣ isn't a letter or a digit.
-The handle runs over letters, `0-9`, `-` and `_`, less any `-` or `_` at its end, and case is ignored.
-So `@josé` is never a mention of jose, however its accent is typed, and `@sam1️⃣` is one of sam.
-A mention is tied to a person when it's posted, and is shown with the handle that they have now.
+## Try it
+You need `stet`, PostgreSQL, `curl` 7.82 or later and `jq`. Run these blocks in order, in one bash shell at the
+top of a fresh checkout.
 
-Text can't always settle what was meant, so the rule has limits:
-- It misses `thanks@sam`, `你好@sam`, `hi.@bo/@sam`, `example.com/a,@sam`, `@samさん` and `@sam--see`.
-  There `@sam` is plain text, which no merge changes, so it may come to read as someone else. Put a
-  space on each side of a mention.
-- It takes `@sam.smith`, `@sam@mastodon.social`, `x-@sam.com`, `example.com?to=@sam` and an `@sam` in
-  quoted code for mentions of sam, so they change with sam's handle.
-- A handle that nobody has when the message is posted is plain text for good.
-- A message keeps just the mentions that it was saved with, even if that was under an earlier rule.
+Build the server and start it. `with-database` starts an empty Postgres database for it, and `SMTP=log` prints
+mail in server.log instead of sending it.
 
-## Running it
-Build it with `stet build`, and start it on a database of its own. It creates its tables.
+```sh
+stet build
+SMTP=log MAIL_FROM=chat@example.com kit/bin/with-database tmp/main > server.log 2>&1 &
+URL=http://127.0.0.1:8080
+until curl -s $URL/healthz; do sleep 1; done
+```
 
-    DATABASE_URL=postgres://chat@localhost/chat SMTP=log MAIL_FROM=chat@example.com tmp/main
+Sign four people up, each with the code that's mailed to them. `api` sends a request with someone's token.
 
-`SMTP=log` prints mail in the log. In production, set it to a relay's HOST:PORT, with `SMTP_LOGIN` as
-user:password@HOST if that needs one. `HOST` and `PORT` default to 127.0.0.1 and 8080, and `HOSTS`
-lists the names that it answers to.
+```sh
+sign_up() {
+  curl -s $URL/email-codes --json '{"email": "'$1'"}'
+  until code=$(grep -A1 "to \"$1\"" server.log | awk 'NR == 2 { print $NF }'); [ "$code" ]; do sleep 1; done
+  curl -s $URL/accounts --json '{"email": "'$1'", "code": "'$code'", "password": "a long secret"}' | jq -r .token
+}
+api() { curl -s -H "Authorization: Bearer $1" -X $2 $URL$3 ${4:+--json "$4"}; }
 
-Sign up with the code from the log as `$CODE`, and keep the reply's token as `$TOKEN`:
+ANN=$(sign_up ann@acme.example); ACME_SAM=$(sign_up sam@acme.example)
+BO=$(sign_up bo@beta.example); BETA_SAM=$(sign_up sam@beta.example)
+```
 
-    curl localhost:8080/email-codes --json '{"email": "ann@example.com"}'
-    curl localhost:8080/accounts --json '{"email": "ann@example.com", "code": "'$CODE'", "password": "a long secret"}'
+Ann founds acme, and bo founds beta. Each company has a `sam` and a `general`, and bo mentions his sam there.
 
-Here one person owns both workspaces, and so agrees twice:
+```sh
+found() {  # workspace, owner's handle, owner's token, sam's token
+  api $3 POST /workspaces '{"name": "'$1'", "handle": "'$2'"}'
+  id=$(api $3 POST /workspaces/$1/invitations '{"email": "sam@'$1'.example", "role": "member"}' | jq .id)
+  api $4 POST /invitations/$id/accept '{"handle": "sam"}'
+  api $3 POST /workspaces/$1/channels '{"name": "general", "is_private": false}'
+}
+found acme ann $ANN $ACME_SAM > /dev/null
+found beta bo $BO $BETA_SAM > /dev/null
+api $BO POST /workspaces/beta/channels/2/messages '{"text": "ask @sam"}' > /dev/null
+```
 
-    api() { curl -H "Authorization: Bearer $TOKEN" "localhost:8080$@"; }
-    api /workspaces --json '{"name": "acme", "handle": "ann"}'
-    api /workspaces --json '{"name": "beta", "handle": "annie"}'
-    api /workspaces/acme/channels --json '{"name": "general", "is_private": false}'
-    api /workspaces/beta/channels --json '{"name": "general", "is_private": false}'
-    api /workspaces/beta/channels/2/messages --json '{"text": "ask @annie"}'
-    api /workspaces/beta/merge-offer -X PUT --json '{"host": "acme"}'
-    api /workspaces/acme/merge-offers/beta/accept -X POST
-    api /workspaces/acme/channels/1/messages    # "ask @ann"
-    api /merges/1
+Bo offers beta to acme, and asks for a review. Ann's preview shows that beta's sam would become `sam-beta`.
+Each owner reaches the offer under their own workspace.
 
-## A reviewed merge
-Say that ann owns acme and bo owns beta, and that `ann` and `bo` are like `api` above, with their tokens.
-Each reaches the offer under their own workspace.
+```sh
+api $BO PUT /workspaces/beta/merge-offer '{"host": "acme", "review": true}'
+AT_ACME=/workspaces/acme/merge-offers/beta; AT_BETA=/workspaces/beta/merge-offers/beta
+api $ANN GET $AT_ACME/preview | jq -c '[.members[].handle]'
+# ["ann","bo","sam","sam-beta"]
+```
 
-1. Bo offers beta, and asks for a review. Ann can also start one by herself, by setting terms.
+Ann sets terms that call him `sam-k` instead. Bo approves the `version` of the preview that he then sees, and
+ann accepts that same version, which merges the two.
 
-       bo /workspaces/beta/merge-offer -X PUT --json '{"host": "acme", "review": true}'
+```sh
+SAM=$(api $ANN GET $AT_ACME/preview | jq '.members[] | select(.handle == "sam-beta").person')
+api $ANN PUT $AT_ACME/terms '{"handles": {'$SAM': "sam-k"}}'
+VERSION=$(api $BO GET $AT_BETA/preview | jq -c '{version}')
+api $BO PUT $AT_BETA/approval $VERSION
+api $ANN POST $AT_ACME/accept $VERSION | jq -c .
+# {"id":1,"messages":{"host":0,"incoming":1,"merged":1}}
+```
 
-2. Ann looks at what the merge would do. Anyone can make an offer, so bo gets 409 `not_opened` until
-   she has set terms, even `{}`.
+Beta's sam finds bo's message in acme's `general`, where it still names him. His report says what changed.
 
-       ann /workspaces/acme/merge-offers/beta/preview
+```sh
+api $BETA_SAM GET /workspaces/acme/channels/1/messages | jq '.items[].text'
+# "ask @sam-k"
+api $BETA_SAM GET /merges/1 | jq -c '{handle, role}, .was[], (.channels[] | {name, change})'
+# {"handle":"sam-k","role":"member"}
+# {"workspace":"beta","handle":"sam","role":"member"}
+# {"name":"general","change":"joined"}
+```
 
-3. She picks a handle for beta's sam, by his `person` in the preview. She keeps beta's channel 4 apart
-   under a new name, and joins its channel 5 to her channel 2. Either owner can now replace the terms.
+`kill %1` stops the server and its database. The data is kept for the next start, so to run the example again,
+first remove the folder that the first line of server.log names.
 
-       ann /workspaces/acme/merge-offers/beta/terms -X PUT --json \
-         '{"handles": {"'$SAM'": "sam-k"}, "names": {"4": "beta-general"}, "joins": {"5": 2}}'
+## Running it for real
+Give the server a database of its own, in which it creates its tables. Any number of copies can share one.
 
-4. Bo sees the same preview as she does, and approves its `version`. `DELETE` takes that back.
+| Setting | Meaning |
+|-|-|
+| `DATABASE_URL` | The database, such as `postgres://chat@localhost/chat` |
+| `SMTP`, `SMTP_LOGIN` | A mail relay's HOST:PORT, and user:password@HOST if it needs a login |
+| `MAIL_FROM` | The address that mail is sent from |
+| `HOST`, `PORT` | Where it listens, which is 127.0.0.1 and 8080 unless they're set |
+| `HOSTS` | The names that it answers to |
 
-       bo /workspaces/beta/merge-offers/beta/preview
-       bo /workspaces/beta/merge-offers/beta/approval -X PUT --json '{"version": "'$VERSION'"}'
+**Stop every copy of an older build before you upgrade.** The new build changes the tables as it starts, and an
+older one that's left running could break the newer rules. The older build may not start on those tables again,
+and an upgrade can delete some saved invitations, as NOTES.md says.
 
-5. Ann accepts that version. If the preview has changed since, nothing is merged, and they both look again.
-
-       ann /workspaces/acme/merge-offers/beta/accept --json '{"version": "'$VERSION'"}'
+## Reviewing a merge
+A review begins when the incoming owner asks for one in the offer, or when the host's owner sets terms. Any offer
+shows the host's owner a preview, with the incoming workspace's members and public channels. But anyone can make
+an offer, so its maker gets 409 `not_opened` until the host's owner has set terms, even `{}`. From then on both
+see the same preview, and either can replace the terms. The incoming owner can take an approval back. If the
+preview changes before the acceptance, nothing is merged, and they both look again.
 
 | A preview has | |
 |-|-|
@@ -98,9 +129,14 @@ Each reaches the offer under their own workspace.
 | `version` | A text that changes whenever those four do, and not for talk, pins or a private channel's readers |
 | `approved` | Whether the incoming owner has approved this version |
 
-**Terms** have `handles`, `names`, `joins` and `roles`. Each part is optional, and whatever isn't chosen is
-decided as usual, avoiding the chosen names. Private channels never appear, and nothing can be chosen for
-them. Refused terms change nothing:
+**Terms** have `handles`, `names`, `joins` and `roles`. People are named by their `person` in the preview, and
+channels by their ids. These terms keep the incoming channel 4 apart under a new name, join channel 5 to the
+host's channel 2, and bring one person in as a guest with a new handle:
+
+    {"names": {"4": "beta-general"}, "joins": {"5": 2}, "handles": {"PERSON": "sam-k"}, "roles": {"PERSON": "guest"}}
+
+Each part is optional, and whatever isn't chosen is decided as usual, avoiding the chosen names. Private
+channels never appear, and nothing can be chosen for them. Refused terms change nothing:
 
 | Terms get | For |
 |-|-|
@@ -114,12 +150,10 @@ them. Refused terms change nothing:
 **Roles** bring someone in at a lower role, and the preview and their report go by it. Choosing the one
 that they'd get anyway is fine.
 
-    ann /workspaces/acme/merge-offers/beta/terms -X PUT --json '{"roles": {"'$SAM'": "guest"}}'
-
 Someone who is brought in as a guest keeps the channels that they read just before the merge. They count
 as added to each, and can be taken out afterward as any guest can. So:
 - They're a guest of every public incoming channel, and each of those joins only a channel that they're in
-  already. Here the two `general`s stay apart, or sam would be shown acme's.
+  already. If beta's sam came in as a guest, the two `general`s would stay apart, or he'd be shown acme's.
 - Their places count toward the limit, and can make the merge `full`. If their places in namesakes alone
   would pass it, the preview's `guests` names only some of them.
 
@@ -170,7 +204,32 @@ workspace safe to retry, send an `Idempotency-Key` header. A report has the call
 `renamed`, `joined` or `gained`. Whoever leaves a workspace, or is removed, loses the reports of its
 merges so far, however they come back.
 
-**Limits.** A workspace holds 20,000 members, 20,000 invitations, 5,000 channels and 200,000 places in
+**Signing out** never waits for a merge, and never stops one. Whoever accepted a running merge gets
+503 with a Retry-After, with any of their tokens. The token is then still good, and they can sign out
+once the merge is over. Everyone else gets 204 as usual, and after a 204 the token is dead.
+
+## Mentions
+An `@handle` is a mention wherever it stands, unless the `@` comes straight after a letter or a digit
+of any script, or is in a link. It's in a link if the text before it, back to the nearest white space
+or the start of the message, holds `://`, or holds a `.` with a `/` anywhere after it. So `cc:@sam`,
+`@bo/@sam` and `👋@sam` mention sam, and `josé@sam.com` and `example.com/@sam` don't.
+
+A letter includes its accents and vowel signs, and an emoji such as ℹ️ or 1️⃣ isn't a letter or a digit.
+The handle runs over letters, `0-9`, `-` and `_`, less any `-` or `_` at its end, and case is ignored.
+So `@josé` is never a mention of jose, however its accent is typed, and `@sam1️⃣` is one of sam.
+A mention is tied to a person when it's posted, and is shown with the handle that they have now.
+
+Text can't always settle what was meant, so the rule has limits:
+- It misses `thanks@sam`, `你好@sam`, `hi.@bo/@sam`, `example.com/a,@sam`, `@samさん` and `@sam--see`.
+  There `@sam` is plain text, which no merge changes, so it may come to read as someone else. Put a
+  space on each side of a mention.
+- It takes `@sam.smith`, `@sam@mastodon.social`, `x-@sam.com`, `example.com?to=@sam` and an `@sam` in
+  quoted code for mentions of sam, so they change with sam's handle.
+- A handle that nobody has when the message is posted is plain text for good.
+- A message keeps just the mentions that it was saved with, even if that was under an earlier rule.
+
+## Limits
+A workspace holds 20,000 members, 20,000 invitations, 5,000 channels and 200,000 places in
 channels, and a merge that would pass a limit gets 409. One person creates up to 100 workspaces, and
 makes 10 writes a second in them, in bursts of 1,000. A message has up to 4,000 characters. Up to four
 merges that one person accepted run at once, and their next acceptance gets 503 with a Retry-After.
@@ -185,15 +244,11 @@ Today's program also has these limits:
 - No route deletes a channel. So one member can use up the 5,000 for good, which also blocks merges.
 - A guest whom a merge promotes stays listed in their old public channels, until their role next changes.
 - A page of mentions can take seconds among millions of messages, and only the rate of writes limits how
-  many mentions one person posts.
+  many one person posts.
 - Each of several very large previews at once takes its own memory.
 - There's no limit on merges for the whole service, so none is refused because of another company's.
   Several owners' merges together could hold a server up, and so could dozens of terms or approvals at
   once at the largest size.
-
-**Signing out** never waits for a merge, and never stops one. Whoever accepted a running merge gets
-503 with a Retry-After, with any of their tokens. The token is then still good, and they can sign out
-once the merge is over. Everyone else gets 204 as usual, and after a 204 the token is dead.
 
 ## What's sure
 A proof sees the values that go to and from the database, but never what a statement does. So each
@@ -201,7 +256,7 @@ one here stops at the SQL. Except where it says "on every route", it's also only
 hands the proved code the right rows, and uses its answer.
 
 ### Proved
-**The plan that a merge follows** (src/merge.stet, src/roles.stet), for any two workspaces and any terms.
+**The plan that a merge follows** (src/merge.stet, src/guests.stet, src/roles.stet), for any two workspaces and any terms.
 A choice that breaks the rules for terms counts as not made.
 - No private channel is joined, and each has exactly the same readers afterward.
 - Whoever is a guest afterward reads exactly the channels that they did, and nobody loses a channel.
@@ -289,7 +344,7 @@ tested against the rule, for every role and kind of channel.
 | So do the answers to random terms, the previews, and the merges that follow them | src/scenes/histories.tests |
 | Only an offer's two owners review it, and the version changes when it should | src/scenes/: previews, terms and approvals |
 | Chosen roles, and a new guest's channels, are saved and reported | src/scenes/chosen_roles.tests |
-| Terms that were approved before they could have `roles` keep their version | src/previews.tests |
+| A preview has the version that earlier builds gave it, even those from before terms had `roles` | src/previews.tests |
 | No reply to an outsider depends on a private channel's text, pins or readers, in one scene that has a preview and a merge | src/scenes/secrets.tests |
 | A merge is all or nothing through races, crashes and lost replies, and a reviewed one is just what was agreed | src/scenes/races.tests |
 | Writes and sign-outs don't wait for a long merge, and nothing that its owner sends holds up another workspace | src/scenes/long_merges/ |
@@ -298,3 +353,6 @@ tested against the rule, for every role and kind of channel.
 | What may come before and after a mention, for every letter, punctuation mark and symbol | src/mentions.tests |
 | The built server works at its limits | test/: largest_preview, busy_review, largest_merge, full_workspace and most_guests |
 | A merge takes about as long however its messages are spread | test/any_spread.py, and slow/lopsided_merge.py, which is run by hand |
+| The example under *Try it* prints what's shown, once the server has started | test/readme_example.py |
+
+`stet prove` checks the proofs, and `stet test --scripts` runs the tests. AGENTS.md says where things are in the code.
