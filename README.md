@@ -31,7 +31,7 @@ mail in server.log instead of sending it.
 stet build
 SMTP=log MAIL_FROM=chat@example.com kit/bin/with-database tmp/main > server.log 2>&1 &
 URL=http://127.0.0.1:8080
-until curl -s $URL/healthz; do sleep 1; done
+until curl -s $URL/healthz > /dev/null; do sleep 1; done
 ```
 
 Sign four people up, each with the code that's mailed to them. `api` sends a request with someone's token.
